@@ -1,0 +1,26 @@
+// These tests run the real server on a simulated network, disk and clock.
+import server/scenarios { TestClient, anonymous, as_user, kill, start }
+
+const first_producer = ["PRODUCER_NAME=pat", "PRODUCER_PASSWORD=pat password"]
+
+fn with_server(scene: fn()) { scenarios.run(main, settings: first_producer, scene) }
+
+fn log_in(name: Str) -> TestClient {
+  as_user(name)
+    .with_login(anonymous().post("/login", "name={name}&password={name}+password", :form))
+}
+
+test "the operator's producer can log in, and is added only once" with scenarios {
+  with_server(() => {
+    me = log_in("pat").get("/me")
+    expect me.json_at("is_producer") == "true" and me.json_at("is_writer") == "false"
+
+    kill()
+    start([])
+    pat = log_in("pat")
+    expect pat.get("/me").body == me.body
+    expect pat.post("/logout", "").status() == 204
+    expect pat.get("/me").status() == 401
+    expect anonymous().post("/login", "name=pat&password=wrong+password", :form).status() == 401
+  })
+}

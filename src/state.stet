@@ -1,0 +1,35 @@
+// The stored data, and the rules that every change to it has to pass.
+import server/saved_state { Tx }
+import server/store
+
+// What one of the studio's people may do. Nobody has a right that isn't listed here.
+pub data Rights { is_producer: Bool = false, is_writer: Bool = false }
+
+pub type State {
+  pub staff: store.Table<Text, Rights> = store.Table(),  // by member id
+}
+
+pub State is store.Tables
+
+pub const database = saved_state.Database<State>.new()
+
+// The library's role for an account that the operator adds as the server starts. It only lets that
+// account become a producer, and everything else goes by `Rights`.
+pub const operator_role = 1
+
+pub fn State.rights_of(self, member_id: Str) -> Rights { @staff.get(member_id) else Rights {} }
+
+pub State is saved_state.Stored {
+  keeps_members = true
+
+  fn rules(before: State, after: State, edit tx: Tx) {
+    State { staff } = after  // A new table won't compile until it's listed here.
+    rights = before.rights_of(tx.user_id)
+
+    granted_by_producer = staff.all_changes(before.staff, (id, old_rights, _) => {
+      rights.is_producer or (tx.role == operator_role and id == tx.user_id and old_rights is none)
+    })
+
+    tx.guard_rule("only a producer changes what people may do", granted_by_producer)
+  }
+}
