@@ -10,10 +10,12 @@ import server/http
 import server/members
 import server/saved_state
 import ./accounts
+import ./locales
 import ./state { database }
 
 fn add_routes(edit router: http.Router<Text>) {
   accounts.add_routes(edit router)
+  locales.add_routes(edit router)
   router.health("/healthz", () => true)
 }
 
@@ -27,7 +29,8 @@ fn main() {
   port = settings.port("PORT") else 8080
 
   http_config = http.Config {
-    logged_params: ["id"],  // The log shows these for each write, so none may be a secret.
+    // The log shows these for each write, so none may be a secret.
+    logged_params: ["locale", "market"],
   }
 
   // Check the settings first, since opening the data may upgrade it, and that can't be undone.

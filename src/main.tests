@@ -1,14 +1,6 @@
 // These tests run the real server on a simulated network, disk and clock.
-import server/scenarios { TestClient, anonymous, as_user, kill, start }
-
-const first_producer = ["PRODUCER_NAME=pat", "PRODUCER_PASSWORD=pat password"]
-
-fn with_server(scene: fn()) { scenarios.run(main, settings: first_producer, scene) }
-
-fn log_in(name: Str) -> TestClient {
-  as_user(name)
-    .with_login(anonymous().post("/login", "name={name}&password={name}+password", :form))
-}
+import server/scenarios { anonymous, kill, start }
+import ./studio { log_in, with_server }
 
 test "the operator's producer can log in, and is added only once" with scenarios {
   with_server(() => {

@@ -1,12 +1,21 @@
 // The stored data, and the rules that every change to it has to pass.
 import server/saved_state { Tx }
 import server/store
+import ./names { Country, Name, Tag }
 
 // What one of the studio's people may do. Nobody has a right that isn't listed here.
 pub data Rights { is_producer: Bool = false, is_writer: Bool = false }
 
+// `fallbacks` is the rest of the locale's chain, in order. Their own fallbacks aren't followed, so
+// two locales can fall back to each other, and a producer can keep any language out of a chain.
+pub data Locale { fallbacks: List<Tag> }
+
+pub data Market { locale: Tag, country: Country }
+
 pub type State {
   pub staff: store.Table<Text, Rights> = store.Table(),  // by member id
+  pub locales: store.Table<Tag, Locale> = store.Table(),
+  pub markets: store.Table<Name, Market> = store.Table(),
 }
 
 pub State is store.Tables
@@ -23,7 +32,7 @@ pub State is saved_state.Stored {
   keeps_members = true
 
   fn rules(before: State, after: State, edit tx: Tx) {
-    State { staff } = after  // A new table won't compile until it's listed here.
+    State { staff, locales, markets } = after  // A new table won't compile until it's listed here.
     rights = before.rights_of(tx.user_id)
 
     granted_by_producer = staff.all_changes(before.staff, (id, old_rights, _) => {
@@ -31,5 +40,9 @@ pub State is saved_state.Stored {
     })
 
     tx.guard_rule("only a producer changes what people may do", granted_by_producer)
+
+    defined_by_producer = locales.all_changes(before.locales, (_, _, _) => rights.is_producer)
+      and markets.all_changes(before.markets, (_, _, _) => rights.is_producer)
+    tx.guard_rule("only a producer changes the definitions", defined_by_producer)
   }
 }

@@ -6,6 +6,7 @@ fn studio() -> State {
   var state = State {}
   state.staff.put("pat", Rights { is_producer: true })
   state.staff.put("wes", Rights { is_writer: true })
+  state.locales.put("en", Locale { fallbacks: [] })
   state
 }
 
@@ -25,4 +26,11 @@ test "only a producer changes what people may do" {
   expect allowed_to(state => state.staff.put("wes", Rights { is_producer: true })) == ["pat"]
   expect allowed_to(state => state.staff.put("stranger", Rights { is_writer: true })) == ["pat"]
   expect allowed_to(state => state.staff.remove("wes")) == ["pat"]
+}
+
+test "only a producer changes the definitions" {
+  expect allowed_to(state => state.locales.put("fr", Locale { fallbacks: ["en"] })) == ["pat"]
+  expect allowed_to(state => state.locales.remove("en")) == ["pat"]
+  expect allowed_to(state => state.markets.put("us", Market { locale: "en", country: "US" }))
+    == ["pat"]
 }

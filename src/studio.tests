@@ -1,0 +1,30 @@
+// Helpers for the tests that run the real server on a simulated network, disk and clock.
+import server/scenarios { Reply, TestClient, anonymous, as_user }
+import ./main
+
+const first_producer = ["PRODUCER_NAME=pat", "PRODUCER_PASSWORD=pat password"]
+
+pub fn with_server(scene: fn()) { scenarios.run(main.main, settings: first_producer, scene) }
+
+pub fn log_in(name: Str) -> TestClient {
+  as_user(name)
+    .with_login(anonymous().post("/login", "name={name}&password={name}+password", :form))
+}
+
+// The status and the error's code, as in "409 in_use".
+pub fn refusal(reply: Reply) -> Text { "{reply.status()} {reply.text_at("error")}" }
+
+pub fn add_locales_and_markets(pat: TestClient) {
+  for (path, body) in [
+    ("/locales/en", `{"fallbacks":[]}`),
+    ("/locales/fr", `{"fallbacks":["en"]}`),
+    ("/locales/fr-CA", `{"fallbacks":["fr","en"]}`),
+    ("/locales/de", `{"fallbacks":[]}`),
+    ("/markets/us", `{"locale":"en","country":"US"}`),
+    ("/markets/france", `{"locale":"fr","country":"FR"}`),
+    ("/markets/quebec", `{"locale":"fr-CA","country":"CA"}`),
+    ("/markets/germany", `{"locale":"de","country":"DE"}`),
+  ] {
+    expect pat.put(path, body).status() == 201
+  }
+}
