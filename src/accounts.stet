@@ -1,17 +1,19 @@
-// Logging in and out. Nobody signs up by themselves.
-import error
+// Logging in and out, and changing a password. Nobody signs up by themselves.
 import json { Json }
+import server/account { Password }
 import server/http { Anyone, NoLimit, Request, Response, SignedIn }
 import server/members
 import server/verbs { Verbs }
 import ./state { database, operator_role, Rights }
 
 pub fn add_routes(edit router: http.Router<Text>) {
-  router.read("GET /me", show_me)
   router.write("POST /logout", log_out)
 
-  // This hashes a password, so it gets a longer time limit.
-  router.with(members.slow, group => group.write("POST /login", log_in))
+  // These hash a password, so they get a longer time limit.
+  router.with(members.slow, group => {
+    group.write("POST /login", log_in)
+    group.write("POST /me/password", change_password)
+  })
 }
 
 // Adds the producer whom the operator names, unless an earlier start already did.
@@ -25,14 +27,6 @@ pub fn add_first_producer() {
   )
 }
 
-data Person is Json { id: Text, name: Text, is_producer: Bool, is_writer: Bool }
-
-fn show_me(caller: SignedIn<Text>) -> Person {
-  member = error.found(database.members().get(caller.id))
-  Rights { is_producer, is_writer } = database.state().rights_of(caller.id)
-  Person { id: member.id, name: member.name, is_producer, is_writer }
-}
-
 // server/members limits the rate of this itself.
 fn log_in(_: Anyone<NoLimit>, request: Request) -> Response {
   members.log_in_by_name(request, database)
@@ -40,4 +34,18 @@ fn log_in(_: Anyone<NoLimit>, request: Request) -> Response {
 
 fn log_out(caller: SignedIn<Text>, request: Request) -> Response {
   members.log_out(request, caller, database)
+}
+
+data PasswordChange is Json { old_password: Password, new_password: Password }
+
+// This ends all of the caller's sessions, and responds with a new token.
+fn change_password(caller: SignedIn<Text>, request: Request, change: PasswordChange) -> Response {
+  members.new_password(
+    request,
+    caller,
+    change.old_password,
+    change.new_password,
+    database,
+    (_, member) => member.to_response(),
+  )
 }

@@ -82,6 +82,7 @@ fn delete_locale(caller: SignedIn<Text>, request: Request, locale: Tag) -> Respo
 fn use_of(state: State, tag: Tag) -> Literal? {
   if state.locales.all().any(row => row.value().fallbacks.has(tag)) { return "a fallback chain" }
   if state.markets.all().any(row => row.value().locale == tag) { return "a market" }
+  if state.staff.all().any(row => row.value().translates.has(tag)) { return "a translator" }
   none
 }
 

@@ -11,10 +11,12 @@ import server/members
 import server/saved_state
 import ./accounts
 import ./locales
+import ./staff
 import ./state { database }
 
 fn add_routes(edit router: http.Router<Text>) {
   accounts.add_routes(edit router)
+  staff.add_routes(edit router)
   locales.add_routes(edit router)
   router.health("/healthz", () => true)
 }
@@ -30,7 +32,7 @@ fn main() {
 
   http_config = http.Config {
     // The log shows these for each write, so none may be a secret.
-    logged_params: ["locale", "market"],
+    logged_params: ["id", "locale", "market"],
   }
 
   // Check the settings first, since opening the data may upgrade it, and that can't be undone.

@@ -5,7 +5,7 @@ import ./studio { log_in, with_server }
 test "the operator's producer can log in, and is added only once" with scenarios {
   with_server(() => {
     me = log_in("pat").get("/me")
-    expect me.json_at("is_producer") == "true" and me.json_at("is_writer") == "false"
+    expect me.json_at("rights") == `{"is_producer":true,"is_writer":false,"translates":[]}`
 
     kill()
     start([])

@@ -4,7 +4,7 @@ import server/store
 import ./names { Country, Name, Tag }
 
 // What one of the studio's people may do. Nobody has a right that isn't listed here.
-pub data Rights { is_producer: Bool = false, is_writer: Bool = false }
+pub data Rights { is_producer: Bool = false, is_writer: Bool = false, translates: List<Tag> = [] }
 
 // `fallbacks` is the rest of the locale's chain, in order. Their own fallbacks aren't followed, so
 // two locales can fall back to each other, and a producer can keep any language out of a chain.
@@ -40,6 +40,9 @@ pub State is saved_state.Stored {
     })
 
     tx.guard_rule("only a producer changes what people may do", granted_by_producer)
+
+    keeps_a_producer = not rights.is_producer or after.rights_of(tx.user_id).is_producer
+    tx.guard_rule("a producer can't give up their own right", keeps_a_producer)
 
     defined_by_producer = locales.all_changes(before.locales, (_, _, _) => rights.is_producer)
       and markets.all_changes(before.markets, (_, _, _) => rights.is_producer)

@@ -34,3 +34,8 @@ test "only a producer changes the definitions" {
   expect allowed_to(state => state.markets.put("us", Market { locale: "en", country: "US" }))
     == ["pat"]
 }
+
+test "a producer can't give up their own right" {
+  expect allowed_to(state => state.staff.put("pat", Rights { is_writer: true })).is_empty()
+  expect allowed_to(state => state.staff.remove("pat")).is_empty()
+}

@@ -11,6 +11,17 @@ pub fn log_in(name: Str) -> TestClient {
     .with_login(anonymous().post("/login", "name={name}&password={name}+password", :form))
 }
 
+pub fn add_person(pat: TestClient, name: Str, rights: Str) -> Reply {
+  pat.post("/staff", "\{\"name\":\"{name}\",\"password\":\"{name} password\",\"rights\":{rights}}")
+}
+
+pub fn hire(pat: TestClient, name: Str, rights: Str) -> TestClient {
+  expect add_person(pat, name, rights).status() == 201
+  log_in(name)
+}
+
+pub fn id_of(person: TestClient) -> Text { person.get("/me").text_at("id") }
+
 // The status and the error's code, as in "409 in_use".
 pub fn refusal(reply: Reply) -> Text { "{reply.status()} {reply.text_at("error")}" }
 
