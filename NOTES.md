@@ -8,8 +8,8 @@ SPEC.md is a brief, so these were decided here. Each says what the program does 
   Canada in French are two markets.
 - **Is "one language" a language or a locale?** A locale, which is stricter. A group never mixes
   fr-CA with fr, and a field that's barred from fallback doesn't take fr for fr-CA.
-- **May a stale translation be served?** Not unless a producer sets `serve_stale` on its field. The
-  chain passes over it as if it were missing.
+- **May a stale translation be served?** Not unless a producer sets `may_serve_stale` on its field.
+  The chain passes over it as if it were missing.
 - **Where does a regional field fall back?** To the record's default value, and never to another
   country's, whatever the locale's chain says. Otherwise Canada could be shown France's price.
 - **What does a record require?** Its required fields, and every record that one of those refers to.

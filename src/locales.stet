@@ -83,6 +83,7 @@ fn use_of(state: State, tag: Tag) -> Literal? {
   if state.locales.all().any(row => row.value().fallbacks.has(tag)) { return "a fallback chain" }
   if state.markets.all().any(row => row.value().locale == tag) { return "a market" }
   if state.staff.all().any(row => row.value().translates.has(tag)) { return "a translator" }
+  if state.types.all().any(row => row.value().source_locale == tag) { return "a content type" }
   none
 }
 

@@ -13,11 +13,13 @@ import ./accounts
 import ./locales
 import ./staff
 import ./state { database }
+import ./types
 
 fn add_routes(edit router: http.Router<Text>) {
   accounts.add_routes(edit router)
   staff.add_routes(edit router)
   locales.add_routes(edit router)
+  types.add_routes(edit router)
   router.health("/healthz", () => true)
 }
 
@@ -32,7 +34,7 @@ fn main() {
 
   http_config = http.Config {
     // The log shows these for each write, so none may be a secret.
-    logged_params: ["id", "locale", "market"],
+    logged_params: ["id", "locale", "market", "type_name"],
   }
 
   // Check the settings first, since opening the data may upgrade it, and that can't be undone.

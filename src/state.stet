@@ -2,6 +2,7 @@
 import server/saved_state { Tx }
 import server/store
 import ./names { Country, Name, Tag }
+import ./schema { ContentType }
 
 // What one of the studio's people may do. Nobody has a right that isn't listed here.
 pub data Rights { is_producer: Bool = false, is_writer: Bool = false, translates: List<Tag> = [] }
@@ -16,6 +17,7 @@ pub type State {
   pub staff: store.Table<Text, Rights> = store.Table(),  // by member id
   pub locales: store.Table<Tag, Locale> = store.Table(),
   pub markets: store.Table<Name, Market> = store.Table(),
+  pub types: store.Table<Name, ContentType> = store.Table(),
 }
 
 pub State is store.Tables
@@ -32,7 +34,8 @@ pub State is saved_state.Stored {
   keeps_members = true
 
   fn rules(before: State, after: State, edit tx: Tx) {
-    State { staff, locales, markets } = after  // A new table won't compile until it's listed here.
+    // A new table won't compile until it's listed here.
+    State { staff, locales, markets, types } = after
     rights = before.rights_of(tx.user_id)
 
     granted_by_producer = staff.all_changes(before.staff, (id, old_rights, _) => {
@@ -46,6 +49,7 @@ pub State is saved_state.Stored {
 
     defined_by_producer = locales.all_changes(before.locales, (_, _, _) => rights.is_producer)
       and markets.all_changes(before.markets, (_, _, _) => rights.is_producer)
+      and types.all_changes(before.types, (_, _, _) => rights.is_producer)
     tx.guard_rule("only a producer changes the definitions", defined_by_producer)
   }
 }

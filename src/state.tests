@@ -30,6 +30,11 @@ test "only a producer changes what people may do" {
 
 test "only a producer changes the definitions" {
   expect allowed_to(state => state.locales.put("fr", Locale { fallbacks: ["en"] })) == ["pat"]
+  expect allowed_to(state => state.types.put("npc", ContentType {
+    source_locale: "en",
+    fields: [],
+  })) == ["pat"]
+
   expect allowed_to(state => state.locales.remove("en")) == ["pat"]
   expect allowed_to(state => state.markets.put("us", Market { locale: "en", country: "US" }))
     == ["pat"]

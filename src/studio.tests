@@ -39,3 +39,33 @@ pub fn add_locales_and_markets(pat: TestClient) {
     expect pat.put(path, body).status() == 201
   }
 }
+
+pub const item_type = `
+  {"source_locale":"en","fields":[
+    {"name":"name","kind":"text","varies_by":"language","group":"card"},
+    {"name":"blurb","kind":"text","varies_by":"language","group":"card","is_required":false},
+    {"name":"power","kind":"integer"}
+  ]}
+  `
+
+pub const quest_type = `
+  {"source_locale":"en","fields":[
+    {"name":"title","kind":"text","varies_by":"language","may_serve_stale":true},
+    {"name":"needs","kind":"references"},
+    {"name":"bonus","kind":"references","is_required":false}
+  ]}
+  `
+
+pub const offer_type = `
+  {"source_locale":"en","fields":[
+    {"name":"terms","kind":"text","varies_by":"language","may_fall_back":false},
+    {"name":"price","kind":"integer","varies_by":"country","may_fall_back":false},
+    {"name":"is_featured","kind":"boolean","varies_by":"country","is_required":false}
+  ]}
+  `
+
+pub fn add_types(pat: TestClient) {
+  for (name, body) in [("item", item_type), ("quest", quest_type), ("offer", offer_type)] {
+    expect pat.put("/types/{name}", body).status() == 201
+  }
+}

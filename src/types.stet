@@ -1,0 +1,57 @@
+// The routes for content types.
+import error
+import json { Json }
+import server/http { Request, Response, SignedIn }
+import server/verbs { Verbs }
+import ./access
+import ./locales
+import ./names { Name }
+import ./schema { ContentType, Field }
+import ./state { database }
+
+const max_types = 1_000
+
+pub fn add_routes(edit router: http.Router<Text>) {
+  router.read("GET /types", list)
+  router.read("GET /types/:type_name", show)
+  router.write("PUT /types/:type_name", put)
+  router.write("DELETE /types/:type_name", delete)
+}
+
+data TypeList is Json { types: List<Name> }
+
+fn list(_: SignedIn<Text>) -> TypeList { TypeList { types: database.state().types.all().keys() } }
+
+fn show(_: SignedIn<Text>, type_name: Name) -> ContentType {
+  error.found(database.state().types.get(type_name))
+}
+
+fn put(caller: SignedIn<Text>, request: Request, type_name: Str, new: ContentType) -> Response {
+  database.write(request, caller, (state, tx) => {
+    access.require_producer(state, tx.user_id)
+    name = names.read_name(type_name)
+    locales.require_known(state, new.source_locale, "source_locale")
+    for at, field in new.fields {
+      if new.flaw_in(field) is some(flaw) {
+        fail error.with_field(error.bad_request("{flaw}", code: "bad_field"), "fields[{at}]")
+      }
+    }
+
+    is_new = not state.types.has(name)
+    if is_new and state.types.size() >= max_types {
+      fail error.conflict("there can be at most {max_types} types", code: "over_quota")
+    }
+
+    state.types.put(name, new)
+    http.json_of(if is_new { 201 } else { 200 }, new)
+  })
+}
+
+fn delete(caller: SignedIn<Text>, request: Request, type_name: Name) -> Response {
+  database.write(request, caller, (state, tx) => {
+    access.require_producer(state, tx.user_id)
+    _ = error.found(state.types.get(type_name))
+    state.types.remove(type_name)
+    http.empty(204)
+  })
+}
