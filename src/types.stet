@@ -14,6 +14,8 @@ const max_types = 1_000
 pub fn add_routes(edit router: http.Router<Text>) {
   router.read("GET /types", list)
   router.read("GET /types/:type_name", show)
+
+  // allow(mass-assignment): a producer sets every part of a content type.
   router.write("PUT /types/:type_name", put)
   router.write("DELETE /types/:type_name", delete)
 }
