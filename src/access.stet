@@ -8,3 +8,11 @@ pub fn require_producer(state: State, member_id: Str) {
     fail error.forbidden("only a producer may do that", code: "not_a_producer")
   }
 }
+
+// Producers and writers both add records, and set the values that aren't translated.
+pub fn require_editor(state: State, member_id: Str) {
+  rights = state.rights_of(member_id)
+  if not (rights.is_producer or rights.is_writer) {
+    fail error.forbidden("only a producer or a writer may do that", code: "not_an_editor")
+  }
+}

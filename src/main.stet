@@ -11,6 +11,7 @@ import server/members
 import server/saved_state
 import ./accounts
 import ./locales
+import ./records
 import ./staff
 import ./state { database }
 import ./types
@@ -20,6 +21,7 @@ fn add_routes(edit router: http.Router<Text>) {
   staff.add_routes(edit router)
   locales.add_routes(edit router)
   types.add_routes(edit router)
+  records.add_routes(edit router)
   router.health("/healthz", () => true)
 }
 

@@ -1,6 +1,7 @@
 // The stored data, and the rules that every change to it has to pass.
 import server/saved_state { Tx }
 import server/store
+import ./content { Content, RecordKey }
 import ./names { Country, Name, Tag }
 import ./schema { ContentType }
 
@@ -13,11 +14,23 @@ pub data Locale { fallbacks: List<Tag> }
 
 pub data Market { locale: Tag, country: Country }
 
+// A record's row only says that it exists. Each of its fields has a row in `contents`, so that an
+// edit doesn't rewrite the other fields in every language.
+pub data Record {}
+
 pub type State {
   pub staff: store.Table<Text, Rights> = store.Table(),  // by member id
   pub locales: store.Table<Tag, Locale> = store.Table(),
   pub markets: store.Table<Name, Market> = store.Table(),
   pub types: store.Table<Name, ContentType> = store.Table(),
+  pub records: store.Table<RecordKey, Record> = store.Table(),
+
+  // By type, field and record id. A field that holds nothing has no row.
+  pub contents: store.Table<(Name, Name, Name), Frozen<Content>> = store.Table(),
+
+  // Revisions are counted across all records, so one that's deleted and made again can't reuse the
+  // revision that a translator read before.
+  pub last_revision: Int = 0,
 }
 
 pub State is store.Tables
@@ -30,12 +43,21 @@ pub const operator_role = 1
 
 pub fn State.rights_of(self, member_id: Str) -> Rights { @staff.get(member_id) else Rights {} }
 
+// Returns none if there's no such record.
+pub fn State.type_of(self, key: RecordKey) -> ContentType? {
+  if @records.has(key) { @types.get(key.0) } else { none }
+}
+
+pub fn State.content_of(self, key: RecordKey, field: Name) -> Frozen<Content>? {
+  @contents.get((key.0, field, key.1))
+}
+
 pub State is saved_state.Stored {
   keeps_members = true
 
   fn rules(before: State, after: State, edit tx: Tx) {
     // A new table won't compile until it's listed here.
-    State { staff, locales, markets, types } = after
+    State { staff, locales, markets, types, records: _, contents: _, last_revision: _ } = after
     rights = before.rights_of(tx.user_id)
 
     granted_by_producer = staff.all_changes(before.staff, (id, old_rights, _) => {

@@ -69,3 +69,34 @@ pub fn add_types(pat: TestClient) {
     expect pat.put("/types/{name}", body).status() == 201
   }
 }
+
+// Pat is a producer, Wes a writer, and Tia translates into fr and fr-CA.
+pub data Studio { pat: TestClient, wes: TestClient, tia: TestClient }
+
+pub fn set_up_studio() -> Studio {
+  pat = log_in("pat")
+  add_locales_and_markets(pat)
+  add_types(pat)
+  Studio {
+    pat,
+    wes: hire(pat, "wes", `{"is_writer":true}`),
+    tia: hire(pat, "tia", `{"translates":["fr","fr-CA"]}`),
+  }
+}
+
+pub fn with_studio(scene: fn(Studio)) { with_server(() => scene(set_up_studio())) }
+
+// `key` is a type and an id, as in "item/sword".
+pub fn add_record(editor: TestClient, key: Str, fields: Str) -> Reply {
+  (type_name, id) = key.cut('/')
+  editor.post("/records/{type_name}", "\{\"id\":\"{id else ""}\",\"fields\":{fields}}")
+}
+
+pub fn set_fields(editor: TestClient, key: Str, fields: Str) -> Reply {
+  editor.patch("/records/{key}", "\{\"fields\":{fields}}")
+}
+
+pub fn add_sword(wes: TestClient) {
+  expect add_record(wes, "item/sword", `{"name":"Sword","blurb":"Sharp.","power":7}`).status()
+    == 201
+}

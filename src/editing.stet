@@ -1,0 +1,103 @@
+// Edits to the fields of a record. Each one checks the editor's rights, and is made inside a
+// change, so a request's fields are all saved or none are.
+import error
+import json { Tree }
+import ./access
+import ./content { Content, RecordKey, Regional }
+import ./names { Name, Tag }
+import ./passage { Passage }
+import ./schema { ContentType, Field }
+import ./state { State }
+import ./values
+
+const max_record_bytes = 10_000_000
+
+// Sets source text, values that don't vary, and the defaults of regional fields.
+pub fn set_fields(edit state: State, editor: Str, key: RecordKey, sent: Map<Text, Tree>) {
+  access.require_editor(state, editor)
+  may_write = state.rights_of(editor).is_writer
+  edit_fields(edit state, key, sent, (field, stored, tree, source_locale, revision) => {
+    value = values.read_value(field.kind, tree)
+    match field.varies_by {
+      :nothing => value.map(it => Content.fixed(it))
+      :country => :regional(Regional { ..regional_in(stored), default: value })
+      :language => {
+        if not may_write {
+          fail error.forbidden("only a writer may edit source text", code: "not_a_writer")
+        }
+
+        var passage = passage_in(stored, source_locale)
+        if value is some(:text(text)) {
+          passage.write_source(text, revision)
+        } else {
+          passage.remove(source_locale)
+        }
+
+        :translatable(passage)
+      }
+    }
+  })
+}
+
+// Replaces each field that's named in `sent` with what `edited` returns. That's given the field,
+// what it holds now, what was sent for it, the source locale and this edit's revision.
+fn edit_fields<T>(
+  edit state: State,
+  key: RecordKey,
+  sent: Map<Text, T>,
+  edited: fn(Field, Content?, T, Tag, Int) -> Content? fails error.Error,
+) {
+  content_type = state.type_of(key) else fail error.not_found()
+  state.last_revision += 1
+  for name, input in sent {
+    field = content_type.field(name) else fail error.with_field(
+      error.bad_request("there's no such field", code: "unknown_field"),
+      name,
+    )
+
+    place = (key.0, field.name, key.1)
+    stored = state.contents.get(place).map(it => it.value)
+    updated = edited(
+      field, stored, input, content_type.source_locale, state.last_revision,
+    ) catch e {
+      fail error.with_field(e, name)
+    }
+
+    if updated is some(content) and not content.is_empty() {
+      state.contents.put(place, Frozen.of(content))
+    } else {
+      state.contents.remove(place)
+    }
+  }
+
+  if weight_of(state, key, content_type) > max_record_bytes {
+    fail error.conflict("a record can hold at most {max_record_bytes} bytes", code: "over_quota")
+  }
+}
+
+fn weight_of(state: State, key: RecordKey, content_type: ContentType) -> Int {
+  content_type.fields.sum(field => state.content_of(key, field.name)?.weight() else 0)
+}
+
+fn regional_in(stored: Content?) -> Regional {
+  match stored {
+    none => Regional {}
+    some(:regional(regional)) => regional
+    else => panic("a field's content has to fit its definition")
+  }
+}
+
+fn passage_in(stored: Content?, source_locale: Tag) -> Passage {
+  match stored {
+    none => Passage(source_locale)
+    some(:translatable(passage)) => passage
+    else => panic("a field's content has to fit its definition")
+  }
+}
+
+// Other records may still refer to it. They're then treated as referring to a withheld one.
+pub fn remove_record(edit state: State, key: RecordKey) {
+  content_type = state.type_of(key) else fail error.not_found()
+  for field in content_type.fields { state.contents.remove((key.0, field.name, key.1)) }
+  state.records.remove(key)
+}

@@ -1,0 +1,133 @@
+// The routes by which staff read and edit records.
+import error
+import json { Json, Tree }
+import server/http { Created, Request, Response, SignedIn }
+import server/verbs { Verbs }
+import ./access
+import ./content { Content }
+import ./editing
+import ./names { Name, Tag }
+import ./passage { Passage }
+import ./state { database, Record }
+import ./values
+
+const max_records = 100_000
+
+pub fn add_routes(edit router: http.Router<Text>) {
+  router.read("GET /records/:type_name", list)
+  router.write("POST /records/:type_name", create)
+  router.read("GET /records/:type_name/:id", show)
+  router.write("PATCH /records/:type_name/:id", update)
+  router.write("DELETE /records/:type_name/:id", delete)
+}
+
+pub type PageSize = Int where 1 <= it <= 1_000
+pub data Paging is http.Query { after: Text = "", limit: PageSize = 100 }
+
+data IdPage is Json { ids: List<Text>, next: Text? }
+
+fn list(_: SignedIn<Text>, request: Request, type_name: Name, paging: Paging) -> IdPage {
+  database.read(request, state => {
+    _ = error.found(state.types.get(type_name))
+    page = state.records.all()
+      .under(type_name).page<Text>(paging.after, paging.limit, ((_, id), _) => id)
+    IdPage { ids: page.items, next: page.next }
+  })
+}
+
+data NewRecord is Json { id: Name, fields: Map<Text, Tree> = Map() }
+data RecordId is Json { id: Text }
+
+fn create(caller: SignedIn<Text>, request: Request, type_name: Name, new: NewRecord) -> Response {
+  database.write(request, caller, (state, tx) => {
+    access.require_editor(state, tx.user_id)
+    _ = error.found(state.types.get(type_name))
+    key = (type_name, new.id)
+    if state.records.has(key) { fail error.conflict("that id is in use", code: "taken") }
+    if state.records.size() >= max_records {
+      fail error.conflict("there can be at most {max_records} records", code: "over_quota")
+    }
+
+    state.records.insert(key, Record {})
+    editing.set_fields(edit state, tx.user_id, key, new.fields)
+    Created(RecordId { id: new.id }).respond()
+  })
+}
+
+data FieldValues is Json { fields: Map<Text, Tree> }
+
+fn update(
+  caller: SignedIn<Text>,
+  request: Request,
+  type_name: Name,
+  id: Name,
+  sent: FieldValues,
+) -> Response {
+  database.write(request, caller, (state, tx) => {
+    editing.set_fields(edit state, tx.user_id, (type_name, id), sent.fields)
+    http.empty(204)
+  })
+}
+
+fn delete(caller: SignedIn<Text>, request: Request, type_name: Name, id: Name) -> Response {
+  database.write(request, caller, (state, tx) => {
+    access.require_producer(state, tx.user_id)
+    editing.remove_record(edit state, (type_name, id))
+    http.empty(204)
+  })
+}
+
+pub data WordingView is Json { text: Text, revision: Int, from: Text?, is_stale: Bool }
+
+data FieldView is Json {
+  value: Tree? = none,
+  default: Tree? = none,
+  countries: Map<Text, Tree>? = none,
+  locales: Map<Text, WordingView>? = none,
+}
+
+data RecordView is Json { id: Text, source_locale: Text, fields: Map<Text, FieldView> }
+
+fn show(_: SignedIn<Text>, request: Request, type_name: Name, id: Name) -> RecordView {
+  database.read(request, state => {
+    content_type = error.found(state.type_of((type_name, id)))
+    var fields = Map<Text, FieldView>()
+    for field in content_type.fields {
+      if state.content_of((type_name, id), field.name) is some(stored) {
+        fields[field.name] = field_view(stored)
+      }
+    }
+
+    RecordView { id, source_locale: content_type.source_locale, fields }
+  })
+}
+
+fn field_view(stored: Content) -> FieldView {
+  match stored {
+    :fixed(value) => FieldView { value: values.to_json(value) }
+    :regional(regional) => FieldView {
+      default: regional.default.map(value => values.to_json(value)),
+      countries: Map.of_pairs(
+        regional.by_country.map((country, value) => (Text(country), values.to_json(value)))
+      ),
+    }
+    :translatable(passage) => {
+      var locales = Map<Text, WordingView>()
+      for tag, _ in passage.wordings {
+        if wording_view(passage, tag) is some(view) { locales[tag] = view }
+      }
+
+      FieldView { locales }
+    }
+  }
+}
+
+pub fn wording_view(passage: Passage, locale: Tag) -> WordingView? {
+  wording = try passage.wordings.get(locale)
+  WordingView {
+    text: wording.text,
+    revision: wording.revision,
+    from: wording.lineage.last()?.locale,
+    is_stale: passage.is_stale(locale),
+  }
+}
