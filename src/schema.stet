@@ -25,6 +25,14 @@ pub fn ContentType.field(self, name: Str) -> Field? {
   @fields.first_where(field => field.name == name)
 }
 
+// Whether what this type's `field` holds would mean the same under `other`.
+pub fn ContentType.stores_like(self, other: ContentType, field: Field) -> Bool {
+  other.field(field.name) is some(kept)
+    and kept.kind == field.kind
+    and kept.varies_by == field.varies_by
+    and (field.varies_by is not :language or other.source_locale == @source_locale)
+}
+
 // Returns what's wrong with one of this type's fields. An option that would have no effect is
 // refused, since whoever set it expects it to protect something.
 pub fn ContentType.flaw_in(self, field: Field) -> Literal? {

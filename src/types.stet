@@ -7,7 +7,7 @@ import ./access
 import ./locales
 import ./names { Name }
 import ./schema { ContentType, Field }
-import ./state { database }
+import ./state { database, State }
 
 const max_types = 1_000
 
@@ -18,6 +18,7 @@ pub fn add_routes(edit router: http.Router<Text>) {
   // allow(mass-assignment): a producer sets every part of a content type.
   router.write("PUT /types/:type_name", put)
   router.write("DELETE /types/:type_name", delete)
+  router.write("DELETE /types/:type_name/fields/:field", delete_field)
 }
 
 data TypeList is Json { types: List<Name> }
@@ -39,6 +40,8 @@ fn put(caller: SignedIn<Text>, request: Request, type_name: Str, new: ContentTyp
       }
     }
 
+    if state.types.get(name) is some(current) { check_keeps_content(state, name, current, new) }
+
     is_new = not state.types.has(name)
     if is_new and state.types.size() >= max_types {
       fail error.conflict("there can be at most {max_types} types", code: "over_quota")
@@ -49,10 +52,51 @@ fn put(caller: SignedIn<Text>, request: Request, type_name: Str, new: ContentTyp
   })
 }
 
+// A new definition mustn't drop what people have written, or change what it means.
+fn check_keeps_content(state: State, name: Name, current: ContentType, new: ContentType) {
+  for field in current.fields {
+    if state.contents.count_under((name, field.name)) == 0 { continue }
+
+    if not current.stores_like(new, field) {
+      refusal = error.conflict(
+        "has content, so it has to stay, with the same kind, varies_by and source locale",
+        code: "has_content",
+      )
+
+      fail error.with_field(refusal, field.name)
+    }
+  }
+}
+
+// Deletes a field, along with what it holds in every record.
+fn delete_field(
+  caller: SignedIn<Text>,
+  request: Request,
+  type_name: Name,
+  field: Name,
+) -> Response {
+  database.write(request, caller, (state, tx) => {
+    access.require_producer(state, tx.user_id)
+    current = error.found(state.types.get(type_name))
+    _ = error.found(current.field(field))
+    state.types.put(type_name, ContentType {
+      ..current,
+      fields: current.fields.filter(it => it.name != field),
+    })
+
+    _ = state.contents.remove_range(:under((type_name, field)))
+    http.empty(204)
+  })
+}
+
 fn delete(caller: SignedIn<Text>, request: Request, type_name: Name) -> Response {
   database.write(request, caller, (state, tx) => {
     access.require_producer(state, tx.user_id)
     _ = error.found(state.types.get(type_name))
+    if state.records.count_under(type_name) > 0 {
+      fail error.conflict("that type still has records", code: "in_use")
+    }
+
     state.types.remove(type_name)
     http.empty(204)
   })

@@ -1,5 +1,8 @@
 import server/scenarios
-import ./studio { add_locales_and_markets, add_types, item_type, log_in, refusal, with_server }
+import ./studio {
+  Studio, add_sword, set_fields, with_studio, add_locales_and_markets, add_types, item_type, log_in,
+  refusal, with_server,
+}
 
 fn type_with(fields: Str) -> Text { `{"source_locale":"en","fields":[` + fields + "]}" }
 
@@ -40,5 +43,36 @@ test "a field with options that make no sense is refused" with scenarios {
     // A misspelled option mustn't quietly leave a field open to fallback.
     misspelled = `{"name":"a","kind":"text","varies_by":"language","may_fallback":false}`
     expect pat.put("/types/item", type_with(misspelled)).status() == 400
+  })
+}
+
+test "a new definition can't drop content or change its meaning" with scenarios {
+  with_studio((Studio { pat, wes, .. }) => {
+    add_sword(wes)
+    for changed in [
+      item_type.replace(`"power"`, `"might"`),
+      item_type.replace(`"integer"`, `"boolean"`),
+      item_type.replace(`"integer"`, `"integer","varies_by":"country"`),
+      item_type.replace(`"en"`, `"de"`),
+    ] {
+      expect refusal(pat.put("/types/item", changed)) == "409 has_content"
+    }
+
+    expect refusal(pat.delete("/types/item")) == "409 in_use"
+    expect pat.put("/types/item", item_type.replace(`"card"`, `"tooltip"`)).status() == 200
+    expect set_fields(wes, "item/sword", `{"blurb":null}`).status() == 204
+    expect pat.put("/types/item", item_type.replace(`"blurb"`, `"lore"`)).status() == 200
+  })
+}
+
+test "deleting a field deletes its content, and no other field's" with scenarios {
+  with_studio((Studio { pat, wes, .. }) => {
+    add_sword(wes)
+    expect pat.delete("/types/item/fields/name").status() == 204
+    expect pat.delete("/types/item/fields/name").status() == 404
+    expect pat.put("/types/item", item_type).status() == 200
+
+    sword = wes.get("/records/item/sword")
+    expect not sword.contains("Sword") and sword.contains("Sharp.")
   })
 }
