@@ -4,7 +4,7 @@ import error
 import json { Tree }
 import ./access
 import ./content { Content, RecordKey, Regional }
-import ./names { Name, Tag }
+import ./names { Country, Tag }
 import ./passage { Passage }
 import ./schema { ContentType, Field }
 import ./state { State }
@@ -36,6 +36,29 @@ pub fn set_fields(edit state: State, editor: Str, key: RecordKey, sent: Map<Text
         :translatable(passage)
       }
     }
+  })
+}
+
+pub fn set_country_values(
+  edit state: State,
+  editor: Str,
+  key: RecordKey,
+  country: Country,
+  sent: Map<Text, Tree>,
+) {
+  access.require_editor(state, editor)
+  edit_fields(edit state, key, sent, (field, stored, tree, _, _) => {
+    if field.varies_by is not :country {
+      fail error.bad_request("doesn't vary by country", code: "not_regional")
+    }
+
+    var regional = regional_in(stored)
+    match values.read_value(field.kind, tree) {
+      some(value) => regional.by_country[country] = value
+      none => _ = regional.by_country.swap_remove(country)
+    }
+
+    :regional(regional)
   })
 }
 

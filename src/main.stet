@@ -36,7 +36,7 @@ fn main() {
 
   http_config = http.Config {
     // The log shows these for each write, so none may be a secret.
-    logged_params: ["id", "locale", "market", "type_name", "field"],
+    logged_params: ["id", "locale", "market", "type_name", "field", "country"],
   }
 
   // Check the settings first, since opening the data may upgrade it, and that can't be undone.

@@ -6,7 +6,7 @@ import server/verbs { Verbs }
 import ./access
 import ./content { Content }
 import ./editing
-import ./names { Name, Tag }
+import ./names { Country, Name, Tag }
 import ./passage { Passage }
 import ./state { database, Record }
 import ./values
@@ -18,6 +18,7 @@ pub fn add_routes(edit router: http.Router<Text>) {
   router.write("POST /records/:type_name", create)
   router.read("GET /records/:type_name/:id", show)
   router.write("PATCH /records/:type_name/:id", update)
+  router.write("PATCH /records/:type_name/:id/countries/:country", update_country)
   router.write("DELETE /records/:type_name/:id", delete)
 }
 
@@ -65,6 +66,20 @@ fn update(
 ) -> Response {
   database.write(request, caller, (state, tx) => {
     editing.set_fields(edit state, tx.user_id, (type_name, id), sent.fields)
+    http.empty(204)
+  })
+}
+
+fn update_country(
+  caller: SignedIn<Text>,
+  request: Request,
+  type_name: Name,
+  id: Name,
+  country: Country,
+  sent: FieldValues,
+) -> Response {
+  database.write(request, caller, (state, tx) => {
+    editing.set_country_values(edit state, tx.user_id, (type_name, id), country, sent.fields)
     http.empty(204)
   })
 }

@@ -1,5 +1,5 @@
 import server/scenarios { anonymous }
-import ./studio { Studio, add_sword, add_record, refusal, set_fields, with_studio }
+import ./studio { Studio, add_sword, add_record, refusal, set_fields, set_in_country, with_studio }
 
 test "a record is created, edited, listed and deleted" with scenarios {
   with_studio((Studio { pat, wes, tia }) => {
@@ -41,5 +41,23 @@ test "an edit that's refused saves none of its fields" with scenarios {
 
     expect refusal(add_record(wes, "item/axe", `{"name":""}`)) == "400 bad_value"
     expect wes.get("/records/item/axe").status() == 404
+  })
+}
+
+test "a regional field has a default, and a value for each country" with scenarios {
+  with_studio((Studio { pat, wes, tia }) => {
+    expect add_record(wes, "offer/gems", `{"is_featured":false}`).status() == 201
+    expect set_in_country(pat, "offer/gems", "FR", `{"price":499,"is_featured":true}`).status()
+      == 204
+    expect set_in_country(wes, "offer/gems", "CA", `{"price":699}`).status() == 204
+    expect set_in_country(pat, "offer/gems", "FR", `{"price":null}`).status() == 204
+    expect set_fields(pat, "offer/gems", `{"price":399}`).status() == 204
+    expect pat.get("/records/offer/gems").json_at("fields")
+      == `{"price":{"default":399,"countries":{"CA":699}},`
+        + `"is_featured":{"default":false,"countries":{"FR":true}}}`
+
+    expect refusal(set_in_country(wes, "offer/gems", "FR", `{"terms":"Non"}`)) == "400 not_regional"
+    expect refusal(set_in_country(tia, "offer/gems", "FR", `{"price":1}`)) == "403 not_an_editor"
+    expect set_in_country(pat, "offer/gems", "fr", `{"price":1}`).status() == 404
   })
 }

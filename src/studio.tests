@@ -96,6 +96,10 @@ pub fn set_fields(editor: TestClient, key: Str, fields: Str) -> Reply {
   editor.patch("/records/{key}", "\{\"fields\":{fields}}")
 }
 
+pub fn set_in_country(editor: TestClient, key: Str, country: Str, fields: Str) -> Reply {
+  set_fields(editor, "{key}/countries/{country}", fields)
+}
+
 pub fn add_sword(wes: TestClient) {
   expect add_record(wes, "item/sword", `{"name":"Sword","blurb":"Sharp.","power":7}`).status()
     == 201
