@@ -1,11 +1,11 @@
 // Edits to the fields of a record. Each one checks the editor's rights, and is made inside a
 // change, so a request's fields are all saved or none are.
 import error
-import json { Tree }
+import json { Json, Tree }
 import ./access
 import ./content { Content, RecordKey, Regional }
 import ./names { Country, Tag }
-import ./passage { Passage }
+import ./passage { Ancestor, Passage, Refusal }
 import ./schema { ContentType, Field }
 import ./state { State }
 import ./values
@@ -60,6 +60,53 @@ pub fn set_country_values(
 
     :regional(regional)
   })
+}
+
+// `from` is the locale that the translator worked from, if that isn't the source. They have to say
+// which revision they read, or a translation of text that changed meanwhile would count as fresh.
+pub data Translation is Json { text: Text, from: Tag? = none, from_revision: Int }
+
+// A none removes the field's translation.
+pub fn set_translations(
+  edit state: State,
+  translator: Str,
+  key: RecordKey,
+  locale: Tag,
+  sent: Map<Text, Translation?>,
+) {
+  access.require_translator(state, translator, locale)
+  edit_fields(edit state, key, sent, (field, stored, translation, source_locale, revision) => {
+    if field.varies_by is not :language {
+      fail error.bad_request("doesn't vary by language", code: "not_translatable")
+    }
+
+    if locale == source_locale { fail explain(:source_locale) }
+
+    var passage = passage_in(stored, source_locale)
+    if translation is some(Translation { text, from, from_revision }) {
+      original = Ancestor { locale: from else source_locale, revision: from_revision }
+      checked_text = values.read_text(text)
+      passage.translate(locale, checked_text, original, revision) catch e { fail explain(e) }
+    } else {
+      passage.remove(locale)
+    }
+
+    :translatable(passage)
+  })
+}
+
+fn explain(refusal: Refusal) -> error.Error {
+  match refusal {
+    :source_locale =>
+      error.forbidden("that's the source text, which isn't a translation", code: "source_locale")
+    :no_original => error.conflict("there's no text to translate from", code: "no_original")
+    :original_changed =>
+      error.conflict("the text that you translated has changed", code: "original_changed")
+    :original_stale =>
+      error.conflict("the text that you translated is stale", code: "original_stale")
+    :circular =>
+      error.conflict("the text that you translated descends from this one", code: "circular")
+  }
 }
 
 // Replaces each field that's named in `sent` with what `edited` returns. That's given the field,

@@ -84,6 +84,12 @@ fn use_of(state: State, tag: Tag) -> Literal? {
   if state.markets.all().any(row => row.value().locale == tag) { return "a market" }
   if state.staff.all().any(row => row.value().translates.has(tag)) { return "a translator" }
   if state.types.all().any(row => row.value().source_locale == tag) { return "a content type" }
+  for row in state.contents.all() {
+    if row.value() is :translatable(passage) and passage.wordings.has(tag) {
+      return "a translation"
+    }
+  }
+
   none
 }
 

@@ -19,6 +19,7 @@ pub fn add_routes(edit router: http.Router<Text>) {
   router.read("GET /records/:type_name/:id", show)
   router.write("PATCH /records/:type_name/:id", update)
   router.write("PATCH /records/:type_name/:id/countries/:country", update_country)
+  router.write("PATCH /records/:type_name/:id/translations/:locale", translate)
   router.write("DELETE /records/:type_name/:id", delete)
 }
 
@@ -80,6 +81,22 @@ fn update_country(
 ) -> Response {
   database.write(request, caller, (state, tx) => {
     editing.set_country_values(edit state, tx.user_id, (type_name, id), country, sent.fields)
+    http.empty(204)
+  })
+}
+
+data Translations is Json { fields: Map<Text, editing.Translation?> }
+
+fn translate(
+  caller: SignedIn<Text>,
+  request: Request,
+  type_name: Name,
+  id: Name,
+  locale: Tag,
+  sent: Translations,
+) -> Response {
+  database.write(request, caller, (state, tx) => {
+    editing.set_translations(edit state, tx.user_id, (type_name, id), locale, sent.fields)
     http.empty(204)
   })
 }

@@ -1,4 +1,5 @@
 // Helpers for the tests that run the real server on a simulated network, disk and clock.
+import json
 import server/scenarios { Reply, TestClient, anonymous, as_user }
 import ./main
 
@@ -98,6 +99,28 @@ pub fn set_fields(editor: TestClient, key: Str, fields: Str) -> Reply {
 
 pub fn set_in_country(editor: TestClient, key: Str, country: Str, fields: Str) -> Reply {
   set_fields(editor, "{key}/countries/{country}", fields)
+}
+
+pub fn revision_of(reader: TestClient, key: Str, field: Str, locale: Str) -> Int {
+  reader.get("/records/{key}").int_at("fields.{field}.locales.{locale}.revision")
+}
+
+pub fn translation(field: Str, text: Str, from: Str, revision: Int) -> Text {
+  sent = json.object().put("text", text).put("from", from).put("from_revision", revision)
+  json.object().object(field, sent).finish()
+}
+
+// Translates one field from the text that `from` has now.
+pub fn translate_field(
+  translator: TestClient,
+  key: Str,
+  field: Str,
+  locale: Str,
+  text: Str,
+  from: Str = "en",
+) -> Reply {
+  sent = translation(field, text, from, revision_of(translator, key, field, from))
+  set_fields(translator, "{key}/translations/{locale}", sent)
 }
 
 pub fn add_sword(wes: TestClient) {

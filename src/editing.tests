@@ -1,0 +1,100 @@
+import tasks
+import server/scenarios { TestClient }
+import ./studio {
+  Studio, add_sword, hire, id_of, refusal, revision_of, translate_field, translation, with_studio,
+}
+
+const french = "item/sword/translations/fr"
+
+fn is_stale(reader: TestClient, locale: Str) -> Bool {
+  reader.get("/records/item/sword").json_at("fields.name.locales.{locale}.is_stale") == "true"
+}
+
+test "editing the source makes a translation of a translation stale" with scenarios {
+  with_studio((Studio { wes, tia, .. }) => {
+    add_sword(wes)
+    expect studio.set_fields(tia, french, `{"name":{"text":"Épée","from_revision":1}}`).status()
+      == 204
+    expect translate_field(tia, "item/sword", "name", "fr-CA", "Lame", from: "fr").status() == 204
+    expect tia.get("/records/item/sword").json_at("fields.name.locales.fr-CA")
+      == `{"text":"Lame","revision":3,"from":"fr","is_stale":false}`
+    expect refusal(translate_field(tia, "item/sword", "name", "fr", "Fer", from: "fr-CA"))
+      == "409 circular"
+
+    expect studio.set_fields(wes, "item/sword", `{"name":"Sword","blurb":"Blunt."}`).status() == 204
+    expect not is_stale(tia, "fr") and not is_stale(tia, "fr-CA")
+    expect studio.set_fields(wes, "item/sword", `{"name":"Saber"}`).status() == 204
+    expect is_stale(tia, "fr") and is_stale(tia, "fr-CA")
+
+    expect refusal(translate_field(tia, "item/sword", "name", "fr-CA", "Sabre", from: "fr"))
+      == "409 original_stale"
+    expect translate_field(tia, "item/sword", "name", "fr", "Sabre").status() == 204
+    expect not is_stale(tia, "fr") and is_stale(tia, "fr-CA")
+  })
+}
+
+test "translators work only in their own locales, and never on the source" with scenarios {
+  with_studio((Studio { pat, wes, tia }) => {
+    add_sword(wes)
+    for (person, locale) in [(tia, "de"), (tia, "en"), (wes, "fr"), (pat, "fr")] {
+      expect refusal(translate_field(person, "item/sword", "name", locale, "x"))
+        == "403 not_your_locale"
+    }
+
+    eve = hire(pat, "eve", `{"translates":["en"]}`)
+    expect refusal(translate_field(eve, "item/sword", "name", "en", "x")) == "403 source_locale"
+    expect refusal(studio.set_fields(eve, "item/sword/translations/en", `{"name":null}`))
+      == "403 source_locale"
+    expect refusal(studio.set_fields(tia, french, translation("power", "7", "en", 1)))
+      == "400 not_translatable"
+
+    expect pat.put("/staff/{id_of(tia)}", `{"translates":["fr-CA"]}`).status() == 200
+    expect refusal(translate_field(tia, "item/sword", "name", "fr", "x")) == "403 not_your_locale"
+  })
+}
+
+test "a translation that races with an edit of its source never counts as fresh" with scenarios {
+  with_studio((Studio { wes, tia, .. }) => {
+    add_sword(wes)
+    sent = translation("name", "Épée", "en", revision_of(tia, "item/sword", "name", "en"))
+    replies = simulate(only: [], () => tasks.map_index(2, i => {
+      if i == 0 {
+        studio.set_fields(tia, french, sent)
+      } else {
+        studio.set_fields(wes, "item/sword", `{"name":"Axe"}`)
+      }
+    }))
+
+    expect replies[1].status() == 204
+    expect if replies[0].status() == 204 {
+      is_stale(tia, "fr")
+    } else {
+      refusal(replies[0]) == "409 original_changed"
+    }
+  })
+}
+
+test "a record that's made again doesn't accept a translation of the old one" with scenarios {
+  with_studio((Studio { pat, wes, tia }) => {
+    add_sword(wes)
+    sent = translation("name", "Épée", "en", revision_of(tia, "item/sword", "name", "en"))
+    expect pat.delete("/records/item/sword").status() == 204
+    expect studio.add_record(wes, "item/sword", `{"name":"Spoon"}`).status() == 201
+    expect refusal(studio.set_fields(tia, french, sent)) == "409 original_changed"
+  })
+}
+
+test "a locale can't be deleted until its translations are" with scenarios {
+  with_studio((Studio { pat, wes, tia }) => {
+    add_sword(wes)
+    expect translate_field(tia, "item/sword", "name", "fr-CA", "Lame").status() == 204
+    expect pat.delete("/markets/quebec").status() == 204
+    expect pat.delete("/staff/{id_of(tia)}").status() == 204
+    expect refusal(pat.delete("/locales/fr-CA")) == "409 in_use"
+
+    cam = hire(pat, "cam", `{"translates":["fr-CA"]}`)
+    expect studio.set_fields(cam, "item/sword/translations/fr-CA", `{"name":null}`).status() == 204
+    expect pat.delete("/staff/{id_of(cam)}").status() == 204
+    expect pat.delete("/locales/fr-CA").status() == 204
+  })
+}
