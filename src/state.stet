@@ -57,7 +57,7 @@ pub State is saved_state.Stored {
 
   fn rules(before: State, after: State, edit tx: Tx) {
     // A new table won't compile until it's listed here.
-    State { staff, locales, markets, types, records: _, contents: _, last_revision: _ } = after
+    State { staff, locales, markets, types, records, contents, last_revision: _ } = after
     rights = before.rights_of(tx.user_id)
 
     granted_by_producer = staff.all_changes(before.staff, (id, old_rights, _) => {
@@ -73,5 +73,35 @@ pub State is saved_state.Stored {
       and markets.all_changes(before.markets, (_, _, _) => rights.is_producer)
       and types.all_changes(before.types, (_, _, _) => rights.is_producer)
     tx.guard_rule("only a producer changes the definitions", defined_by_producer)
+
+    records_by_editors = records.all_changes(before.records, (_, _, record) => {
+      rights.is_producer or (rights.is_writer and record is not none)
+    })
+
+    tx.guard_rule(
+      "producers and writers add records, and only producers delete them",
+      records_by_editors,
+    )
+
+    edited_by_right = contents.all_changes(before.contents, ((type_name, field, id), was, now) => {
+      // A producer who deletes a record or a field deletes its content, whoever wrote that.
+      is_deleted = now is none and after.type_of((type_name, id))?.field(field) is none
+      (is_deleted and rights.is_producer)
+        or (rights.covers_difference(was, now) and rights.covers_difference(now, was))
+    })
+
+    tx.guard_rule("people edit only the content that they have the right to", edited_by_right)
+  }
+}
+
+// Whether these rights cover each part of `one` that `other` doesn't have.
+fn Rights.covers_difference(self, one: Frozen<Content>?, other: Frozen<Content>?) -> Bool {
+  match one {
+    none => true
+    some(:fixed(_) | :regional(_)) => @is_producer or @is_writer
+    some(:translatable(passage)) => passage.wordings.all((locale, wording) => {
+      is_kept = other is some(:translatable(kept)) and kept.wordings.get(locale) == wording
+      is_kept or if locale == passage.source_locale { @is_writer } else { @translates.has(locale) }
+    })
   }
 }

@@ -1,13 +1,37 @@
 // These tests break each rule in `State.rules` on purpose. The routes never do, so nothing else
 // would notice if a rule were weakened or removed.
+import ./passage { Ancestor, Passage }
+import ./schema { Field }
 
-// Pat is a producer, and Wes is a writer.
+const sword_name: (Name, Name, Name) = ("item", "name", "sword")
+
+// Pat is a producer, Wes is a writer, and Tia translates into French. There's one item.
 fn studio() -> State {
   var state = State {}
   state.staff.put("pat", Rights { is_producer: true })
   state.staff.put("wes", Rights { is_writer: true })
   state.locales.put("en", Locale { fallbacks: [] })
+  state.staff.put("tia", Rights { translates: ["fr"] })
+  state.types.put("item", ContentType {
+    source_locale: "en",
+    fields: [Field { name: "name", kind: :text, varies_by: :language }],
+  })
+
+  state.records.put(("item", "sword"), Record {})
+  set_name(edit state, "Sword", ["fr"])
   state
+}
+
+fn set_name(edit state: State, source: Str, translated: [Tag]) {
+  var name = Passage("en")
+  name.write_source(source, 1)
+  for at, locale in translated {
+    name.translate(locale, "translated", Ancestor { locale: "en", revision: 1 }, at + 2) catch _ {
+      panic("the sample was refused")
+    }
+  }
+
+  state.contents.put(sword_name, Frozen.of(Content.translatable(name)))
 }
 
 // Returns those whom the rules would let make this edit.
@@ -15,7 +39,7 @@ fn allowed_to(make_edit: fn(edit State)) -> List<Str> {
   before = studio()
   var after = copy before
   make_edit(edit after)
-  ["pat", "wes", "stranger", ""].filter(user_id => {
+  ["pat", "wes", "tia", "stranger", ""].filter(user_id => {
     var tx = saved_state.fake_tx(user_id, Moment.epoch())
     saved_state.run_rules(before, after, edit tx)
     tx.broken_rule is none
@@ -43,4 +67,23 @@ test "only a producer changes the definitions" {
 test "a producer can't give up their own right" {
   expect allowed_to(state => state.staff.put("pat", Rights { is_writer: true })).is_empty()
   expect allowed_to(state => state.staff.remove("pat")).is_empty()
+}
+
+test "producers and writers add records, and only producers delete them" {
+  expect allowed_to(state => state.records.put(("item", "axe"), Record {})) == ["pat", "wes"]
+  expect allowed_to(state => {
+    state.records.remove(("item", "sword"))
+    state.contents.remove(sword_name)
+  }) == ["pat"]
+}
+
+test "people edit only the content that they have the right to" {
+  expect allowed_to(state => set_name(edit state, "Blade", ["fr"])) == ["wes"]
+  expect allowed_to(state => set_name(edit state, "Sword", [])) == ["tia"]
+  expect allowed_to(state => set_name(edit state, "Sword", ["fr", "de"])).is_empty()
+  expect allowed_to(state => state.contents.remove(sword_name)).is_empty()
+
+  power = Frozen.of(Content.fixed(:integer(7)))
+  expect allowed_to(state => state.contents.put(("item", "power", "sword"), power))
+    == ["pat", "wes"]
 }
