@@ -44,7 +44,7 @@ pub fn Content.weight(self) -> Int {
   total
 }
 
-fn Value.weight(self) -> Int {
+pub fn Value.weight(self) -> Int {
   match self {
     :text(text) => text.size
     :integer(_) | :boolean(_) => 8

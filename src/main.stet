@@ -10,6 +10,7 @@ import server/http
 import server/members
 import server/saved_state
 import ./accounts
+import ./delivery
 import ./locales
 import ./records
 import ./staff
@@ -22,6 +23,7 @@ fn add_routes(edit router: http.Router<Text>) {
   locales.add_routes(edit router)
   types.add_routes(edit router)
   records.add_routes(edit router)
+  delivery.add_routes(edit router)
   router.health("/healthz", () => true)
 }
 

@@ -1,0 +1,111 @@
+import server/scenarios { Reply, anonymous }
+import ./studio {
+  Studio, add_record, add_sword, set_fields, set_in_country, translate_field, with_studio,
+}
+
+fn fetch(path: Str) -> Reply { anonymous().get("/content/{path}") }
+
+test "a group falls back while any of it is missing or stale" with scenarios {
+  with_studio((Studio { wes, tia, .. }) => {
+    add_sword(wes)
+    expect translate_field(tia, "item/sword", "name", "fr", "Épée").status() == 204
+    expect fetch("quebec/item/sword").body
+      == `{"id":"sword","fields":{"name":"Sword","blurb":"Sharp.","power":7},`
+        + `"locales":{"name":"en","blurb":"en"},"stale":[]}`
+
+    expect translate_field(tia, "item/sword", "blurb", "fr", "Acérée.").status() == 204
+    expect fetch("quebec/item/sword").json_at("fields")
+      == `{"name":"Épée","blurb":"Acérée.","power":7}`
+
+    expect set_fields(wes, "item/sword", `{"blurb":"Blunt."}`).status() == 204
+    expect fetch("quebec/item/sword").json_at("fields")
+      == `{"name":"Sword","blurb":"Blunt.","power":7}`
+  })
+}
+
+test "an offer is withheld until the market has its own terms and price" with scenarios {
+  with_studio((Studio { pat, wes, tia }) => {
+    expect add_record(wes, "offer/gems", `{"terms":"No refunds","price":399,"is_featured":true}`)
+        .status()
+      == 201
+    expect translate_field(tia, "offer/gems", "terms", "fr", "Ferme").status() == 204
+    expect fetch("france/offer/gems").status() == 404
+    expect fetch("france/offer/gems").body == fetch("france/offer/unknown").body
+
+    for country in ["FR", "CA"] {
+      expect set_in_country(pat, "offer/gems", country, `{"price":499}`).status() == 204
+    }
+
+    expect fetch("france/offer/gems").json_at("fields")
+      == `{"terms":"Ferme","price":499,"is_featured":true}`
+    expect fetch("quebec/offer/gems").status() == 404
+
+    expect set_fields(wes, "offer/gems", `{"terms":"Refunds for 14 days"}`).status() == 204
+    expect fetch("france/offer/gems").status() == 404
+  })
+}
+
+test "a record goes with what it requires, and only loses an optional reference" with scenarios {
+  with_studio((Studio { pat, wes, .. }) => {
+    add_sword(wes)
+    expect add_record(wes, "quest/duel", `{"title":"Duel","needs":["item/sword"]}`).status() == 201
+    expect add_record(wes, "quest/final", `{"title":"Final","needs":["quest/duel"]}`).status()
+      == 201
+    expect add_record(
+      wes,
+      "quest/walk",
+      `{"title":"Walk","needs":[],"bonus":["quest/final","quest/walk"]}`,
+    ).status() == 201
+    expect fetch("us/quest").int_at("records.size") == 3
+    expect fetch("us/quest/walk").json_at("fields.bonus") == `["quest/final","quest/walk"]`
+
+    expect pat.delete("/records/item/sword").status() == 204
+    expect fetch("us/quest/final").status() == 404
+    expect fetch("us/quest").int_at("records.size") == 1
+    expect fetch("us/quest/walk").json_at("fields.bonus") == `["quest/walk"]`
+  })
+}
+
+test "stale text is marked where it's allowed, but isn't served without its source" with scenarios {
+  with_studio((Studio { wes, tia, .. }) => {
+    expect add_record(wes, "quest/walk", `{"title":"Walk","needs":[]}`).status() == 201
+    expect translate_field(tia, "quest/walk", "title", "fr", "Marche").status() == 204
+    expect set_fields(wes, "quest/walk", `{"title":"Stroll"}`).status() == 204
+    walk = fetch("france/quest/walk")
+    expect walk.text_at("fields.title") == "Marche" and walk.json_at("stale") == `["title"]`
+
+    expect set_fields(wes, "quest/walk", `{"title":null}`).status() == 204
+    expect fetch("france/quest/walk").status() == 404
+  })
+}
+
+test "pages are full however many records are withheld, and never name one" with scenarios {
+  with_studio((Studio { wes, .. }) => {
+    for number in 10..40 {
+      fields = if number is 11 | 30 | 31 | 38 {
+        `{"name":"Axe","power":1}`
+      } else {
+        `{"name":"Axe"}`
+      }
+
+      expect add_record(wes, "item/{number}", fields).status() == 201
+    }
+
+    first = fetch("us/item?limit=2")
+    expect first.text_at("records.0.id") == "11" and first.text_at("next") == "30"
+    second = fetch("us/item?limit=2&after=30")
+    expect second.text_at("records.1.id") == "38" and not second.body.contains("next")
+    expect fetch("germany/item").body == `{"records":[]}`
+    expect fetch("mars/item").status() == 404 and fetch("us/pet").status() == 404
+  })
+}
+
+test "a client's copy is confirmed by its etag until the record changes" with scenarios {
+  with_studio((Studio { wes, .. }) => {
+    add_sword(wes)
+    client = anonymous().with_header("if-none-match", fetch("us/item").header("etag"))
+    expect client.get("/content/us/item").status() == 304
+    expect set_fields(wes, "item/sword", `{"power":8}`).status() == 204
+    expect client.get("/content/us/item").status() == 200
+  })
+}
