@@ -12,6 +12,7 @@ import server/saved_state
 import ./accounts
 import ./delivery
 import ./locales
+import ./readiness
 import ./records
 import ./staff
 import ./state { database }
@@ -24,6 +25,7 @@ fn add_routes(edit router: http.Router<Text>) {
   types.add_routes(edit router)
   records.add_routes(edit router)
   delivery.add_routes(edit router)
+  readiness.add_routes(edit router)
   router.health("/healthz", () => true)
 }
 

@@ -1,0 +1,64 @@
+import server/scenarios
+import ./studio {
+  Studio, add_record, add_sword, refusal, set_fields, set_in_country, translate_field, with_studio,
+}
+
+test "a report follows a record from untranslated to complete to stale" with scenarios {
+  with_studio((Studio { pat, wes, tia }) => {
+    add_sword(wes)
+    expect translate_field(tia, "item/sword", "name", "fr", "Épée").status() == 204
+    report = pat.get("/markets/france/readiness")
+    expect report.json_at("is_ready") == "true" and report.int_at("types.item.partial") == 1
+    expect report.json_at("gaps.0.issues.0")
+      == `{"field":"name","cause":"held_by_group","withholds_record":false,"served_from":"en"}`
+    expect report.text_at("gaps.0.issues.1.cause") == "untranslated"
+
+    expect translate_field(tia, "item/sword", "blurb", "fr", "Acérée.").status() == 204
+    done = pat.get("/markets/france/readiness")
+    expect done.json_at("total") == `{"complete":1,"partial":0,"withheld":0}`
+    expect done.int_at("gaps.size") == 0
+
+    expect set_fields(wes, "item/sword", `{"name":"Saber"}`).status() == 204
+    expect pat.get("/markets/france/readiness").text_at("gaps.0.issues.0.cause") == "stale"
+    expect refusal(wes.get("/markets/france/readiness")) == "403 not_a_producer"
+    expect pat.get("/markets/mars/readiness").status() == 404
+  })
+}
+
+test "a report says why each record is withheld" with scenarios {
+  with_studio((Studio { pat, wes, .. }) => {
+    expect add_record(wes, "offer/gems", `{"is_featured":true}`).status() == 201
+    expect add_record(wes, "quest/shop", `{"title":"Shop","needs":["offer/gems","item/lost"]}`)
+        .status()
+      == 201
+    report = pat.get("/markets/us/readiness")
+    expect report.json_at("is_ready") == "false" and report.int_at("total.withheld") == 2
+    expect report.json_at("gaps.0.issues")
+      == `[{"field":"terms","cause":"empty","withholds_record":true},`
+        + `{"field":"price","cause":"no_country_value","withholds_record":true},`
+        + `{"field":"is_featured","cause":"no_country_value","withholds_record":false,"served_from":"default"}]`
+    expect report.json_at("gaps.1.issues")
+      == `[{"field":"needs","cause":"unavailable_reference","withholds_record":true,`
+        + `"references":["offer/gems","item/lost"]}]`
+
+    expect set_fields(wes, "offer/gems", `{"terms":"No refunds"}`).status() == 204
+    expect set_in_country(pat, "offer/gems", "US", `{"price":399}`).status() == 204
+    expect pat.get("/markets/us/readiness?only_withheld=true").json_at("gaps.0.issues.0.references")
+      == `["item/lost"]`
+  })
+}
+
+test "gaps come in pages, and each page has the whole market's counts" with scenarios {
+  with_studio((Studio { pat, wes, .. }) => {
+    for key in ["item/a", "item/b", "quest/a"] {
+      expect add_record(wes, key, "\{}").status() == 201
+    }
+
+    expect pat.get("/markets/us/readiness?limit=2").text_at("next") == "item/b"
+
+    last = pat.get("/markets/us/readiness?limit=1&after=item/b")
+    expect last.text_at("gaps.0.record") == "quest/a" and not last.body.contains("next")
+    expect last.int_at("total.withheld") == 3
+    expect pat.get("/markets/us/readiness?after=b").status() == 400
+  })
+}
