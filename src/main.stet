@@ -17,6 +17,7 @@ import ./records
 import ./staff
 import ./state { database }
 import ./types
+import ./work
 
 fn add_routes(edit router: http.Router<Text>) {
   accounts.add_routes(edit router)
@@ -26,6 +27,7 @@ fn add_routes(edit router: http.Router<Text>) {
   records.add_routes(edit router)
   delivery.add_routes(edit router)
   readiness.add_routes(edit router)
+  work.add_routes(edit router)
   router.health("/healthz", () => true)
 }
 
