@@ -6,7 +6,7 @@ import ./schema { Field }
 // The players of one market.
 pub data Audience { locale: Tag, fallbacks: List<Tag>, country: Country }
 
-pub fn Audience.chain(self) -> List<Tag> { [@locale] + @fallbacks }
+fn Audience.chain(self) -> List<Tag> { [@locale] + @fallbacks }
 
 // One of a record's fields, with what it holds.
 pub data Slot { field: Field, content: Frozen<Content>? }
@@ -17,7 +17,6 @@ pub data Resolved { value: Value, origin: Origin, is_stale: Bool = false }
 // Returns a value for each slot, or none if the market can't have one.
 pub fn resolve(slots: [Slot], audience: Audience) -> List<Resolved?> {
   claim result.size == slots.size
-  claim every i in 0..slots.size { result[i] == resolve_slot(slots, slots[i], audience) }
 
   // A group is never served in a mix of languages.
   claim every i in 0..slots.size {
@@ -31,51 +30,66 @@ pub fn resolve(slots: [Slot], audience: Audience) -> List<Resolved?> {
     }
   }
 
-  slots.map(slot => resolve_slot(slots, slot, audience))
+  // A field that's barred from fallback is never borrowed.
+  claim every i in 0..slots.size {
+    if result[i] is some(served) and not slots[i].field.may_fall_back {
+      served.origin is :fixed | :country or served.origin == :locale(audience.locale)
+    }
+  }
+
+  claim every i in 0..slots.size {
+    if result[i] is some(served) {
+      is_true_to(slots[i], served, audience)
+    } else {
+      slots[i].field.group is not none or has_nothing_for(slots[i], audience)
+    }
+  }
+
+  group_locales = choose_group_locales(slots, audience)
+  slots.map(slot => resolve_slot(slot, group_locales, audience))
 }
 
-fn resolve_slot(slots: [Slot], slot: Slot, audience: Audience) -> Resolved? {
-  // A field that's barred from fallback is never borrowed.
-  claim if result is some(served) and not slot.field.may_fall_back {
-    served.origin is :fixed | :country or served.origin == :locale(audience.locale)
+// Whether a value really is from where its origin says, which is never outside the market's chain
+// or in another country. It may be stale only if the field allows that, and then has to say so.
+pub spec fn is_true_to(slot: Slot, served: Resolved, audience: Audience) -> Bool {
+  match served.origin {
+    :fixed => slot.content is some(:fixed(value)) and served.value == value
+    :country => slot.content is some(:regional(regional))
+      and regional.by_country.get(audience.country) == served.value
+    :default => slot.content is some(:regional(regional))
+      and regional.default == served.value
+      and not regional.by_country.has(audience.country)
+    :locale(tag) => slot.content is some(:translatable(passage))
+      and passage.wordings.get(tag) is some(wording)
+      and served.value == :text(wording.text)
+      and (tag == audience.locale or audience.fallbacks.has(tag))
+      and served.is_stale == passage.is_stale(tag)
+      and (slot.field.may_serve_stale or not passage.is_stale(tag))
   }
+}
 
-  // A value really is from where its origin says, which is never outside the market's chain or in
-  // another country. It's stale only if the field allows that, and then it says so.
-  claim if result is some(served) {
-    match served.origin {
-      :fixed => slot.content is some(:fixed(value)) and served.value == value
-      :country => slot.content is some(:regional(regional))
-        and regional.by_country.get(audience.country) == served.value
-      :default => slot.content is some(:regional(regional))
-        and regional.default == served.value
-        and not regional.by_country.has(audience.country)
-      :locale(tag) => slot.content is some(:translatable(passage))
-        and passage.wordings.get(tag) is some(wording)
-        and served.value == :text(wording.text)
-        and (tag == audience.locale or audience.fallbacks.has(tag))
-        and served.is_stale == passage.is_stale(tag)
-        and (slot.field.may_serve_stale or not passage.is_stale(tag))
+// Whether the field has no fresh value of the market's own, and none that it may borrow.
+pub spec fn has_nothing_for(slot: Slot, audience: Audience) -> Bool {
+  match slot.content {
+    none => true
+    some(:fixed(_)) => false
+    some(:regional(regional)) => not regional.by_country.has(audience.country)
+      and (regional.default is none or not slot.field.may_fall_back)
+    some(:translatable(passage)) => not passage.has_source() or every tag, _ in passage.wordings {
+      passage.is_stale(tag)
+        or not (tag == audience.locale
+          or (slot.field.may_fall_back and audience.fallbacks.has(tag)))
     }
   }
+}
 
-  // A field that's in no group is left out only if there's nothing that it may be given.
-  claim if result is none and slot.field.group is none {
-    match slot.content {
-      none => true
-      some(:fixed(_)) => false
-      some(:regional(regional)) => not regional.by_country.has(audience.country)
-        and (regional.default is none or not slot.field.may_fall_back)
-      some(:translatable(_)) => every tag in audience.chain() { not slot.can_use(tag, audience) }
-    }
-  }
-
+fn resolve_slot(slot: Slot, group_locales: Map<Name, Tag?>, audience: Audience) -> Resolved? {
   match try slot.content {
     :fixed(value) => Resolved { value, origin: :fixed }
     :regional(regional) => resolve_regional(slot.field, regional, audience.country)
     :translatable(passage) => {
       locale = try match slot.field.group {
-        some(group) => locale_for_group(slots, group, audience)
+        some(group) => group_locales[group]
         none => locale_for_field(slot, audience)
       }
 
@@ -100,7 +114,7 @@ fn resolve_regional(field: Field, regional: Regional, country: Country) -> Resol
 }
 
 // Whether it's a translatable field that has source text. Translations mean nothing without that.
-pub fn Slot.is_written(self) -> Bool {
+fn Slot.is_written(self) -> Bool {
   @content is some(:translatable(passage)) and passage.has_source()
 }
 
@@ -114,6 +128,21 @@ fn Slot.can_use(self, locale: Tag, audience: Audience) -> Bool {
 
 fn locale_for_field(slot: Slot, audience: Audience) -> Tag? {
   audience.chain().first_where(locale => slot.can_use(locale, audience))
+}
+
+fn choose_group_locales(slots: [Slot], audience: Audience) -> Map<Name, Tag?> {
+  claim every _, chosen in result {
+    if chosen is some(tag) { tag == audience.locale or audience.fallbacks.has(tag) }
+  }
+
+  var locales = Map<Name, Tag?>()
+  for slot in slots {
+    if slot.field.group is some(group) and not locales.has(group) {
+      locales[group] = locale_for_group(slots, group, audience)
+    }
+  }
+
+  locales
 }
 
 // Returns the first locale of the chain that has the whole group. If none has, it's the first that
