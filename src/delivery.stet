@@ -15,8 +15,11 @@ import ./values
 const max_page_bytes = 4_000_000
 
 pub fn add_routes(edit router: http.Router<Text>) {
-  router.read("GET /content/:market/:type_name", list)
-  router.read("GET /content/:market/:type_name/:id", show)
+  // A record may require thousands of others. Such a read goes on, but gives way to the staff's.
+  router.with(http.Options { slow: :cut }, group => {
+    group.read("GET /content/:market/:type_name", list)
+    group.read("GET /content/:market/:type_name/:id", show)
+  })
 }
 
 // `locales` says which locale each translatable field came from, as for choosing a font.

@@ -16,7 +16,11 @@ import ./state { database, State }
 const max_page_names = 20_000
 
 pub fn add_routes(edit router: http.Router<Text>) {
-  router.read("GET /markets/:market/readiness", show)
+  // This reads every record, so it has to be allowed to finish on a busy server.
+  router.with(
+    http.Options { slow: :finish },
+    group => group.read("GET /markets/:market/readiness", show),
+  )
 }
 
 // A partial record is served, but with something borrowed, stale or left out.

@@ -48,6 +48,11 @@ pub fn State.type_of(self, key: RecordKey) -> ContentType? {
   if @records.has(key) { @types.get(key.0) } else { none }
 }
 
+fn State.has_field(self, type_name: Name, name: Name) -> Bool {
+  @types.read(type_name, content_type => content_type.fields.any(field => field.name == name))
+    == true
+}
+
 pub fn State.content_of(self, key: RecordKey, field: Name) -> Frozen<Content>? {
   @contents.get((key.0, field, key.1))
 }
@@ -85,7 +90,8 @@ pub State is saved_state.Stored {
 
     edited_by_right = contents.all_changes(before.contents, ((type_name, field, id), was, now) => {
       // A producer who deletes a record or a field deletes its content, whoever wrote that.
-      is_deleted = now is none and after.type_of((type_name, id))?.field(field) is none
+      is_deleted = now is none
+        and not (after.records.has((type_name, id)) and after.has_field(type_name, field))
       (is_deleted and rights.is_producer)
         or (rights.covers_difference(was, now) and rights.covers_difference(now, was))
     })

@@ -18,7 +18,12 @@ pub fn add_routes(edit router: http.Router<Text>) {
   // allow(mass-assignment): a producer sets every part of a content type.
   router.write("PUT /types/:type_name", put)
   router.write("DELETE /types/:type_name", delete)
-  router.write("DELETE /types/:type_name/fields/:field", delete_field)
+
+  // This may remove a row for every record.
+  router.with(
+    http.Options { cpu: 10s },
+    group => group.write("DELETE /types/:type_name/fields/:field", delete_field),
+  )
 }
 
 data TypeList is Json { types: List<Name> }

@@ -8,7 +8,13 @@ import ./names { Tag }
 import ./records { Paging, WordingView }
 import ./state { database, State }
 
-pub fn add_routes(edit router: http.Router<Text>) { router.read("GET /locales/:locale/work", list) }
+pub fn add_routes(edit router: http.Router<Text>) {
+  // This may read every record, so it has to be allowed to finish on a busy server.
+  router.with(
+    http.Options { slow: :finish },
+    group => group.read("GET /locales/:locale/work", list),
+  )
+}
 
 // `translation` is the stale one, if there is one.
 data FieldWork is Json { source: WordingView, translation: WordingView? }

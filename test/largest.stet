@@ -1,0 +1,173 @@
+// Runs the built server at the largest sizes that it allows, on real sockets and files.
+//
+// It runs in an empty folder, with the program's path in PROGRAM, a free port in PORT, and its
+// address in URL.
+import error
+import exec
+import json
+import settings
+import tasks
+import web
+
+const max_locales = 200
+const max_records = 100_000
+const max_fields = 100
+const longest_text = 20_000
+const writers = 50
+
+// Starts the server, and waits until it says that it's ready.
+fn start() -> exec.Child {
+  program = settings.program("PROGRAM") else panic("PROGRAM isn't set")
+  options = exec.Start {
+    output: :pipe,
+    overrides: exec.any_environment(),
+    env: [
+      exec.Variable { name: "PRODUCER_NAME", value: "pat" },
+      exec.Variable { name: "PRODUCER_PASSWORD", value: "pat password" },
+    ],
+  }
+
+  :started(server) = exec.start(program, options) else panic("the server didn't start")
+  if Exec.stream(server, :output)?.next() is none { panic("the server didn't start") }
+  server
+}
+
+fn send(api: web.Client, method: Str, path: Url, body: Str) {
+  _ = api.request(path, web.Request { method, body: :bytes("application/json", body) })
+}
+
+fn is_over_quota(api: web.Client, method: Str, path: Url, body: Str) -> Bool {
+  api.send(path, web.Request { method, body: :bytes("application/json", body) }) is :response(reply)
+    and reply.body.contains("over_quota")
+}
+
+fn fetch(api: web.Client, path: Url) -> json.Tree { api.get_json<json.Tree>(path) }
+
+fn check(holds: Bool, what: Literal) {
+  if not holds { fail error.other("it isn't true that {what}") }
+}
+
+fn tag(number: Int) -> Text { "xx-{number.zero_pad(3)}" }
+
+// The market's chain has every locale, and ends with English.
+fn add_locales(api: web.Client) {
+  tags = List.filled_by(max_locales - 1, tag)
+  send(api, "PUT", "/locales/en", `{"fallbacks":[]}`)
+  for name in tags { send(api, "PUT", "/locales/{name}", `{"fallbacks":[]}`) }
+  send(api, "PUT", "/locales/{tag(0)}", json.object().put("fallbacks", tags[1..] + ["en"]).finish())
+  send(
+    api,
+    "PUT",
+    "/markets/far",
+    json.object().put("locale", tag(0)).put("country", "FR").finish(),
+  )
+  check(is_over_quota(api, "PUT", "/locales/fr", `{"fallbacks":[]}`), "locales are limited")
+
+  id = fetch(api, "/me").at("id").text()
+  rights = json.object().put("is_producer", true).put("is_writer", true).put("translates", tags)
+  send(api, "PUT", "/staff/{id}", rights.finish())
+}
+
+fn every_field(value: Str) -> Text {
+  "\{" + List.filled_by(max_fields, number => "\"f{number}\":{value}").join(",") + "}"
+}
+
+// One group of the most fields, each nearly as long as it may be, in as many locales as will fit.
+fn try_largest_record(api: web.Client) {
+  fields = List.filled_by(max_fields, number => {
+    json.object()
+      .put("name", "f{number}")
+      .put("kind", "text")
+      .put("varies_by", "language")
+      .put("group", "all")
+      .finish()
+  })
+
+  send(api, "PUT", "/types/book", `{"source_locale":"en","fields":[` + fields.join(",") + "]}")
+  text = json.quote("a".repeat(longest_text - 100))  // The rest of the body needs some room.
+  send(api, "POST", "/records/book", `{"id":"saga","fields":` + every_field(text) + "}")
+
+  revision = fetch(api, "/records/book/saga")
+    .at("fields")
+    .at("f0")
+    .at("locales")
+    .at("en")
+    .at("revision")
+    .int()
+  body = `{"fields":` + every_field("\{\"text\":{text},\"from_revision\":{revision}}") + "}"
+  for number in 101..105 {
+    send(api, "PATCH", "/records/book/saga/translations/{tag(number)}", body)
+  }
+
+  check(
+    is_over_quota(api, "PATCH", "/records/book/saga/translations/{tag(105)}", body),
+    "a record holds 10 MB",
+  )
+
+  saga = fetch(api, "/content/far/book/saga")
+  check(saga.at("locales").at("f99").text() == tag(101), "the chain is followed")
+}
+
+// Fills the server with quests that each require the one before.
+fn add_quests(api: web.Client, count: Int) {
+  send(
+    api,
+    "PUT",
+    "/types/quest",
+    `{"source_locale":"en","fields":[{"name":"needs","kind":"references"},`
+      + `{"name":"title","kind":"text","varies_by":"language"}]}`,
+  )
+  _ = tasks.map_index(
+    writers,
+    first => for number in first..count by writers {
+      needs: List<Text> = if number == 0 { [] } else { ["quest/{number - 1}"] }
+      fields = json.object().put("title", "Quest {number}").put("needs", needs)
+      send(
+        api,
+        "POST",
+        "/records/quest",
+        json.object().put("id", "{number}").object("fields", fields).finish(),
+      )
+    },
+  )
+
+  check(is_over_quota(api, "POST", "/records/quest", `{"id":"more"}`), "records are limited")
+}
+
+fn withheld_count(api: web.Client) -> Int {
+  fetch(api, "/markets/far/readiness").at("total").at("withheld").int()
+}
+
+fn main() {
+  url = settings.url("URL") else panic("URL isn't set")
+  var api = web.Client { site: web.site(url), timeout: 60s }, server = start()
+  login = api.post_json<json.Tree>("/login", `{"name":"pat","password":"pat password"}`)
+  api.auth = web.bearer_from_secret(login.at("token").text(), url)
+
+  quests = max_records - 1
+  add_locales(api)
+  try_largest_record(api)
+  add_quests(api, quests)
+
+  // It's all really on the disk.
+  _ = exec.stop(server, :kill, 0s)
+  server = start()
+  check(
+    fetch(api, "/content/far/quest/{quests - 1}").at("locales").at("title").text() == "en",
+    "the last quest is served",
+  )
+  check(
+    fetch(api, "/content/far/quest?limit=1000").list_at("records")?.size == 1_000,
+    "a page is full",
+  )
+  check(fetch(api, "/locales/en/work").list_at("records")?.size == 0, "the source needs no work")
+  check(withheld_count(api) == 0, "nothing is withheld")
+
+  send(api, "PATCH", "/records/quest/0", `{"fields":{"title":null}}`)
+  check(withheld_count(api) == quests, "every quest goes with the first")
+  check(fetch(api, "/content/far/quest").list_at("records")?.size == 0, "no quest is listed")
+
+  send(api, "DELETE", "/types/quest/fields/title", "")
+  check(withheld_count(api) == 0, "a deleted field isn't required")
+  check(exec.stop(server, :term, 20s) is :exited(0), "the server stops cleanly")
+}
