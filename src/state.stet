@@ -77,16 +77,19 @@ pub State is saved_state.Stored {
     defined_by_producer = locales.all_changes(before.locales, (_, _, _) => rights.is_producer)
       and markets.all_changes(before.markets, (_, _, _) => rights.is_producer)
       and types.all_changes(before.types, (_, _, _) => rights.is_producer)
-    tx.guard_rule("only a producer changes the definitions", defined_by_producer)
+    kept_defined_by_producer =
+      tx.keeps_rule("only a producer changes the definitions", defined_by_producer)
+    proved require kept_defined_by_producer
 
     records_by_editors = records.all_changes(before.records, (_, _, record) => {
       rights.is_producer or (rights.is_writer and record is not none)
     })
 
-    tx.guard_rule(
+    kept_records_by_editors = tx.keeps_rule(
       "producers and writers add records, and only producers delete them",
       records_by_editors,
     )
+    proved require kept_records_by_editors
 
     edited_by_right = contents.all_changes(before.contents, ((type_name, field, id), was, now) => {
       // A producer who deletes a record or a field deletes its content, whoever wrote that.
