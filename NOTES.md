@@ -30,3 +30,50 @@ SPEC.md is a brief, so these were decided here. Each says what the program does 
 6. Translators change only their own locales, only writers change source text, and only producers
    change the definitions.
 7. A change that was acknowledged is never lost.
+
+## Other rules
+
+Fallback
+
+- A chain is the locale and then exactly its `fallbacks`. Their own fallbacks aren't followed, and
+  the source locale is in a chain only if it's listed.
+- If no locale in the chain has a whole group, it comes from the first that has all of the required
+  fields and at least one field, and the rest are left out.
+- A field without source text is never served, and doesn't hold its group back.
+- An optional field's references to withheld records are dropped from what the client gets.
+- A reference may name a record that doesn't exist, which counts as withheld. Records may require
+  each other in a circle.
+
+Translations
+
+- Changing a translation also makes those made from it stale.
+- Saving the same source text again changes nothing. Changing it and then changing it back leaves
+  the translations stale.
+- A translator confirms a stale translation by saving it with the new `from_revision`. Those made
+  from it stay stale until their own translators do the same.
+- A translation gets 409 if its original is missing, has changed since it was read, is stale, or
+  descends from the translation that's being saved.
+- Clearing source text or a translation keeps those made from it, as stale.
+- If two people save the same field in the same locale or country, the later one wins.
+
+Definitions and people
+
+- A type's new definition takes effect at once. It gets 409 if it drops a field that has content, or
+  changes that field's kind, what it varies by or its source locale.
+- A type that has records can't be deleted, nor can a locale that anything names.
+- Rights don't include each other, so a producer edits source text only if they're also a writer.
+  Every member of staff can read every record.
+- A producer chooses a new person's password, and can't reset it later. They can remove the person
+  and add them again, which loses no content.
+- Only another producer can demote or remove a producer.
+
+Names and sizes
+
+- Names and ids are 1 to 64 of a-z, 0-9, _ and -. Tags and countries have one spelling, as in
+  zh-Hant-TW and CA, and aren't checked against any registry.
+- A text can't be blank, and has at most 20,000 bytes. An integer is within ±(2^53 - 1), and a field
+  has at most 1,000 references.
+- There can be 200 locales, 1,000 markets, 1,000 types of 100 fields, and 100,000 records of 10 MB
+  each, as memory allows. A request's body can be 2 MB.
+- A page of large records may be shorter than its `limit`, so go on until there's no `next`. Each
+  page is read at its own moment, so a client can see an edit on one page and not on another.

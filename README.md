@@ -1,3 +1,124 @@
 # Game content across locales
 
-An HTTP service for a studio's translatable and regional game content. SPEC.md is its brief.
+An HTTP service for one studio's game content. Producers define content types, locales and markets,
+writers edit source text, and translators translate it. Game clients get each record resolved for
+their market, and producers get a report of what each market still lacks. NOTES.md has the rules,
+and what was decided where SPEC.md is silent.
+
+## Running it
+
+    stet build
+    PRODUCER_NAME=pat PRODUCER_PASSWORD='a long password' tmp/main
+
+It listens on `HOST` and `PORT` (127.0.0.1:8080), and saves to the folder `DATA` (data/). The two
+`PRODUCER_` settings add the first producer, who adds everyone else. If every producer is locked
+out, start it with a new name. Anywhere but on this machine, put it behind a proxy with TLS, and set
+`HOSTS` to its names.
+
+## A first record
+
+Pat takes every role here, to keep it short.
+
+```sh
+api() { curl -s "127.0.0.1:8080$2" -X "$1" ${TOKEN:+--oauth2-bearer "$TOKEN"} ${3:+--json "$3"}; }
+TOKEN=$(api POST /login '{"name": "pat", "password": "a long password"}' | jq -r .token)
+
+api PUT /locales/en '{"fallbacks": []}'
+api PUT /locales/fr '{"fallbacks": ["en"]}'
+api PUT /markets/france '{"locale": "fr", "country": "FR"}'
+api PUT "/staff/$(api GET /me | jq -r .id)" \
+  '{"is_producer": true, "is_writer": true, "translates": ["fr"]}'
+api PUT /types/item '{"source_locale": "en", "fields": [
+  {"name": "name",  "kind": "text", "varies_by": "language", "group": "card"},
+  {"name": "blurb", "kind": "text", "varies_by": "language", "group": "card"},
+  {"name": "price", "kind": "integer", "varies_by": "country", "may_fall_back": false}]}'
+
+api POST /records/item '{"id": "sword", "fields": {"name": "Sword", "blurb": "Sharp."}}'
+api GET /content/france/item/sword    # 404, since France has no price
+
+api PATCH /records/item/sword/countries/FR '{"fields": {"price": 499}}'
+api GET /locales/fr/work              # the texts to translate, with their revisions
+api PATCH /records/item/sword/translations/fr '{"fields": {
+  "name":  {"text": "Épée", "from_revision": 1},
+  "blurb": {"text": "Acérée.", "from_revision": 1}}}'
+api GET /content/france/item/sword    # in French
+
+api PATCH /records/item/sword '{"fields": {"blurb": "Very sharp."}}'
+api GET /content/france/item/sword    # all in English, since the French blurb is stale
+api GET /markets/france/readiness     # says so
+```
+
+## Fields
+
+| Option | Default | Meaning |
+|-|-|-|
+| `name`, `kind` | | The kind is `text`, `integer`, `boolean` or `references`, such as `["item/sword"]` |
+| `varies_by` | `nothing` | `language` (text only) or `country` |
+| `is_required` | true | Without this field, or any record that it refers to, the record is withheld |
+| `may_fall_back` | true | It may use the locale's fallbacks, or for a country the record's default |
+| `may_serve_stale` | false | A stale translation is served, and marked, instead of passed over |
+| `group` | none | The group's fields are served from the first locale that has them all |
+
+## Routes
+
+Staff send `Authorization: Bearer TOKEN`. An error looks like `{"error": CODE, "message": …}`, and
+may name a `field`. Lists of records take `limit` (100, up to 1,000) and `after`, which is the
+previous page's `next`. A write may carry an `Idempotency-Key`, so that it's safe to send again.
+
+| Route | Who | What |
+|-|-|-|
+| `GET /content/:market/:type`, `…/:id` | anyone | Resolved records, with an `ETag`. A withheld one is left out, or gets 404 |
+| `GET /markets`, `GET /healthz` | anyone | |
+| `POST /login` | anyone | `{name, password}` gives a `token` |
+| `GET /me`, `POST /logout`, `POST /me/password` | staff | The last takes `{old_password, new_password}` |
+| `GET /locales`, `GET /types`, `GET /types/:type` | staff | |
+| `GET /records/:type`, `…/:id` | staff | The ids, or one record in every locale and country |
+| `GET /locales/:locale/work` | staff | What's untranslated or stale |
+| `PATCH /records/:type/:id/translations/:locale` | its translators | `{fields: {NAME: {text, from, from_revision}}}`. `from` is the locale that was read, by default the source |
+| `POST /records/:type` | writers, producers | `{id, fields}`, with fields as below |
+| `PATCH /records/:type/:id` | writers, producers | `{fields: {NAME: VALUE}}` sets source text (writers only), plain values and regional defaults |
+| `PATCH /records/:type/:id/countries/:country` | writers, producers | `{fields: {NAME: VALUE}}` |
+| `DELETE /records/:type/:id` | producers | |
+| `PUT`, `DELETE /locales/:locale` | producers | `{fallbacks}` |
+| `PUT`, `DELETE /markets/:market` | producers | `{locale, country}` |
+| `PUT`, `DELETE /types/:type` | producers | `{source_locale, fields}` |
+| `DELETE /types/:type/fields/:field` | producers | Also deletes the field's content from every record |
+| `GET`, `POST /staff` | producers | `{name, password, rights}` |
+| `PUT`, `DELETE /staff/:id` | producers | The rights: `{is_producer, is_writer, translates}` |
+| `GET /markets/:market/readiness` | producers | The report. It also takes `only_withheld=true` |
+
+A PATCH saves all of its fields or none, and a null clears one.
+
+The report counts each type's records as `complete`, `partial` (served, but with something borrowed,
+stale or left out) or `withheld`, and `is_ready` means that none is withheld. Its `gaps` give a
+`cause` for each field that falls short: `empty`, `untranslated`, `stale`, `held_by_group`,
+`no_country_value` or `unavailable_reference`.
+
+## What's proved and what's tested
+
+Proved, for every input:
+
+- When a record is resolved, a group's fields all come from one locale, and a barred field is never
+  borrowed. No value comes from outside the market's chain or from another country. Stale text is
+  chosen only for a field that allows it. An ungrouped field is never left out while there's a fresh
+  value that it may use (src/resolution.stet).
+- Changing a field's source text makes all of its translations stale. Changing or removing any text
+  makes those that descend from it stale, and no others. A translation is accepted only if it's of
+  the current revision of a text that isn't stale (src/passage.stet).
+- A record counts as available in a market exactly when it, and everything that it requires however
+  indirectly, resolves all of its required fields there (src/catalog.stet, src/availability.stet).
+- No route lets anyone but a producer change locales, markets or types, or delete a record, nor
+  anyone but a producer or a writer add one (src/state.stet).
+
+Checked on every change, by rules that refuse to save it: only writers change source text,
+translators change only their own locales, only producers change people's rights, and no producer
+gives up their own.
+
+Only tested:
+
+- Loading a record's fields and references for those functions, turning their answers into JSON,
+  which locale of a chain is chosen, when a group is left out, and dropping optional references.
+  Besides examples, these are compared with a plain model over random edits (src/model.tests).
+- The readiness report, the work list, paging and signing in.
+- That acknowledged edits survive crashes, power losses, disk faults and each other (src/main.tests).
+- The limits on locales, records and a record's size, on the built server (test/largest.stet).
