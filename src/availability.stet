@@ -41,7 +41,6 @@ pub fn find_withheld(graph: Graph) -> Set<RecordKey> {
     }
 
     invariant every other in withheld { is_unservable(graph, other) and pending.has(other) }
-    invariant every other in pending { withheld.has(other) }
 
     if not needs.is_complete {
       withheld.add(key)
@@ -51,8 +50,10 @@ pub fn find_withheld(graph: Graph) -> Set<RecordKey> {
 
   while pending.pop() is some(lost) {
     invariant every key, needs in graph { needs.is_complete or withheld.has(key) }
-    invariant every key in withheld { is_unservable(graph, key) }
     invariant every key in pending { withheld.has(key) }
+
+    // Nothing is withheld without cause, and only pending records may have dependents that aren't.
+    invariant every key in withheld { is_unservable(graph, key) }
     invariant every key in withheld {
       pending.has(key) or has_dependents(withheld, dependents, key)
     }

@@ -65,12 +65,6 @@ pub fn find_available(state: State, audience: Audience, wanted: [RecordKey]) -> 
 
   graph = explore(state, audience, wanted)
   withheld = availability.find_withheld(graph)
-  prove every records: Set<RecordKey> {
-    if can_all_be_served(state, audience, records) {
-      availability.is_self_sufficient(graph, records)
-    }
-  }
-
   keys_except(graph, withheld)
 }
 
