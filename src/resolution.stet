@@ -1,5 +1,6 @@
 // Chooses the value that each field of one record has in one market.
 import ./content { Content, Regional, Value }
+import ./due
 import ./names { Country, Name, Tag }
 import ./schema { Field }
 
@@ -17,6 +18,9 @@ pub data Resolved { value: Value, origin: Origin, is_stale: Bool = false }
 // Returns a value for each slot, or none if the market can't have one.
 pub fn resolve(slots: [Slot], audience: Audience) -> List<Resolved?> {
   claim result.size == slots.size
+
+  // Each field gets exactly what it's due, so the first locale of the chain that will do wins.
+  claim every i in 0..slots.size { result[i] == due.resolved(slots, slots[i], audience) }
 
   // A group is never served in a mix of languages.
   claim every i in 0..slots.size {
@@ -42,6 +46,27 @@ pub fn resolve(slots: [Slot], audience: Audience) -> List<Resolved?> {
       is_true_to(slots[i], served, audience)
     } else {
       slots[i].field.group is not none or has_nothing_for(slots[i], audience)
+    }
+  }
+
+  // A group never costs a market a field if some locale of the chain has all of the group, nor a
+  // required field if one has all that the group requires.
+  claim every i in 0..slots.size {
+    if slots[i].field.group is some(group) and due.has_source_text(slots[i]) and result[i] is none {
+      every tag in due.chain_of(audience) {
+        not due.has_whole_group(slots, group, tag, audience)
+          and not (slots[i].field.is_required
+            and due.has_required_of_group(slots, group, tag, audience))
+      }
+    }
+  }
+
+  // Players never get a fallback in place of their own text, except to keep a group together.
+  claim every i in 0..slots.size {
+    if due.may_show(slots[i], audience.locale, audience)
+        and result[i]?.origin != :locale(audience.locale) {
+      slots[i].field.group is some(group)
+        and not due.has_whole_group(slots, group, audience.locale, audience)
     }
   }
 
@@ -135,6 +160,8 @@ fn choose_group_locales(slots: [Slot], audience: Audience) -> Map<Name, Tag?> {
     if chosen is some(tag) { tag == audience.locale or audience.fallbacks.has(tag) }
   }
 
+  claim every group, chosen in result { chosen == due.locale_of_group(slots, group, audience) }
+
   var locales = Map<Name, Tag?>()
   for slot in slots {
     if slot.field.group is some(group) and not locales.has(group) {
@@ -148,6 +175,8 @@ fn choose_group_locales(slots: [Slot], audience: Audience) -> Map<Name, Tag?> {
 // Returns the first locale of the chain that has the whole group. If none has, it's the first that
 // lacks only optional fields, so that an optional field never costs a market the record.
 fn locale_for_group(slots: [Slot], group: Name, audience: Audience) -> Tag? {
+  claim result == due.locale_of_group(slots, group, audience)
+
   chain = audience.chain()
   whole = chain.first_where(locale => slots.all(slot => {
     slot.field.group != group or not slot.is_written() or slot.can_use(locale, audience)
