@@ -2,8 +2,10 @@
 //
 // It calls none of the code that it judges. All that they share is `Passage.is_stale`, which the
 // claims in passage.stet pin down.
+import ./content { RecordKey }
 import ./names { Name, Tag }
 import ./resolution { Audience, Resolved, Slot }
+import ./state { State }
 
 // The value of one of a record's slots, or none if the market can't have one.
 pub spec fn resolved(slots: [Slot], slot: Slot, audience: Audience) -> Resolved? {
@@ -80,4 +82,48 @@ pub spec fn has_required_of_group(
 
 spec fn has_any_of_group(slots: [Slot], group: Name, tag: Tag, audience: Audience) -> Bool {
   any slot in slots { slot.field.group == group and may_show(slot, tag, audience) }
+}
+
+pub spec fn exists(state: State, key: RecordKey) -> Bool {
+  state.records.row(key) is not none and state.types.row(key.0) is not none
+}
+
+// Each field of a record's type, with what's stored for it.
+pub spec fn slots_of(state: State, key: RecordKey) -> [Slot] {
+  content_type = state.types.row(key.0) else return []
+  content_type.fields.map(field => Slot {
+    field,
+    content: state.contents.row((key.0, field.name, key.1)),
+  })
+}
+
+// Whether each required field has a value.
+pub spec fn is_complete(slots: [Slot], audience: Audience) -> Bool {
+  every slot in slots {
+    not slot.field.is_required or resolved(slots, slot, audience) is not none
+  }
+}
+
+// Whether a required field's value refers to `other`.
+pub spec fn requires(slots: [Slot], audience: Audience, other: RecordKey) -> Bool {
+  any slot in slots {
+    slot.field.is_required
+      and resolved(slots, slot, audience) is some(Resolved { value: :references(keys), .. })
+      and keys.has(other)
+  }
+}
+
+// Whether the market could have all of these records, with no need for any other.
+pub spec fn can_all_be_served(state: State, audience: Audience, records: Set<RecordKey>) -> Bool {
+  every key in records {
+    exists(state, key) and is_complete(slots_of(state, key), audience) and every other: RecordKey {
+      if requires(slots_of(state, key), audience, other) { records.has(other) }
+    }
+  }
+}
+
+pub spec fn is_available(state: State, audience: Audience, key: RecordKey) -> Bool {
+  any records: Set<RecordKey> {
+    can_all_be_served(state, audience, records) and records.has(key)
+  }
 }

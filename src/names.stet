@@ -19,12 +19,15 @@ pub fn is_name(text: Str) -> Bool {
   1 <= text.size <= 64 and text.bytes.all(c => c is 'a'..='z' | '0'..='9' | '_' | '-')
 }
 
+// This builds no list of the parts, since proofs then can't follow a table that's keyed by tags.
 pub fn is_tag(text: Str) -> Bool {
-  match text.split('-').list() {
-    [language] => is_language(language)
-    [language, other] => is_language(language) and (is_script(other) or is_region(other))
-    [language, script, region] => is_language(language) and is_script(script) and is_region(region)
-    else => false
+  (language, rest) = text.cut('-')
+  if not is_language(language) { return false }
+
+  (second, third) = (rest else return true).cut('-')
+  match third {
+    none => is_script(second) or is_region(second)
+    some(region) => is_script(second) and is_region(region)
   }
 }
 
@@ -45,3 +48,11 @@ expect not ["", "Sword", "item/sword", "é", "a".repeat(65)].any(text => is_name
 expect ["fr", "fil", "fr-CA", "es-419", "zh-Hant", "zh-Hant-TW"].all(text => is_tag(text))
 expect not ["", "FR", "fr-ca", "fr_CA", "fr-", "zh-TW-Hant", "fr-éé"].any(text => is_tag(text))
 expect is_country("CA") and not ["", "ca", "CAN", "É"].any(text => is_country(text))
+
+test "a tag is a language, then perhaps a script, then perhaps a region" {
+  endings = ["", "-", "-fr", "-Hant", "-CA", "-419"]
+  ending = "{each(endings)}{each(endings)}{each(endings)}"
+  start = each("", "f", "fr", "Hant", "CA")
+  is_well_ended = ["", "-Hant", "-CA", "-419", "-Hant-CA", "-Hant-419"].has(ending)
+  expect is_tag(start + ending) == (start == "fr" and is_well_ended)
+}
