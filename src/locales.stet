@@ -6,6 +6,7 @@ import server/verbs { Verbs }
 import ./access
 import ./names { Country, Name, Tag }
 import ./state { database, Locale, Market, State }
+import ./validity
 
 const max_locales = 200
 const max_markets = 1_000
@@ -80,6 +81,8 @@ fn delete_locale(caller: SignedIn<Text>, request: Request, locale: Tag) -> Respo
 
 // Returns something that would be left naming a locale that's gone.
 fn use_of(state: State, tag: Tag) -> Literal? {
+  claim if result is none { validity.is_unused(state, tag) }
+
   if state.locales.all().any(row => row.value().fallbacks.has(tag)) { return "a fallback chain" }
   if state.markets.all().any(row => row.value().locale == tag) { return "a market" }
   if state.staff.all().any(row => row.value().translates.has(tag)) { return "a translator" }

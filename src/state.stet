@@ -4,6 +4,7 @@ import server/store
 import ./content { Content, RecordKey }
 import ./names { Country, Name, Tag }
 import ./schema { ContentType }
+import ./validity
 
 // What one of the studio's people may do. Nobody has a right that isn't listed here.
 pub data Rights { is_producer: Bool = false, is_writer: Bool = false, translates: List<Tag> = [] }
@@ -100,6 +101,10 @@ pub State is saved_state.Stored {
     })
 
     tx.guard_rule("people edit only the content that they have the right to", edited_by_right)
+
+    if not tx.skips_proof {
+      proved require if validity.is_valid(before) { validity.is_valid(after) }
+    }
   }
 }
 
