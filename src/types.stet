@@ -8,6 +8,7 @@ import ./locales
 import ./names { Name }
 import ./schema { ContentType, Field }
 import ./state { database, State }
+import ./validity
 
 const max_types = 1_000
 
@@ -39,12 +40,7 @@ fn put(caller: SignedIn<Text>, request: Request, type_name: Str, new: ContentTyp
     access.require_producer(state, tx.user_id)
     name = names.read_name(type_name)
     locales.require_known(state, new.source_locale, "source_locale")
-    for at, field in new.fields {
-      if new.flaw_in(field) is some(flaw) {
-        fail error.with_field(error.bad_request("{flaw}", code: "bad_field"), "fields[{at}]")
-      }
-    }
-
+    check_fields(new)
     if state.types.get(name) is some(current) { check_keeps_content(state, name, current, new) }
 
     is_new = not state.types.has(name)
@@ -57,8 +53,25 @@ fn put(caller: SignedIn<Text>, request: Request, type_name: Str, new: ContentTyp
   })
 }
 
+fn check_fields(new: ContentType) {
+  claim if succeeds { validity.is_sound(new) }
+
+  for at, field in new.fields {
+    if new.flaw_in(field) is some(flaw) {
+      fail error.with_field(error.bad_request("{flaw}", code: "bad_field"), "fields[{at}]")
+    }
+  }
+}
+
 // A new definition mustn't drop what people have written, or change what it means.
 fn check_keeps_content(state: State, name: Name, current: ContentType, new: ContentType) {
+  claim if succeeds {
+    every field in current.fields {
+      current.stores_like(new, field)
+        or every id: Name { state.contents.row((name, field.name, id)) is none }
+    }
+  }
+
   for field in current.fields {
     if state.contents.count_under((name, field.name)) == 0 { continue }
 

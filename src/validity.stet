@@ -2,10 +2,14 @@
 // this true, so nothing here runs.
 import ./content { Content, RecordKey, Value }
 import ./names { Name, Tag }
+import ./schema { ContentType, Field, Kind }
 import ./state { State }
 
 pub spec fn is_valid(state: State) -> Bool {
-  named_locales_exist(state) and records_have_types(state)
+  named_locales_exist(state)
+    and records_have_types(state)
+    and types_are_sound(state)
+    and contents_fit(state)
 }
 
 pub proof fn new_state_is_valid() { claim is_valid(State {}) }
@@ -25,11 +29,66 @@ pub spec fn is_unused(state: State, tag: Tag) -> Bool {
     if state.staff.row(id) is some(rights) { not rights.translates.has(tag) }
   }
 
-  in_no_chain and in_no_market and in_no_type and in_no_rights
+  in_no_text = every place: (Name, Name, Name) {
+    if state.contents.row(place) is some(:translatable(passage)) { not passage.wordings.has(tag) }
+  }
+
+  in_no_chain and in_no_market and in_no_type and in_no_rights and in_no_text
 }
 
 spec fn records_have_types(state: State) -> Bool {
   every key: RecordKey {
     if state.records.row(key) is not none { state.types.row(key.0) is not none }
+  }
+}
+
+spec fn types_are_sound(state: State) -> Bool {
+  every name: Name {
+    if state.types.row(name) is some(content_type) { is_sound(content_type) }
+  }
+}
+
+pub spec fn is_sound(content_type: ContentType) -> Bool {
+  has_distinct_names(content_type.fields) and every field in content_type.fields {
+    if field.varies_by is :language { field.kind is :text } else { field.group is none }
+  }
+}
+
+pub spec fn has_distinct_names(fields: [Field]) -> Bool {
+  every i in 0..fields.size {
+    every j in 0..i { fields[i].name != fields[j].name }
+  }
+}
+
+// All content belongs to a record and a field that exist, and is what that field should hold.
+spec fn contents_fit(state: State) -> Bool {
+  every place: (Name, Name, Name) {
+    if state.contents.row(place) is some(content) {
+      state.records.row((place.0, place.2)) is not none
+        and state.types.row(place.0) is some(content_type)
+        and any field in content_type.fields {
+          field.name == place.1 and fits(content.value, field, content_type.source_locale)
+        }
+    }
+  }
+}
+
+pub spec fn fits(content: Content, field: Field, source_locale: Tag) -> Bool {
+  match content {
+    :fixed(value) => field.varies_by is :nothing and kind_of(value) == field.kind
+    :regional(regional) => field.varies_by is :country
+      and (if regional.default is some(value) { kind_of(value) == field.kind } else { true })
+      and every _, local in regional.by_country { kind_of(local) == field.kind }
+    :translatable(passage) =>
+      field.varies_by is :language and passage.source_locale == source_locale
+  }
+}
+
+pub spec fn kind_of(value: Value) -> Kind {
+  match value {
+    :text(_) => :text
+    :integer(_) => :integer
+    :boolean(_) => :boolean
+    :references(_) => :references
   }
 }

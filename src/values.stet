@@ -4,6 +4,7 @@ import json { Tree }
 import unicode
 import ./content { RecordKey, Value }
 import ./schema { Kind }
+import ./validity
 
 const max_text_bytes = 20_000
 const max_references = 1_000
@@ -17,6 +18,9 @@ fn bad_value(take reason: error.Sentence) -> error.Error {
 
 // Returns none for a null, which clears the field.
 pub fn read_value(kind: Kind, sent: Tree) -> Value? {
+  claim if succeeds { (result is none) == (sent is :null) }
+  claim if succeeds and result is some(value) { validity.kind_of(value) == kind }
+
   if sent is :null { return none }
 
   match kind {
