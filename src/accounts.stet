@@ -23,7 +23,14 @@ pub fn add_first_producer() {
     "PRODUCER_PASSWORD",
     database,
     operator_role,
-    (draft, member) => draft.state.staff.put(member.id, Rights { is_producer: true }),
+    (draft, member) => {
+      // The library promises this, but proofs don't know that.
+      if draft.tx.user_id != member.id or draft.tx.role != operator_role {
+        panic("the first producer is added in a change of their own")
+      }
+
+      draft.state.staff.insert(member.id, Rights { is_producer: true })
+    },
   )
 }
 

@@ -1,6 +1,6 @@
 // What one field of one record holds.
-import ./names { Country, Name }
-import ./passage { Passage }
+import ./names { Country, Name, Tag }
+import ./passage { Passage, Wording }
 
 // A record's type and its id. In JSON it's written as "item/sword".
 pub type RecordKey = (Name, Name)
@@ -12,12 +12,21 @@ pub fn parse_key(text: Str) -> RecordKey? {
   (try Name.of(type_name), try Name.of(try id))
 }
 
+// Where content is stored: its type, its field and its record's id.
+pub type Place = (Name, Name, Name)
+
 pub type Value = text(Text) | integer(Int) | boolean(Bool) | references(List<RecordKey>)
 
 pub data Regional { default: Value? = none, by_country: Map<Country, Value> = Map() }
 
 // The case follows from what the field varies by.
 pub type Content = fixed(Value) | regional(Regional) | translatable(Passage)
+
+pub spec fn thawed(row: Frozen<Content>?) -> Content? { row.map(it => it.value) }
+
+pub spec fn wording_in(content: Content?, tag: Tag) -> Wording? {
+  if content is some(:translatable(passage)) { passage.wordings.get(tag) } else { none }
+}
 
 pub fn Content.is_empty(self) -> Bool {
   match self {

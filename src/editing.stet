@@ -3,40 +3,64 @@
 import error
 import json { Json, Tree }
 import ./access
-import ./content { Content, RecordKey, Regional }
-import ./names { Country, Tag }
+import ./authorship
+import ./content { Content, Place, RecordKey, Regional }
+import ./names { Country, Name, Tag }
 import ./passage { Ancestor, Passage, Refusal }
 import ./schema { ContentType, Field }
-import ./state { State }
+import ./state { Rights, State }
+import ./validity
 import ./values
 
 const max_record_bytes = 10_000_000
 
+// The field that's being edited, with what it holds now, and who edits it at which revision.
+data Target {
+  field: Field,
+  source_locale: Tag,
+  stored: Content?,
+  rights: read Rights,
+  revision: Int,
+}
+
+spec fn Target.can_hold(self, held: Content?) -> Bool {
+  if held is some(it) { validity.fits(it, @field, @source_locale) } else { true }
+}
+
+spec fn Target.may_become(self, updated: Content?) -> Bool {
+  not @can_hold(@stored)
+    or (@can_hold(updated) and authorship.may_change(@rights, @stored, updated))
+}
+
 // Sets source text, values that don't vary, and the defaults of regional fields.
 pub fn set_fields(edit state: State, editor: Str, key: RecordKey, sent: Map<Text, Tree>) {
   access.require_editor(state, editor)
-  may_write = state.rights_of(editor).is_writer
-  edit_fields(edit state, key, sent, (field, stored, tree, source_locale, revision) => {
-    value = values.read_value(field.kind, tree)
-    match field.varies_by {
-      :nothing => value.map(it => Content.fixed(it))
-      :country => :regional(Regional { ..regional_in(stored), default: value })
-      :language => {
-        if not may_write {
-          fail error.forbidden("only a writer may edit source text", code: "not_a_writer")
-        }
+  edit_fields(edit state, editor, key, sent, (target, tree) => target.with_value(tree))
+}
 
-        var passage = passage_in(stored, source_locale)
-        if value is some(:text(text)) {
-          passage.write_source(text, revision)
-        } else {
-          passage.remove(source_locale)
-        }
+fn Target.with_value(self, sent: Tree) -> Content? {
+  require @rights.is_producer or @rights.is_writer
+  claim if succeeds { @may_become(result) }
 
-        :translatable(passage)
+  value = values.read_value(@field.kind, sent)
+  match @field.varies_by {
+    :nothing => value.map(it => Content.fixed(it))
+    :country => :regional(Regional { ..@regional(), default: value })
+    :language => {
+      if not @rights.is_writer {
+        fail error.forbidden("only a writer may edit source text", code: "not_a_writer")
       }
+
+      var passage = @passage()
+      if value is some(:text(text)) {
+        passage.write_source(text, @revision)
+      } else {
+        passage.remove(@source_locale)
+      }
+
+      :translatable(passage)
     }
-  })
+  }
 }
 
 pub fn set_country_values(
@@ -47,19 +71,24 @@ pub fn set_country_values(
   sent: Map<Text, Tree>,
 ) {
   access.require_editor(state, editor)
-  edit_fields(edit state, key, sent, (field, stored, tree, _, _) => {
-    if field.varies_by is not :country {
-      fail error.bad_request("doesn't vary by country", code: "not_regional")
-    }
+  edit_fields(edit state, editor, key, sent, (target, tree) => target.with_value_in(country, tree))
+}
 
-    var regional = regional_in(stored)
-    match values.read_value(field.kind, tree) {
-      some(value) => regional.by_country[country] = value
-      none => _ = regional.by_country.swap_remove(country)
-    }
+fn Target.with_value_in(self, country: Country, sent: Tree) -> Content {
+  require @rights.is_producer or @rights.is_writer
+  claim if succeeds { @may_become(result) }
 
-    :regional(regional)
-  })
+  if @field.varies_by is not :country {
+    fail error.bad_request("doesn't vary by country", code: "not_regional")
+  }
+
+  var regional = @regional()
+  match values.read_value(@field.kind, sent) {
+    some(value) => regional.by_country[country] = value
+    none => _ = regional.by_country.swap_remove(country)
+  }
+
+  :regional(regional)
 }
 
 // `from` is the locale that the translator worked from, if that isn't the source. They have to say
@@ -75,24 +104,31 @@ pub fn set_translations(
   sent: Map<Text, Translation?>,
 ) {
   access.require_translator(state, translator, locale)
-  edit_fields(edit state, key, sent, (field, stored, translation, source_locale, revision) => {
-    if field.varies_by is not :language {
-      fail error.bad_request("doesn't vary by language", code: "not_translatable")
-    }
-
-    if locale == source_locale { fail explain(:source_locale) }
-
-    var passage = passage_in(stored, source_locale)
-    if translation is some(Translation { text, from, from_revision }) {
-      original = Ancestor { locale: from else source_locale, revision: from_revision }
-      checked_text = values.read_text(text)
-      passage.translate(locale, checked_text, original, revision) catch e { fail explain(e) }
-    } else {
-      passage.remove(locale)
-    }
-
-    :translatable(passage)
+  edit_fields(edit state, translator, key, sent, (target, translation) => {
+    target.with_translation(locale, translation)
   })
+}
+
+fn Target.with_translation(self, locale: Tag, sent: Translation?) -> Content {
+  require @rights.translates.has(locale)
+  claim if succeeds { @may_become(result) }
+
+  if @field.varies_by is not :language {
+    fail error.bad_request("doesn't vary by language", code: "not_translatable")
+  }
+
+  if locale == @source_locale { fail explain(:source_locale) }
+
+  var passage = @passage()
+  if sent is some(Translation { text, from, from_revision }) {
+    original = Ancestor { locale: from else @source_locale, revision: from_revision }
+    checked_text = values.read_text(text)
+    passage.translate(locale, checked_text, original, @revision) catch e { fail explain(e) }
+  } else {
+    passage.remove(locale)
+  }
+
+  :translatable(passage)
 }
 
 fn explain(refusal: Refusal) -> error.Error {
@@ -109,35 +145,58 @@ fn explain(refusal: Refusal) -> error.Error {
   }
 }
 
-// Replaces each field that's named in `sent` with what `edited` returns. That's given the field,
-// what it holds now, what was sent for it, the source locale and this edit's revision.
+// Replaces each field that's named in `sent` with what `edited` returns for it.
 fn edit_fields<T>(
   edit state: State,
+  editor: Str,
   key: RecordKey,
   sent: Map<Text, T>,
-  edited: fn(Field, Content?, T, Tag, Int) -> Content? fails error.Error,
+  edited: fn(Target, T) -> Content? fails error.Error,
 ) {
+  claim if succeeds and validity.is_valid(old state) {
+    validity.is_valid(state)
+      and authorship.is_fair_edit((old state).rights_of(editor), old state, state)
+  }
+
   content_type = state.type_of(key) else fail error.not_found()
+  rights = state.rights_of(editor)
   state.last_revision += 1
   for name, input in sent {
+    invariant every place: Place {
+      if _rest.has(place.1) {
+        identical(state.contents.row(place), (old state).contents.row(place))
+      }
+    }
+
+    invariant if validity.is_valid(old state) {
+      validity.is_valid(state) and authorship.is_fair_edit(rights, old state, state)
+    }
+
     field = content_type.field(name) else fail error.with_field(
       error.bad_request("there's no such field", code: "unknown_field"),
       name,
     )
 
     place = (key.0, field.name, key.1)
-    stored = state.contents.get(place).map(it => it.value)
-    updated = edited(
-      field, stored, input, content_type.source_locale, state.last_revision,
-    ) catch e {
-      fail error.with_field(e, name)
+    target = Target {
+      field,
+      source_locale: content_type.source_locale,
+      stored: state.contents.get(place).map(it => it.value),
+      rights,
+      revision: state.last_revision,
     }
 
+    prove identical(target.stored, (old state).held_at(place))
+    prove if validity.is_valid(old state) { target.can_hold(target.stored) }
+    updated = edited(target, input) catch e { fail error.with_field(e, name) }
+    prove target.may_become(updated)
     if updated is some(content) and not content.is_empty() {
       state.contents.put(place, Frozen.of(content))
     } else {
       state.contents.remove(place)
     }
+
+    prove target.may_become(state.held_at(place))
   }
 
   if weight_of(state, key, content_type) > max_record_bytes {
@@ -149,17 +208,17 @@ fn weight_of(state: State, key: RecordKey, content_type: ContentType) -> Int {
   content_type.fields.sum(field => state.content_of(key, field.name)?.weight() else 0)
 }
 
-fn regional_in(stored: Content?) -> Regional {
-  match stored {
+fn Target.regional(self) -> Regional {
+  match @stored {
     none => Regional {}
     some(:regional(regional)) => regional
     else => panic("a field's content has to fit its definition")
   }
 }
 
-fn passage_in(stored: Content?, source_locale: Tag) -> Passage {
-  match stored {
-    none => Passage(source_locale)
+fn Target.passage(self) -> Passage {
+  match @stored {
+    none => Passage(@source_locale)
     some(:translatable(passage)) => passage
     else => panic("a field's content has to fit its definition")
   }
@@ -167,6 +226,12 @@ fn passage_in(stored: Content?, source_locale: Tag) -> Passage {
 
 // Other records may still refer to it. They're then treated as referring to a withheld one.
 pub fn remove_record(edit state: State, key: RecordKey) {
+  claim if succeeds { state.records.row(key) is none }
+  claim every place: Place {
+    identical(state.contents.row(place), (old state).contents.row(place))
+      or ((place.0, place.2) == key and state.contents.row(place) is none)
+  }
+
   content_type = state.type_of(key) else fail error.not_found()
   for field in content_type.fields { state.contents.remove((key.0, field.name, key.1)) }
   state.records.remove(key)

@@ -23,6 +23,22 @@ test "the operator's producer can log in, and is added only once" with scenarios
   })
 }
 
+test "a restart doesn't undo the operator's producer being demoted or removed" with scenarios {
+  with_server(() => {
+    pat_id = id_of(log_in("pat"))
+    quinn = hire(log_in("pat"), "quinn", `{"is_producer":true}`)
+    expect quinn.put("/staff/{pat_id}", "\{}").status() == 200
+    kill()
+    start([])
+    expect log_in("pat").get("/staff").status() == 403
+
+    expect quinn.delete("/staff/{pat_id}").status() == 204
+    kill()
+    start([])
+    expect quinn.get("/staff").int_at("staff.size") == 1
+  })
+}
+
 fn add_axe(wes: TestClient, number: Int) -> Reply {
   add_record(
     wes.with_header("idempotency-key", "key-{number}"),

@@ -64,7 +64,7 @@ fn add(caller: SignedIn<Text>, request: Request, new: NewPerson) -> Response {
     access.require_producer(state, tx.user_id)
     rights = new.rights.to_rights(state)
     member = members.add_account(edit tx, new.name, hash, database).to_member()
-    state.staff.put(member.id, rights)
+    state.staff.insert(member.id, rights)
     Created(person(state, member)).respond()
   })
 }

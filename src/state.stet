@@ -1,7 +1,8 @@
 // The stored data, and the rules that every change to it has to pass.
 import server/saved_state { Tx }
 import server/store
-import ./content { Content, RecordKey }
+import ./authorship
+import ./content { Content, Place, RecordKey, thawed }
 import ./names { Country, Name, Tag }
 import ./schema { ContentType }
 import ./validity
@@ -58,6 +59,8 @@ pub fn State.content_of(self, key: RecordKey, field: Name) -> Frozen<Content>? {
   @contents.get((key.0, field, key.1))
 }
 
+pub spec fn State.held_at(self, place: Place) -> Content? { thawed(@contents.row(place)) }
+
 pub State is saved_state.Stored {
   keeps_members = true
 
@@ -70,10 +73,13 @@ pub State is saved_state.Stored {
       rights.is_producer or (tx.role == operator_role and id == tx.user_id and old_rights is none)
     })
 
-    tx.guard_rule("only a producer changes what people may do", granted_by_producer)
+    kept_granted_by_producer =
+      tx.keeps_rule("only a producer changes what people may do", granted_by_producer)
+    proved require kept_granted_by_producer
 
     keeps_a_producer = not rights.is_producer or after.rights_of(tx.user_id).is_producer
-    tx.guard_rule("a producer can't give up their own right", keeps_a_producer)
+    kept_a_producer = tx.keeps_rule("a producer can't give up their own right", keeps_a_producer)
+    proved require kept_a_producer
 
     defined_by_producer = locales.all_changes(before.locales, (_, _, _) => rights.is_producer)
       and markets.all_changes(before.markets, (_, _, _) => rights.is_producer)
@@ -102,14 +108,21 @@ pub State is saved_state.Stored {
 
     tx.guard_rule("people edit only the content that they have the right to", edited_by_right)
 
+    // These never run. Each route has to prove them, starting from data that's valid.
     if not tx.skips_proof {
       proved require if validity.is_valid(before) { validity.is_valid(after) }
+      proved require if validity.is_valid(before) { edited_by_right }
+      proved require if validity.is_valid(before) {
+        authorship.spares_others_text(rights, before, after)
+      }
     }
   }
 }
 
 // Whether these rights cover each part of `one` that `other` doesn't have.
 fn Rights.covers_difference(self, one: Frozen<Content>?, other: Frozen<Content>?) -> Bool {
+  claim result == authorship.covers(self, thawed(one), thawed(other))
+
   match one {
     none => true
     some(:fixed(_) | :regional(_)) => @is_producer or @is_writer

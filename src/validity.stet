@@ -1,6 +1,6 @@
 // What's true of the saved data at all times. `State.rules` has every route prove that it keeps
 // this true, so nothing here runs.
-import ./content { Content, RecordKey, Value }
+import ./content { Content, Place, RecordKey, Value }
 import ./names { Name, Tag }
 import ./schema { ContentType, Field, Kind }
 import ./state { State }
@@ -29,7 +29,7 @@ pub spec fn is_unused(state: State, tag: Tag) -> Bool {
     if state.staff.row(id) is some(rights) { not rights.translates.has(tag) }
   }
 
-  in_no_text = every place: (Name, Name, Name) {
+  in_no_text = every place: Place {
     if state.contents.row(place) is some(:translatable(passage)) { not passage.wordings.has(tag) }
   }
 
@@ -62,7 +62,7 @@ pub spec fn has_distinct_names(fields: [Field]) -> Bool {
 
 // All content belongs to a record and a field that exist, and is what that field should hold.
 spec fn contents_fit(state: State) -> Bool {
-  every place: (Name, Name, Name) {
+  every place: Place {
     if state.contents.row(place) is some(content) {
       state.records.row((place.0, place.2)) is not none
         and state.types.row(place.0) is some(content_type)

@@ -1,0 +1,49 @@
+// Who may change which content. Only claims use this.
+import ./content { Content, Place, wording_in }
+import ./names { Tag }
+import ./state { Rights, State }
+
+// Nobody finds their text changed by someone else. Only a writer touches the source text, and only
+// a locale's translators touch its text, unless a producer deletes the record or the field.
+pub spec fn spares_others_text(rights: Rights, before: State, after: State) -> Bool {
+  every place: Place {
+    every tag: Tag {
+      wording_in(after.held_at(place), tag) == wording_in(before.held_at(place), tag)
+        or (rights.is_producer and not has_place(after, place))
+        or if after.types.row(place.0)?.source_locale == tag {
+          rights.is_writer
+        } else {
+          rights.translates.has(tag)
+        }
+    }
+  }
+}
+
+spec fn has_place(state: State, place: Place) -> Bool {
+  state.records.row((place.0, place.2)) is not none
+    and state.types.row(place.0) is some(content_type)
+    and any field in content_type.fields { field.name == place.1 }
+}
+
+pub spec fn is_fair_edit(rights: Rights, before: State, after: State) -> Bool {
+  every place: Place {
+    identical(before.contents.row(place), after.contents.row(place))
+      or may_change(rights, before.held_at(place), after.held_at(place))
+  }
+}
+
+pub spec fn may_change(rights: Rights, was: Content?, now: Content?) -> Bool {
+  covers(rights, was, now) and covers(rights, now, was)
+}
+
+// Whether these rights cover each part of `one` that `other` doesn't have.
+pub spec fn covers(rights: Rights, one: Content?, other: Content?) -> Bool {
+  match one {
+    none => true
+    some(:fixed(_) | :regional(_)) => rights.is_producer or rights.is_writer
+    some(:translatable(passage)) => every tag, wording in passage.wordings {
+      wording_in(other, tag) == wording
+        or if tag == passage.source_locale { rights.is_writer } else { rights.translates.has(tag) }
+    }
+  }
+}
