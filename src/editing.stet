@@ -4,10 +4,11 @@ import error
 import json { Json, Tree }
 import ./access
 import ./authorship
-import ./content { Content, Place, RecordKey, Regional }
+import ./content { Content, Place, RecordKey, Regional, wording_in }
 import ./names { Country, Name, Tag }
 import ./passage { Ancestor, Passage, Refusal }
 import ./schema { ContentType, Field }
+import ./staleness
 import ./state { Rights, State }
 import ./validity
 import ./values
@@ -29,7 +30,9 @@ spec fn Target.can_hold(self, held: Content?) -> Bool {
 
 spec fn Target.may_become(self, updated: Content?) -> Bool {
   not @can_hold(@stored)
-    or (@can_hold(updated) and authorship.may_change(@rights, @stored, updated))
+    or (@can_hold(updated)
+      and authorship.may_change(@rights, @stored, updated)
+      and staleness.is_tracked_in(@stored, updated))
 }
 
 // Sets source text, values that don't vary, and the defaults of regional fields.
@@ -41,6 +44,17 @@ pub fn set_fields(edit state: State, editor: Str, key: RecordKey, sent: Map<Text
 fn Target.with_value(self, sent: Tree) -> Content? {
   require @rights.is_producer or @rights.is_writer
   claim if succeeds { @may_become(result) }
+
+  // The source text is what was sent. In a saved type, only text varies by language.
+  claim if succeeds
+      and @can_hold(@stored)
+      and @field.varies_by is :language
+      and @field.kind is :text {
+    match wording_in(result, @source_locale) {
+      some(saved) => sent is :text(text) and saved.text == text
+      none => sent is :null
+    }
+  }
 
   value = values.read_value(@field.kind, sent)
   match @field.varies_by {
@@ -113,6 +127,18 @@ fn Target.with_translation(self, locale: Tag, sent: Translation?) -> Content {
   require @rights.translates.has(locale)
   claim if succeeds { @may_become(result) }
 
+  // It descends from the very text that the translator says they read.
+  claim if succeeds {
+    match wording_in(result, locale) {
+      some(saved) => sent is some(translation)
+        and saved.text == translation.text
+        and saved.lineage.last() is some(parent)
+        and parent.locale == (translation.from else @source_locale)
+        and parent.revision == translation.from_revision
+      none => sent is none
+    }
+  }
+
   if @field.varies_by is not :language {
     fail error.bad_request("doesn't vary by language", code: "not_translatable")
   }
@@ -156,6 +182,7 @@ fn edit_fields<T>(
   claim if succeeds and validity.is_valid(old state) {
     validity.is_valid(state)
       and authorship.is_fair_edit((old state).rights_of(editor), old state, state)
+      and staleness.is_tracked(old state, state)
   }
 
   content_type = state.type_of(key) else fail error.not_found()
@@ -169,7 +196,9 @@ fn edit_fields<T>(
     }
 
     invariant if validity.is_valid(old state) {
-      validity.is_valid(state) and authorship.is_fair_edit(rights, old state, state)
+      validity.is_valid(state)
+        and authorship.is_fair_edit(rights, old state, state)
+        and staleness.is_tracked(old state, state)
     }
 
     field = content_type.field(name) else fail error.with_field(

@@ -5,6 +5,7 @@ import ./authorship
 import ./content { Content, Place, RecordKey, thawed }
 import ./names { Country, Name, Tag }
 import ./schema { ContentType }
+import ./staleness
 import ./validity
 
 // What one of the studio's people may do. Nobody has a right that isn't listed here.
@@ -115,6 +116,8 @@ pub State is saved_state.Stored {
       proved require if validity.is_valid(before) {
         authorship.spares_others_text(rights, before, after)
       }
+
+      proved require if validity.is_valid(before) { staleness.is_tracked(before, after) }
     }
   }
 }
