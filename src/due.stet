@@ -6,6 +6,7 @@ import ./content { RecordKey }
 import ./names { Name, Tag }
 import ./resolution { Audience, Resolved, Slot }
 import ./state { State }
+import ./validity
 
 // The value of one of a record's slots, or none if the market can't have one.
 pub spec fn resolved(slots: [Slot], slot: Slot, audience: Audience) -> Resolved? {
@@ -107,9 +108,7 @@ pub spec fn is_complete(slots: [Slot], audience: Audience) -> Bool {
 // Whether a required field's value refers to `other`.
 pub spec fn requires(slots: [Slot], audience: Audience, other: RecordKey) -> Bool {
   any slot in slots {
-    slot.field.is_required
-      and resolved(slots, slot, audience) is some(Resolved { value: :references(keys), .. })
-      and keys.has(other)
+    slot.field.is_required and refers_to(resolved(slots, slot, audience), other)
   }
 }
 
@@ -125,5 +124,57 @@ pub spec fn can_all_be_served(state: State, audience: Audience, records: Set<Rec
 pub spec fn is_available(state: State, audience: Audience, key: RecordKey) -> Bool {
   any records: Set<RecordKey> {
     can_all_be_served(state, audience, records) and records.has(key)
+  }
+}
+
+pub spec fn refers_to(served: Resolved?, other: RecordKey) -> Bool {
+  served is some(Resolved { value: :references(keys), .. }) and keys.has(other)
+}
+
+// What a game client gets for a slot.
+pub spec fn delivered(state: State, audience: Audience, slots: [Slot], slot: Slot) -> Resolved? {
+  whole = resolved(slots, slot, audience)
+  if slot.field.is_required { return whole }
+  keeping(whole, other => is_available(state, audience, other))
+}
+
+pub spec fn keeping(served: Resolved?, is_kept: fn(RecordKey) -> Bool) -> Resolved? {
+  whole = try served
+  :references(keys) = whole.value else return whole
+  Resolved { ..whole, value: :references(keys.filter(is_kept)) }
+}
+
+// `resolved` goes by what's stored. In valid data, that's what the producer defined: a field has
+// its kind, a group is in one locale, and a barred field is the market's own.
+pub proof fn definitions_are_honored(state: State, audience: Audience, key: RecordKey) {
+  require validity.is_valid(state)
+  claim every slot in slots_of(state, key) {
+    if resolved(slots_of(state, key), slot, audience) is some(Resolved { value, origin, .. }) {
+      validity.kind_of(value) == slot.field.kind and match slot.field.varies_by {
+        :nothing => origin is :fixed
+        :country => origin is :country or (slot.field.may_fall_back and origin is :default)
+        :language => origin is :locale(tag) and (slot.field.may_fall_back or tag == audience.locale)
+      }
+    }
+  }
+
+  claim every slot in slots_of(state, key) {
+    if slot.field.group is some(group)
+        and resolved(slots_of(state, key), slot, audience) is some(served) {
+      served.origin is :locale(tag)
+        and locale_of_group(slots_of(state, key), group, audience) == tag
+    }
+  }
+}
+
+// A game never gets a record that it can't use: no required field is missing, and no reference
+// leads to a record that it would be refused.
+pub proof fn delivered_records_are_usable(state: State, audience: Audience, key: RecordKey) {
+  require is_available(state, audience, key)
+  claim every slot in slots_of(state, key) {
+    served = delivered(state, audience, slots_of(state, key), slot)
+    (served is not none or not slot.field.is_required) and every other: RecordKey {
+      if refers_to(served, other) { is_available(state, audience, other) }
+    }
   }
 }

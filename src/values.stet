@@ -60,7 +60,22 @@ fn read_references(sent: Tree) -> List<RecordKey> {
   keys
 }
 
+pub spec fn is_json_of(tree: Tree, value: Value) -> Bool {
+  match value {
+    :text(text) => tree is :text(written) and written == text
+    :integer(number) => tree is :number(written) and written.source == signed_decimal(number)
+    :boolean(flag) => tree is :bool(written) and written == flag
+    :references(keys) => tree is :list(items)
+      and items.size == keys.size
+      and every at, key in keys {
+        items[at] is :text(written) and written.bytes == key.0.bytes + ['/'] + key.1.bytes
+      }
+  }
+}
+
 pub fn to_json(value: Value) -> Tree {
+  claim is_json_of(result, value)
+
   match value {
     :text(text) => :text(text)
     :integer(number) => :number(json.Number.from_int(number))
