@@ -5,25 +5,38 @@ import json { Json, Tree }
 import random { Rng }
 import server/scenarios { TestClient, anonymous, kill, start }
 import ./studio {
-  add_locales_and_markets, add_record, hire, log_in, set_fields, set_in_country, translation,
-  with_server,
+  add_locales_and_markets, add_record, hire, log_in, set_fields, set_in_country, with_server,
 }
 
-const ids = ["a", "b", "c"]
+const type_names = ["item", "quest"]
+const keys = ["item/a", "item/b", "quest/a", "quest/b"]
 const tags = ["en", "fr", "fr-CA", "de"]
-const text_fields = ["title", "body", "note"]
-const markets = [("us", "en", "US"), ("france", "fr", "FR"), ("quebec", "fr-CA", "CA")]
+const countries = ["US", "FR", "CA"]
+const market_names = ["us", "france", "quebec"]
+
+// Each field's name, its kind and what it varies by.
+const shapes = [
+  ("title", "text", "language"),
+  ("body", "text", "language"),
+  ("note", "text", "language"),
+  ("hint", "text", "language"),
+  ("links", "references", "country"),
+  ("price", "integer", "country"),
+  ("parts", "references", "nothing"),
+]
 
 data Rule is Json {
   name: Text,
-  kind: Text = "text",
-  varies_by: Text = "language",
-  is_required: Bool = false,
-  may_fall_back: Bool = true,
-  may_serve_stale: Bool = false,
-  group: Text? = none,
+  kind: Text,
+  varies_by: Text,
+  is_required: Bool,
+  may_fall_back: Bool,
+  may_serve_stale: Bool,
+  group: Text?,
 }
 
+data Definition is Json { source_locale: Text, fields: List<Rule> }
+data Market is Json { locale: Text, country: Text }
 data Line { text: Text, from: Text = "", is_stale: Bool = false }
 
 // As a game client reads it.
@@ -34,27 +47,51 @@ data Served is Json {
   stale: List<Text> = [],
 }
 
+// A value, and its locale, its country, "default" or "fixed".
+data Found { value: Tree, origin: Text, is_stale: Bool = false }
+
 data Model {
-  rules: List<Rule> = [],
+  types: Map<Text, Definition> = Map(),
   chains: Map<Text, List<Text>> = Map(),
-  lines: Map<(Text, Text, Text), Line> = Map(),  // by record, field and locale
-  links: Map<(Text, Text), List<Text>> = Map(),  // by record and country, or "" for the default
+  markets: Map<Text, Market> = Map(),
+  records: Set<Text> = Set(),
+  lines: Map<(Text, Text, Text), Line> = Map(),   // by record, field and locale
+  values: Map<(Text, Text, Text), Tree> = Map(),  // by record, field and country, or "" for all
 }
 
-fn Model.line(self, id: Str, field: Str, tag: Str) -> Line? { @lines.get((id, field, tag)) }
+fn type_in(key: Str) -> Str { key.cut('/').0 }
 
-fn Model.replace_line(edit self, id: Str, field: Str, tag: Str, line: Line?) {
-  if @line(id, field, tag) == line { return }
+fn id_in(key: Str) -> Str { key.cut('/').1 else panic("a key has an id") }
+
+fn references_in(value: Tree) -> List<Text> {
+  :list(items) = value else return []
+  items.map(item => Text(item.as_text() else panic("a reference is a text")))
+}
+
+fn references_to(others: [Text]) -> Tree { :list(others.map(key => Tree.text(key))) }
+
+fn Model.rules(self, key: Str) -> List<Rule> { @types[type_in(key)].fields }
+
+fn Model.source(self, key: Str) -> Text { @types[type_in(key)].source_locale }
+
+fn Model.line(self, key: Str, field: Str, tag: Str) -> Line? { @lines.get((key, field, tag)) }
+
+fn Model.is_written(self, key: Str, field: Str) -> Bool {
+  @line(key, field, @source(key)) is not none
+}
+
+fn Model.replace_line(edit self, key: Str, field: Str, tag: Str, line: Line?) {
+  if @line(key, field, tag) == line { return }
   if line is some(new) {
-    @lines[(id, field, tag)] = new
+    @lines[(key, field, tag)] = new
   } else {
-    _ = @lines.swap_remove((id, field, tag))
+    _ = @lines.swap_remove((key, field, tag))
   }
 
   var changed: List<Text> = [tag]
   for _ in tags {
     for other in tags {
-      if edit @lines.get((id, field, other)) is some(child)
+      if edit @lines.get((key, field, other)) is some(child)
           and changed.has(child.from)
           and other != tag {
         child.is_stale = true
@@ -64,33 +101,66 @@ fn Model.replace_line(edit self, id: Str, field: Str, tag: Str, line: Line?) {
   }
 }
 
-fn Model.may_translate(self, id: Str, field: Str, tag: Str, from: Str) -> Bool {
-  if from == tag { return false }
-  parent = @line(id, field, from) else return false
-  not parent.is_stale and (from == "en" or @may_translate(id, field, tag, parent.from))
+fn Model.set_value(edit self, key: Str, rule: Rule, country: Str, value: Tree) {
+  if rule.varies_by == "language" {
+    @replace_line(key, rule.name, @source(key), value.as_text().map(text => Line { text }))
+  } else if value is :null {
+    _ = @values.swap_remove((key, rule.name, country))
+  } else {
+    @values[(key, rule.name, country)] = value
+  }
 }
 
-fn Model.usable(self, id: Str, rule: Rule, tag: Str, own: Str) -> Bool {
-  line = @line(id, rule.name, tag) else return false
-  @line(id, rule.name, "en") is not none
+// These two ask `is_meant` about each record's key and field that holds something.
+fn Model.has_content(self, is_meant: fn(Str, Str) -> Bool) -> Bool {
+  (@lines.keys() + @values.keys()).any(((key, field, _)) => is_meant(key, field))
+}
+
+fn Model.forget_content(edit self, is_meant: fn(Str, Str) -> Bool) {
+  @lines.retain(((key, field, _), _) => not is_meant(key, field))
+  @values.retain(((key, field, _), _) => not is_meant(key, field))
+}
+
+fn Model.may_translate(self, key: Str, field: Str, tag: Str, from: Str) -> Bool {
+  if from == tag { return false }
+  parent = @line(key, field, from) else return false
+  not parent.is_stale and (from == @source(key) or @may_translate(key, field, tag, parent.from))
+}
+
+fn Model.may_define(self, type_name: Str, new: Definition) -> Bool {
+  current = @types.get(type_name) else return true
+  current.fields.all(rule => {
+    if not @has_content((key, field) => type_in(key) == type_name and field == rule.name) {
+      return true
+    }
+
+    kept = new.fields.first_where(other => other.name == rule.name) else return false
+    (kept.kind, kept.varies_by) == (rule.kind, rule.varies_by)
+      and (rule.varies_by != "language" or new.source_locale == current.source_locale)
+  })
+}
+
+fn Model.usable(self, key: Str, rule: Rule, tag: Str, own: Str) -> Bool {
+  line = @line(key, rule.name, tag) else return false
+  @is_written(key, rule.name)
     and (tag == own or rule.may_fall_back)
     and (rule.may_serve_stale or not line.is_stale)
 }
 
-fn Model.locale_of(self, id: Str, rule: Rule, own: Str) -> Text? {
-  together = @rules.filter(other => {
+fn Model.locale_of(self, key: Str, rule: Rule, own: Str) -> Text? {
+  together = @rules(key).filter(other => {
     (other == rule or (rule.group is not none and other.group == rule.group))
-      and @line(id, other.name, "en") is not none
+      and @is_written(key, other.name)
   })
 
   for is_last_resort in [false, true] {
     for tag in [Text(own)] + @chains[own] {
-      lacking = together.filter(other => not @usable(id, other, tag, own))
+      lacking = together.filter(other => not @usable(key, other, tag, own))
       if lacking.is_empty()
           or (is_last_resort
             and lacking != together
             and lacking.all(other => not other.is_required)) {
-        return if @usable(id, rule, tag, own) { tag } else { none }
+        return if @usable(key, rule, tag, own) { tag } else { none }
       }
     }
   }
@@ -98,43 +168,50 @@ fn Model.locale_of(self, id: Str, rule: Rule, own: Str) -> Text? {
   none
 }
 
-fn Model.links_of(self, id: Str, rule: Rule, country: Str) -> List<Text>? {
-  @links.get((id, country)) else if rule.may_fall_back { @links.get((id, "")) } else { none }
+fn Model.find(self, key: Str, rule: Rule, market: Market) -> Found? {
+  if rule.varies_by == "language" {
+    tag = try @locale_of(key, rule, market.locale)
+    line = @line(key, rule.name, tag) else panic("a usable line exists")
+    return Found { value: :text(line.text), origin: tag, is_stale: line.is_stale }
+  }
+
+  if @values.get((key, rule.name, market.country)) is some(value) {
+    return Found { value, origin: market.country }
+  }
+
+  if not rule.may_fall_back { return none }
+  origin = if rule.varies_by == "country" { "default" } else { "fixed" }
+  Found { value: try @values.get((key, rule.name, "")), origin }
 }
 
-fn Model.available(self, own: Str, country: Str) -> List<Text> {
-  var left = ids.map(id => Text(id))
-  for _ in ids {
-    left = left.filter(id => @rules.all(rule => {
-      if not rule.is_required { return true }
-      if rule.kind == "text" { return @locale_of(id, rule, own) is not none }
-      @links_of(id, rule, country) is some(others) and others.all(other => left.has(other))
+fn Model.available(self, market: Market) -> List<Text> {
+  var left = @records.keys().sorted()
+  for _ in keys {
+    left = left.filter(key => @rules(key).all(rule => {
+      not rule.is_required
+        or (@find(key, rule, market) is some(found)
+          and references_in(found.value).all(other => left.has(other)))
     }))
   }
 
   left
 }
 
-fn references(others: [Text]) -> Tree { :list(others.map(id => Tree.text("thing/{id}"))) }
-
-fn Model.served(self, own: Str, country: Str) -> List<Served> {
-  available = @available(own, country)
-  available.map(id => {
-    var served = Served { id }
-    for rule in @rules {
-      if rule.kind == "text" {
-        tag = @locale_of(id, rule, own) else continue
-        line = @line(id, rule.name, tag) else panic("a usable line exists")
-        served.fields[rule.name] = :text(line.text)
-        served.locales[rule.name] = tag
-        if line.is_stale { served.stale.push(rule.name) }
-      } else if @links_of(id, rule, country) is some(others) {
-        served.fields[rule.name] = references(others.filter(other => available.has(other)))
-      }
+fn Model.served(self, key: Str, market: Market, available: [Text]) -> Served {
+  var served = Served { id: id_in(key) }
+  for rule in @rules(key) {
+    found = @find(key, rule, market) else continue
+    served.fields[rule.name] = if rule.kind == "references" {
+      references_to(references_in(found.value).filter(other => available.has(other)))
+    } else {
+      found.value
     }
 
-    served
-  })
+    if rule.varies_by == "language" { served.locales[rule.name] = found.origin }
+    if found.is_stale { served.stale.push(rule.name) }
+  }
+
+  served
 }
 
 // Makes each random edit to both the server and the model. Ada has every right.
@@ -144,28 +221,54 @@ fn Trial.one_in(edit self, chances: Int) -> Bool { @rng.below(chances) == 0 }
 
 fn Trial.pick(edit self, choices: [Str]) -> Text { choices[@rng.below(choices.size)] }
 
-fn Trial.define_type(edit self) {
-  @model.rules.clear()
-  for name in text_fields {
-    @model.rules.push(Rule {
-      name,
-      is_required: @one_in(2),
-      may_fall_back: not @one_in(5),
-      may_serve_stale: @one_in(4),
-      group: if @one_in(3) { none } else { "card" },
+// About half of a record's fields, in any order.
+fn Trial.pick_rules(edit self, key: Str) -> List<Rule> {
+  var picked = List<Rule>()
+  for rule in @model.rules(key) {
+    if @one_in(2) { picked.push(rule) }
+  }
+
+  @rng.shuffle(edit picked)
+  picked
+}
+
+// Now and then this drops a field, reshapes one or changes the source locale.
+fn Trial.define_type(edit self, type_name: Str) {
+  var fields = List<Rule>()
+  for shape in shapes {
+    if @one_in(40) { continue }
+    (_, kind, varies_by) = if @one_in(30) { shapes[@rng.below(shapes.size)] } else { shape }
+    is_text = varies_by == "language"
+    fields.push(Rule {
+      name: shape.0,
+      kind,
+      varies_by,
+      is_required: @one_in(3),
+      may_fall_back: varies_by == "nothing" or not @one_in(5),
+      may_serve_stale: is_text and @one_in(4),
+      group: if is_text and not @one_in(4) { @pick(["card", "card", "tip"]) } else { none },
     })
   }
 
-  @model.rules.push(Rule {
-    name: "links",
-    kind: "references",
-    varies_by: "country",
-    is_required: @one_in(2),
-    may_fall_back: not @one_in(5),
-  })
+  var new = Definition { source_locale: @pick(tags), fields }
+  if not @one_in(8) and @model.types.get(type_name) is some(current) {
+    new.source_locale = current.source_locale
+  }
 
-  sent = json.object().put("source_locale", "en").put("fields", @model.rules).finish()
-  expect @ada.put("/types/thing", sent).status() is 200 | 201
+  reply = @ada.put("/types/{type_name}", json.encode(new))
+  if @model.may_define(type_name, new) {
+    expect reply.status() == if @model.types.has(type_name) { 200 } else { 201 }
+    @model.types[type_name] = new
+  } else {
+    expect studio.refusal(reply) == "409 has_content"
+  }
+}
+
+fn Trial.delete_field(edit self, type_name: Str, name: Str) {
+  exists = @model.types[type_name].fields.any(rule => rule.name == name)
+  expect @ada.delete("/types/{type_name}/fields/{name}").status() == if exists { 204 } else { 404 }
+  @model.types[type_name].fields.retain(rule => rule.name != name)
+  @model.forget_content((key, field) => type_in(key) == type_name and field == name)
 }
 
 fn Trial.define_chain(edit self, tag: Str) {
@@ -180,88 +283,138 @@ fn Trial.define_chain(edit self, tag: Str) {
   @model.chains[tag] = fallbacks
 }
 
-fn Trial.write(edit self, id: Str, field: Str) {
-  text = "{id} {field} {@rng.below(2)}"
-  expect set_fields(@ada, "thing/{id}", json.object().put(field, text).finish()).status() == 204
-  @model.replace_line(id, field, "en", Line { text })
+fn Trial.define_market(edit self, name: Str) {
+  market = Market { locale: @pick(tags), country: @pick(countries) }
+  expect @ada.put("/markets/{name}", json.encode(market)).status() == 200
+  @model.markets[name] = market
 }
 
-fn Trial.translate(edit self, id: Str, field: Str, tag: Str, from: Str) {
-  text = "{id} {field} {tag} {@rng.below(2)}"
-  revision = if @model.line(id, field, from) is none {
-    0
-  } else {
-    studio.revision_of(@ada, "thing/{id}", field, from)
-  }
+fn Trial.draw_value(edit self, key: Str, rule: Rule) -> Tree {
+  if @one_in(8) { return :null }
+  if rule.kind == "text" { return :text("{key} {rule.name} {@rng.below(2)}") }
+  if rule.kind == "integer" { return :number(json.Number.from_int(@rng.below(1_000))) }
 
-  reply =
-    set_fields(@ada, "thing/{id}/translations/{tag}", translation(field, text, from, revision))
-  is_allowed = @model.may_translate(id, field, tag, from)
-  expect reply.status() == if is_allowed { 204 } else { 409 }
-  if is_allowed { @model.replace_line(id, field, tag, Line { text, from }) }
-}
-
-fn Trial.clear(edit self, id: Str, field: Str, tag: Str) {
-  path = if tag == "en" { "thing/{id}" } else { "thing/{id}/translations/{tag}" }
-  expect set_fields(@ada, path, "\{\"{field}\":null}").status() == 204
-  @model.replace_line(id, field, tag, none)
-}
-
-fn Trial.link(edit self, id: Str, country: Str) {
   var others = List<Text>()
-  for other in ids {
-    if @one_in(3) { others.push(other) }
+  for other in keys {
+    if @one_in(5) { others.push(other) }
   }
 
-  if @one_in(8) { others.push("missing") }
+  if @one_in(10) { others.push("item/missing") }
+  references_to(others)
+}
 
-  sent = "\{\"links\":{references(others).json()}}"
-  reply = if country == "" {
-    set_fields(@ada, "thing/{id}", sent)
-  } else {
-    set_in_country(@ada, "thing/{id}", country, sent)
+// Gives these fields new values in the model, and returns them for one request to send.
+fn Trial.draw_values(edit self, key: Str, rules: [Rule], country: Str = "") -> Text {
+  var sent = Map<Text, Tree>()
+  for rule in rules {
+    value: Tree = if country != "" and @one_in(3) { :null } else { @draw_value(key, rule) }
+    @model.set_value(key, rule, country, value)
+    sent[rule.name] = value
   }
 
-  expect reply.status() == 204
-  @model.links[(id, country)] = others
+  json.encode(sent)
+}
+
+fn Trial.write(edit self, key: Str, rules: [Rule]) {
+  sent = @draw_values(key, rules)
+  expect set_fields(@ada, key, sent).status() == 204
+}
+
+fn Trial.write_in(edit self, key: Str, rules: [Rule], country: Str) {
+  sent = @draw_values(key, rules.filter(rule => rule.varies_by == "country"), country)
+  expect set_in_country(@ada, key, country, sent).status() == 204
+}
+
+data Translation is Json { text: Text, from: Text, from_revision: Int }
+
+// Translates or clears each field in one request, which saves all of them or none.
+fn Trial.translate(edit self, key: Str, rules: [Rule], tag: Str, originals: [Str]) {
+  var sent = Map<Text, Translation?>(), status = 204
+  for rule in rules.filter(it => it.varies_by == "language") {
+    sent[rule.name] = none
+    from = @pick(originals)
+    may_translate = @model.may_translate(key, rule.name, tag, from)
+    if @one_in(8) or (not may_translate and @one_in(2)) { continue }
+
+    var from_revision = 0
+    if @model.line(key, rule.name, from) is not none and not @one_in(20) {
+      from_revision = studio.revision_of(@ada, key, rule.name, from)
+    }
+
+    if not may_translate or from_revision == 0 { status = 409 }
+    text = "{key} {rule.name} {tag} {@rng.below(2)}"
+    sent[rule.name] = Translation { text, from, from_revision }
+  }
+
+  if tag == @model.source(key) and not sent.is_empty() { status = 403 }
+  expect set_fields(@ada, "{key}/translations/{tag}", json.encode(sent)).status() == status
+  if status != 204 { return }
+
+  for field, saved in sent {
+    @model.replace_line(key, field, tag, saved.map(it => Line { text: it.text, from: it.from }))
+  }
+}
+
+fn Trial.create(edit self, key: Str, rules: [Rule]) {
+  sent = @draw_values(key, rules)
+  expect add_record(@ada, key, sent).status() == 201
+  @model.records.add(key)
+}
+
+fn Trial.delete(edit self, key: Str) {
+  expect @ada.delete("/records/{key}").status() == 204
+  _ = @model.records.swap_remove(key)
+  @model.forget_content((other, _) => other == key)
 }
 
 // Starts from records that are mostly translated, since random edits alone would seldom get there.
 fn Trial.fill(edit self) {
-  @define_type()
+  for type_name in type_names { @define_type(type_name) }
   for tag in tags { @define_chain(tag) }
-  for id in ids {
-    expect add_record(@ada, "thing/{id}", "\{}").status() == 201
-    @link(id, "")
-    for field in text_fields {
-      @write(id, field)
-      for at in 1..tags.size { @translate(id, field, tags[at], from: tags[@rng.below(at)]) }
-    }
+  for name in market_names { @define_market(name) }
+  for key in keys {
+    (rules, source) = (@model.rules(key), @model.source(key))
+    @create(key, rules)
+    for country in countries { @write_in(key, rules, country) }
+
+    order = tags.sorted_by(tag => tag != source)
+    for at in 1..order.size { @translate(key, rules, order[at], originals: order[..at]) }
   }
 }
 
 fn Trial.step(edit self) {
-  (id, field) = (@pick(ids), @pick(text_fields))
-  match @rng.below(12) {
-    0 | 1 => @define_type()
-    2 => @define_chain(@pick(tags))
-    3 | 4 => @write(id, field)
-    5 => @clear(id, field, @pick(tags))
-    6 => @link(id, @pick(["", "US", "FR", "CA"]))
-    else => @translate(id, field, @pick(tags[1..]), from: @pick(tags))
+  key = @pick(keys)
+  rules = @pick_rules(key)
+  if not @model.records.has(key) { return @create(key, rules) }
+
+  match @rng.below(20) {
+    0..=2 => @define_type(type_in(key))
+    3 => @delete_field(type_in(key), shapes[@rng.below(shapes.size)].0)
+    4 => @define_chain(@pick(tags))
+    5 => @define_market(@pick(market_names))
+    6 => @delete(key)
+    7..=9 => @write(key, rules)
+    10..=12 => @write_in(key, rules, @pick(countries))
+    else => @translate(key, rules, @pick(tags), originals: tags)
   }
 }
 
 fn Trial.compare(self) {
-  for (market, tag, country) in markets {
-    expected = @model.served(tag, country)
-    expect anonymous().get("/content/{market}/thing").json_at("records") == json.encode(expected)
+  for name, market in @model.markets {
+    available = @model.available(market)
+    for type_name in type_names {
+      served = available
+        .filter(key => type_in(key) == type_name)
+        .map(key => @model.served(key, market, available))
+      expect anonymous().get("/content/{name}/{type_name}").json_at("records")
+        == json.encode(served)
+    }
 
-    report = @ada.get("/markets/{market}/readiness?only_withheld=true")
-    withheld = ids.filter(id => not expected.any(served => served.id == id))
+    report = @ada.get("/markets/{name}/readiness?only_withheld=true")
+    withheld = @model.records.keys().sorted().filter(key => not available.has(key))
     expect report.int_at("total.withheld") == withheld.size
-    for at, id in withheld {
-      expect report.text_at("gaps.{at}.record") == "thing/{id}"
+    for at, key in withheld {
+      expect report.text_at("gaps.{at}.record") == key
       expect report.json_at("gaps.{at}.issues").contains(`"withholds_record":true`)
     }
   }
@@ -272,8 +425,8 @@ test "the server agrees with a plain model" (seed: u32) with scenarios {
   with_server(() => {
     pat = log_in("pat")
     add_locales_and_markets(pat)
-    ada = hire(pat, "ada", `{"is_producer":true,"is_writer":true,"translates":["fr","fr-CA","de"]}`)
-    var trial = Trial { ada, rng: random.new(seed) }
+    every_right = `{"is_producer":true,"is_writer":true,"translates":["en","fr","fr-CA","de"]}`
+    var trial = Trial { ada: hire(pat, "ada", every_right), rng: random.new(seed) }
     trial.fill()
     for _ in 0..30 {
       trial.step()
