@@ -214,6 +214,83 @@ fn Model.served(self, key: Str, market: Market, available: [Text]) -> Served {
   served
 }
 
+data Issue is Json {
+  field: Text,
+  cause: Text,
+  withholds_record: Bool,
+  served_from: Text? = none,
+  references: List<Text>? = none,
+}
+
+data Gap is Json { record: Text, status: Text, issues: List<Issue> }
+data Counts is Json { complete: Int, partial: Int, withheld: Int }
+
+// Why the market doesn't get a fresh value of its own. An optional field that isn't in use is fine.
+fn Model.cause(self, key: Str, rule: Rule, market: Market) -> Text? {
+  if @find(key, rule, market) is some(found)
+      and not found.is_stale
+      and [market.locale, market.country, "fixed"].has(found.origin) {
+    return none
+  }
+
+  if @is_written(key, rule.name) {
+    own = @line(key, rule.name, market.locale) else return "untranslated"
+    return if own.is_stale { "stale" } else { "held_by_group" }
+  }
+
+  has_values = @values.keys().any(((other, field, _)) => other == key and field == rule.name)
+  if not rule.is_required and not has_values { return none }
+  if rule.varies_by == "country" { "no_country_value" } else { "empty" }
+}
+
+fn Model.gap(self, key: Str, market: Market, available: [Text]) -> Gap {
+  var issues = List<Issue>()
+  for rule in @rules(key) {
+    found = @find(key, rule, market)
+    if @cause(key, rule, market) is some(cause) {
+      withholds_record = rule.is_required and found is none
+      issues.push(Issue { field: rule.name, cause, withholds_record, served_from: found?.origin })
+    }
+
+    lost = references_in(found?.value else continue).filter(other => not available.has(other))
+    if not lost.is_empty() {
+      issues.push(Issue {
+        field: rule.name,
+        cause: "unavailable_reference",
+        withholds_record: rule.is_required,
+        references: lost,
+      })
+    }
+  }
+
+  status = if issues.is_empty() { "complete" } else { "partial" }
+  Gap { record: key, status: if available.has(key) { status } else { "withheld" }, issues }
+}
+
+fn count(gaps: [Gap]) -> Counts {
+  Counts {
+    complete: gaps.count(gap => gap.status == "complete"),
+    partial: gaps.count(gap => gap.status == "partial"),
+    withheld: gaps.count(gap => gap.status == "withheld"),
+  }
+}
+
+data Job is Json { source: Line, translation: Line? }
+data Work is Json { record: Text, fields: Map<Text, Job> = Map() }
+
+fn Model.work(self, tag: Str) -> List<Work> {
+  @records.keys().sorted().filter_map(key => {
+    var work = Work { record: key }
+    for rule in @rules(key) {
+      source = @line(key, rule.name, @source(key)) else continue
+      translation = @line(key, rule.name, tag)
+      if translation?.is_stale != false { work.fields[rule.name] = Job { source, translation } }
+    }
+
+    if work.fields.is_empty() { none } else { some(work) }
+  })
+}
+
 // Makes each random edit to both the server and the model. Ada has every right.
 type Trial { ada: TestClient, rng: Rng, model: Model = Model {} }
 
@@ -399,24 +476,64 @@ fn Trial.step(edit self) {
   }
 }
 
-fn Trial.compare(self) {
-  for name, market in @model.markets {
-    available = @model.available(market)
-    for type_name in type_names {
-      served = available
+// Follows `next` to the last page, and returns the items that all of them have under `name`.
+fn read_pages<T: Json + Owned>(client: TestClient, path: Str, name: Str) -> List<T> {
+  var items = List<T>(), page = client.get(path)
+  loop {
+    items.append(json.decode<List<T>>(page.json_at(name)))
+    if not page.body.contains(`"next":`) { return items }
+    page = client.get("{path}&after={page.text_at("next")}")
+  }
+}
+
+fn Trial.compare_content(self, name: Str, market: Market, limit: Int) {
+  available = @model.available(market)
+  for type_name in type_names {
+    expect read_pages<Served>(anonymous(), "/content/{name}/{type_name}?limit={limit}", "records")
+      == available
         .filter(key => type_in(key) == type_name)
         .map(key => @model.served(key, market, available))
-      expect anonymous().get("/content/{name}/{type_name}").json_at("records")
-        == json.encode(served)
-    }
+  }
 
-    report = @ada.get("/markets/{name}/readiness?only_withheld=true")
-    withheld = @model.records.keys().sorted().filter(key => not available.has(key))
-    expect report.int_at("total.withheld") == withheld.size
-    for at, key in withheld {
-      expect report.text_at("gaps.{at}.record") == key
-      expect report.json_at("gaps.{at}.issues").contains(`"withholds_record":true`)
+  for key in keys {
+    reply = anonymous().get("/content/{name}/{key}")
+    if available.has(key) {
+      expect reply.body == json.encode(@model.served(key, market, available))
+    } else {
+      expect reply.status() == 404
     }
+  }
+}
+
+fn Trial.compare_report(self, name: Str, market: Market, limit: Int) {
+  available = @model.available(market)
+  gaps = @model.records.keys().sorted().map(key => @model.gap(key, market, available))
+  withheld = gaps.filter(gap => gap.status == "withheld")
+  expect withheld == gaps.filter(gap => gap.issues.any(issue => issue.withholds_record))
+
+  path = "/markets/{name}/readiness?limit={limit}"
+  expect read_pages<Gap>(@ada, path, "gaps") == gaps.filter(gap => gap.status != "complete")
+  expect read_pages<Gap>(@ada, "{path}&only_withheld=true", "gaps") == withheld
+
+  report = @ada.get(path)
+  expect report.json_at("is_ready") == "{withheld.is_empty()}"
+  expect report.json_at("total") == json.encode(count(gaps))
+  for type_name in type_names {
+    expect report.json_at("types.{type_name}")
+      == json.encode(count(gaps.filter(gap => type_in(gap.record) == type_name)))
+  }
+}
+
+fn Trial.compare(edit self) {
+  limit = 1 + @rng.below(keys.size)
+  for name, market in @model.markets {
+    @compare_content(name, market, limit)
+    @compare_report(name, market, limit)
+  }
+
+  for tag in tags {
+    expect read_pages<Work>(@ada, "/locales/{tag}/work?limit={limit}", "records")
+      == @model.work(tag)
   }
 }
 
