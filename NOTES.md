@@ -65,6 +65,8 @@ Definitions and people
   Every member of staff can read every record.
 - A producer chooses a new person's password, and can't reset it later. They can remove the person
   and add them again, which loses no content.
+- Adding a person again with the same `Idempotency-Key` gets 409 `already_done`, and not the first
+  reply.
 - Only another producer can demote or remove a producer.
 
 Names and sizes

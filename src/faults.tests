@@ -1,0 +1,112 @@
+// Each kind of change, with a crash, a power loss, a full disk or a failed sync at each write.
+import server/scenarios { Reply, TestClient, anonymous, power_loss, start }
+import ./studio {
+  Studio, add_record, add_sword, id_of, revision_of, set_fields, set_in_country, translate_field,
+  with_studio,
+}
+
+type Change =
+  | translate
+  | set_country_values
+  | define_locale
+  | define_market
+  | define_type
+  | delete_record
+  | delete_field
+  | delete_type
+  | delete_market
+  | delete_locale
+  | add_person
+  | set_rights
+  | remove_person
+
+// What a change has to know, which it can't ask for while the server is failing.
+data Scene { studio: Studio, tia_id: Text, revision: Int }
+
+fn set_up(studio: Studio) -> Scene {
+  Studio { pat, wes, tia } = studio
+  add_sword(wes)
+  expect translate_field(tia, "item/sword", "name", "fr", "Épée").status() == 204
+  expect translate_field(tia, "item/sword", "name", "fr-CA", "Lame", from: "fr").status() == 204
+  expect add_record(wes, "item/axe", `{"name":"Axe","power":1}`).status() == 201
+  expect add_record(wes, "offer/gems", `{"terms":"No refunds"}`).status() == 201
+  expect pat.put("/locales/es", `{"fallbacks":[]}`).status() == 201
+  Scene { studio, tia_id: id_of(tia), revision: revision_of(tia, "item/sword", "name", "en") }
+}
+
+// It has the same key each time, so it's safe to send again.
+fn Scene.send(self, change: Change) -> Reply {
+  pat = @studio.pat.with_header("idempotency-key", "the-change")
+  tia = @studio.tia.with_header("idempotency-key", "the-change")
+  match change {
+    :translate => {
+      text = "\{\"text\":\"Sabre\",\"from_revision\":{@revision}}"
+      set_fields(tia, "item/sword/translations/fr", "\{\"name\":{text},\"blurb\":{text}}")
+    }
+    :set_country_values => set_in_country(pat, "offer/gems", "US", `{"price":3,"is_featured":true}`)
+    :define_locale => pat.put("/locales/de", `{"fallbacks":["en"]}`)
+    :define_market => pat.put("/markets/us", `{"locale":"es","country":"MX"}`)
+    :define_type => pat.put("/types/item", studio.item_type.replace("card", "label"))
+    :delete_record => pat.delete("/records/item/sword")
+    :delete_field => pat.delete("/types/item/fields/name")
+    :delete_type => pat.delete("/types/quest")
+    :delete_market => pat.delete("/markets/us")
+    :delete_locale => pat.delete("/locales/es")
+    :add_person => studio.add_person(pat, "dirk", `{"translates":["de"]}`)
+    :set_rights => pat.put("/staff/{@tia_id}", `{"is_writer":true,"translates":["de"]}`)
+    :remove_person => pat.delete("/staff/{@tia_id}")
+  }
+}
+
+fn Scene.everything(self) -> List<Text> {
+  paths = [
+    "/locales", "/markets", "/types", "/types/item", "/records/item/sword", "/records/item/axe",
+    "/records/offer/gems", "/content/quebec/item", "/content/us/offer",
+  ]
+
+  // People's ids differ from one server to the next.
+  staff = @studio.pat.get("/staff")
+  people = List.filled_by(staff.int_at("staff.size"), at => {
+    staff.text_at("staff.{at}.name") + staff.json_at("staff.{at}.rights")
+  })
+
+  paths.map(path => @studio.pat.get(path).body) + people.sorted()
+}
+
+fn is_acknowledged(reply: Reply) -> Bool { reply.end is :status(200..=299) }
+
+test "whatever fails, each kind of change is saved whole, or else isn't acknowledged"
+    with scenarios {
+  set_time_limit(5m)
+  change = each(Change.all)
+
+  // A server on which nothing fails shows what the change should do.
+  var before = List<Text>(), after = List<Text>(), status = 0
+  with_studio(people => {
+    scene = set_up(people)
+    before = scene.everything()
+    reply = scene.send(change)
+    status = reply.status()
+    after = scene.everything()
+    expect is_acknowledged(reply) and after != before
+  })
+
+  with_studio(people => {
+    scene = set_up(people)
+    reply = simulate(() => scene.send(change))
+    found = scene.everything()
+    expect found == after or (found == before and not is_acknowledged(reply))
+
+    // The reply to a request that has a password isn't kept, so a repeat only says that it's done.
+    repeat = scene.send(change)
+    if change is :add_person and found == after {
+      expect studio.refusal(repeat) == "409 already_done"
+    } else {
+      expect repeat.status() == status
+    }
+
+    power_loss()
+    start([])
+    expect scene.everything() == after
+  })
+}
