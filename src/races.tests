@@ -1,0 +1,55 @@
+// Two people's requests at the same time, where one takes away what the other relies on.
+import tasks
+import server/scenarios { Reply, anonymous }
+import ./studio { Studio, add_record, add_sword, revision_of, set_fields, translation, with_studio }
+
+// Returns both statuses. Either request may be sent first.
+fn race(one: concurrent fn() -> Reply, other: concurrent fn() -> Reply) -> (Int, Int) {
+  at = each(0, 1)
+  statuses = simulate(only: [], () => tasks.map_index(2, i => {
+    if i == at { one().status() } else { other().status() }
+  }))
+
+  (statuses[at], statuses[1 - at])
+}
+
+test "a translation that races a source edit is refused or stale" with scenarios {
+  with_studio((Studio { wes, tia, .. }) => {
+    expect add_record(wes, "item/axe", `{"name":"Axe","power":1}`).status() == 201
+    sent = translation("name", "Hache", "en", revision_of(tia, "item/axe", "name", "en"))
+    (written, translated) = race(
+      () => set_fields(wes, "item/axe", `{"name":"Club"}`),
+      () => set_fields(tia, "item/axe/translations/fr", sent),
+    )
+
+    expect written == 204 and translated is 204 | 409
+    expect wes.get("/records/item/axe").contains("Hache") == (translated == 204)
+    expect anonymous().get("/content/france/item/axe").text_at("fields.name") == "Club"
+  })
+}
+
+test "an edit that races its record's deletion leaves nothing behind" with scenarios {
+  with_studio((Studio { pat, wes, .. }) => {
+    add_sword(wes)
+    expect race(
+      () => pat.delete("/records/item/sword"),
+      () => set_fields(wes, "item/sword", `{"name":"Saber"}`),
+    ) is (204, 204 | 404)
+
+    expect add_record(wes, "item/sword", "\{}").status() == 201
+    expect wes.get("/records/item/sword").json_at("fields") == "\{}"
+  })
+}
+
+test "a locale isn't deleted from under a new market" with scenarios {
+  with_studio((Studio { pat, .. }) => {
+    expect pat.put("/locales/es", `{"fallbacks":[]}`).status() == 201
+    (deleted, added) = race(
+      () => pat.delete("/locales/es"),
+      () => pat.put("/markets/spain", `{"locale":"es","country":"ES"}`),
+    )
+
+    served = anonymous().get("/content/spain/item").status()
+    expect (deleted, added, served) is (204, 400, 404) | (409, 201, 200)
+  })
+}
