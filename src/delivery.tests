@@ -1,6 +1,8 @@
 import server/scenarios { Reply, anonymous }
+import server/two_worlds
 import ./studio {
-  Studio, add_record, add_sword, set_fields, set_in_country, translate_field, with_studio,
+  Studio, add_record, add_sword, set_fields, set_in_country, translate_field, with_server,
+  with_studio,
 }
 
 fn fetch(path: Str) -> Reply { anonymous().get("/content/{path}") }
@@ -107,5 +109,31 @@ test "a client's copy is confirmed by its etag until the record changes" with sc
     expect client.get("/content/us/item").status() == 304
     expect set_fields(wes, "item/sword", `{"power":8}`).status() == 204
     expect client.get("/content/us/item").status() == 200
+  })
+}
+
+test "the public can't tell that a withheld record exists" with scenarios {
+  set_time_limit(120s)
+  two_worlds.run(with_server, worlds => {
+    // Every route is tried with the scene's words, so the studio is as small as it can be.
+    pat = studio.log_in("pat")
+    quest = `{"source_locale":"en","fields":[{"name":"needs","kind":"references"},`
+      + `{"name":"bonus","kind":"references","is_required":false}]}`
+    expect pat.put("/locales/en", `{"fallbacks":[]}`).status() == 201
+    expect pat.put("/markets/us", `{"locale":"en","country":"US"}`).status() == 201
+    expect pat.put("/types/quest", quest).status() == 201
+    expect add_record(pat, "quest/a", `{"needs":[],"bonus":["quest/finale"]}`).status() == 201
+
+    _ = worlds.secretly(
+      owner: pat,
+      outsiders: [anonymous()],
+      () => add_record(pat, "quest/finale", `{"needs":["quest/missing"]}`),
+    )
+
+    worlds.also_get([
+      "/content/us/quest/finale", "/content/us/quest/a", "/content/us/quest?limit=1",
+      "/content/us/quest?limit=2", "/content/us/quest?limit=1&after=a",
+      "/content/us/quest?after=finale",
+    ])
   })
 }
