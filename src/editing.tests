@@ -98,3 +98,18 @@ test "a locale can't be deleted until its translations are" with scenarios {
     expect pat.delete("/locales/fr-CA").status() == 204
   })
 }
+
+test "a locale can't be deleted while a translation says that it came from there" with scenarios {
+  with_studio((Studio { pat, wes, tia }) => {
+    add_sword(wes)
+    expect translate_field(tia, "item/sword", "name", "fr-CA", "Lame").status() == 204
+    expect translate_field(tia, "item/sword", "name", "fr", "Épée", from: "fr-CA").status() == 204
+    expect studio.set_fields(tia, "item/sword/translations/fr-CA", `{"name":null}`).status() == 204
+    expect pat.delete("/markets/quebec").status() == 204
+    expect pat.put("/staff/{id_of(tia)}", `{"translates":["fr"]}`).status() == 200
+    expect refusal(pat.delete("/locales/fr-CA")) == "409 in_use"
+
+    expect translate_field(tia, "item/sword", "name", "fr", "Épée").status() == 204
+    expect pat.delete("/locales/fr-CA").status() == 204
+  })
+}

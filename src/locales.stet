@@ -88,9 +88,7 @@ fn use_of(state: State, tag: Tag) -> Literal? {
   if state.staff.all().any(row => row.value().translates.has(tag)) { return "a translator" }
   if state.types.all().any(row => row.value().source_locale == tag) { return "a content type" }
   for row in state.contents.all() {
-    if row.value() is :translatable(passage) and passage.wordings.has(tag) {
-      return "a translation"
-    }
+    if row.value() is :translatable(passage) and passage.names(tag) { return "a translation" }
   }
 
   none

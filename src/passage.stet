@@ -38,6 +38,13 @@ pub fn Passage.new(source_locale: Tag) -> Passage { Passage { source_locale } }
 
 pub fn Passage.has_source(self) -> Bool { @wordings.has(@source_locale) }
 
+// Whether a text is in this locale, or says that it was translated from it.
+pub fn Passage.names(self, locale: Tag) -> Bool {
+  @wordings.any((tag, wording) => {
+    tag == locale or (wording.lineage.last() is some(original) and original.locale == locale)
+  })
+}
+
 fn Passage.is_current(self, ancestor: Ancestor) -> Bool {
   @wordings.get(ancestor.locale) is some(wording) and wording.revision == ancestor.revision
 }

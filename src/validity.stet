@@ -30,7 +30,11 @@ pub spec fn is_unused(state: State, tag: Tag) -> Bool {
   }
 
   in_no_text = every place: Place {
-    if state.contents.row(place) is some(:translatable(passage)) { not passage.wordings.has(tag) }
+    if state.contents.row(place) is some(:translatable(passage)) {
+      every other, wording in passage.wordings {
+        other != tag and wording.lineage.last()?.locale != tag
+      }
+    }
   }
 
   in_no_chain and in_no_market and in_no_type and in_no_rights and in_no_text
