@@ -14,10 +14,15 @@ const max_markets = 1_000
 pub fn add_routes(edit router: http.Router<Text>) {
   router.read("GET /locales", list_locales)
   router.write("PUT /locales/:locale", put_locale)
-  router.write("DELETE /locales/:locale", delete_locale)
   router.read("GET /markets", list_markets)
   router.write("PUT /markets/:market", put_market)
   router.write("DELETE /markets/:market", delete_market)
+
+  // This looks through every field of every record.
+  router.with(
+    http.Options { cpu: 10s },
+    group => group.write("DELETE /locales/:locale", delete_locale),
+  )
 }
 
 // Fails with 400 unless the locale that a request gives in this field exists.
