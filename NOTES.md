@@ -30,6 +30,9 @@ SPEC.md is a brief, so these were decided here. Each says what the program does 
 6. Translators change only their own locales, only writers change source text, and only producers
    change the definitions.
 7. A change that was acknowledged is never lost.
+8. Saved content fits a field of a record that exists, and nothing names a locale or a type that
+   doesn't, except for a reference.
+9. No reply to the public tells a withheld record from one that doesn't exist.
 
 ## Other rules
 

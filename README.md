@@ -96,29 +96,52 @@ stale or left out) or `withheld`, and `is_ready` means that none is withheld. It
 
 ## What's proved and what's tested
 
-Proved, for every input:
+Proved of what a game client is handed (src/due.stet says what a market is due):
 
-- When a record is resolved, a group's fields all come from one locale, and a barred field is never
-  borrowed. No value comes from outside the market's chain or from another country. Stale text is
-  chosen only for a field that allows it. An ungrouped field is never left out while there's a fresh
-  value that it may use (src/resolution.stet).
-- Changing a field's source text makes all of its translations stale. Changing or removing any text
-  makes those that descend from it stale, and no others. A translation is accepted only if it's of
-  the current revision of a text that isn't stale (src/passage.stet).
-- A record counts as available in a market exactly when it, and everything that it requires however
-  indirectly, resolves all of its required fields there (src/catalog.stet, src/availability.stet).
-- No route lets anyone but a producer change locales, markets or types, or delete a record, nor
-  anyone but a producer or a writer add one (src/state.stet).
+- A group's fields all come from one locale, and a barred field is never borrowed. No value comes
+  from outside the market's chain or from another country. Stale text is served only for a field
+  that allows it, and is marked.
+- A field comes from the first locale of the chain whose text it may use. A group comes from the
+  first that has all of it, or else the first that has some of it, including all that it requires.
+- A request for one record succeeds exactly when it, and everything that it requires however
+  indirectly, has all of its required fields in that market. A page holds only such records.
+- A record has exactly the fields and values that the market is due, and each of its references
+  leads to a record that the market can have.
 
-Checked on every change, by rules that refuse to save it: only writers change source text,
-translators change only their own locales, only producers change people's rights, and no producer
-gives up their own.
+These proofs run from the stored rows to the record that's given to the JSON encoder
+(src/resolution.stet, src/catalog.stet, src/delivery.stet). They take the rows to be valid, as below.
+
+Proved of what every route saves, including routes that are added later (src/state.stet):
+
+- The data stays valid. Content belongs to a record and a field that exist, and fits the field's
+  kind, what it varies by and its source locale. Every record's type exists, and so does every locale
+  that a chain, market, type, translator or translation names (src/validity.stet).
+- Changing source text makes all of its translations stale. Changing or removing any text makes
+  those that descend from it stale, and no others. A stale translation stays so until it's saved
+  again (src/staleness.stet).
+- Only writers change source text, and translators change only their own locales, except that a
+  producer who deletes a record or a field deletes its text (src/authorship.stet).
+- Only producers change locales, markets, types or people's rights, or delete a record. Only they
+  and writers add a record or set its other values. No producer gives up their own right. The
+  operator can also add a producer as the server starts.
+
+Proved of one field's edit: the text that's saved is the one that was sent, and a translation is
+accepted only if it's of the current revision of a text that isn't stale, from which it then descends
+(src/editing.stet, src/passage.stet).
+
+The proofs trust the library's store, and that signing in finds the right person. The rules on who
+may do what are also checked on every change. Validity and staleness aren't, and nothing looks at
+data that an earlier build saved. Such a build let a locale be deleted while a translation gave it as
+its `from`, and adding that locale again makes the data valid.
 
 Only tested:
 
-- Loading a record's fields and references for those functions, turning their answers into JSON,
-  which locale of a chain is chosen, when a group is left out, and dropping optional references.
-  Besides examples, these are compared with a plain model over random edits (src/model.tests).
-- The readiness report, the work list, paging and signing in.
-- That acknowledged edits survive crashes, power losses, disk faults and each other (src/main.tests).
+- That valid edits are accepted and reach the right record and country, that pages skip no record,
+  the JSON that's sent, the readiness report and the work list. Besides examples, these are compared
+  with a plain model over random edits, definitions and deletions (src/model.tests).
+- That each kind of change to content, definitions or staff is saved whole, and once acknowledged
+  survives crashes, power losses and disk faults (src/faults.tests, src/main.tests).
+- Requests that race each other (src/races.tests, src/main.tests), and signing in.
+- That the public can't tell a withheld record from one that doesn't exist, apart from how long a
+  reply takes (src/delivery.tests).
 - The limits on locales, records and a record's size, on the built server (test/largest.stet).

@@ -28,6 +28,7 @@ spec fn Target.can_hold(self, held: Content?) -> Bool {
   if held is some(it) { validity.fits(it, @field, @source_locale) } else { true }
 }
 
+// What every kind of edit keeps: the content's shape, other people's text, and staleness.
 spec fn Target.may_become(self, updated: Content?) -> Bool {
   not @can_hold(@stored)
     or (@can_hold(updated)
@@ -189,6 +190,7 @@ fn edit_fields<T>(
   rights = state.rights_of(editor)
   state.last_revision += 1
   for name, input in sent {
+    // No field is edited twice.
     invariant every place: Place {
       if _rest.has(place.1) {
         identical(state.contents.row(place), (old state).contents.row(place))
