@@ -14,6 +14,7 @@ const max_records = 100_000
 const max_fields = 100
 const longest_text = 20_000
 const writers = 50
+const prerequisites = 25
 
 // Starts the server, and waits until it says that it's ready.
 fn start() -> exec.Child {
@@ -108,7 +109,8 @@ fn try_largest_record(api: web.Client) {
   check(saga.at("locales").at("f99").text() == tag(101), "the chain is followed")
 }
 
-// Fills the server with quests that each require the one before.
+// Fills the server with quests that each require those just before, which is millions of
+// references.
 fn add_quests(api: web.Client, count: Int) {
   send(
     api,
@@ -120,7 +122,7 @@ fn add_quests(api: web.Client, count: Int) {
   _ = tasks.map_index(
     writers,
     first => for number in first..count by writers {
-      needs: List<Text> = if number == 0 { [] } else { ["quest/{number - 1}"] }
+      needs = List.filled_by(min(number, prerequisites), back => "quest/{number - 1 - back}")
       fields = json.object().put("title", "Quest {number}").put("needs", needs)
       send(
         api,
