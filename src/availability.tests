@@ -6,7 +6,10 @@ fn quest(number: Int) -> RecordKey { ("quest", Name("{number}")) }
 fn withheld_among(quests: [(Bool, List<Int>)]) -> List<Int> {
   var graph = Graph()
   for number, (is_complete, requires) in quests {
-    graph[quest(number)] = Needs { is_complete, requires: requires.map(quest) }
+    graph.get_or_insert(quest(number), Node {}).is_lacking = not is_complete
+    for other in requires {
+      graph.get_or_insert(quest(other), Node {}).dependents.push(Frozen.of(quest(number)))
+    }
   }
 
   withheld = find_withheld(graph)

@@ -20,7 +20,7 @@ const max_page_bytes = 4_000_000
 
 pub fn add_routes(edit router: http.Router<Text>) {
   // A record may require thousands of others. Such a read goes on, but gives way to the staff's.
-  router.with(http.Options { slow: :cut }, group => {
+  router.with(http.Options { slow: :cut, memory: catalog.request_memory }, group => {
     group.read("GET /content/:market/:type_name", list)
     group.read("GET /content/:market/:type_name/:id", show)
   })

@@ -18,7 +18,7 @@ const max_page_names = 20_000
 pub fn add_routes(edit router: http.Router<Text>) {
   // This reads every record, so it has to be allowed to finish on a busy server.
   router.with(
-    http.Options { slow: :finish },
+    http.Options { slow: :finish, memory: catalog.request_memory },
     group => group.read("GET /markets/:market/readiness", show),
   )
 }
