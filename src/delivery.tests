@@ -47,6 +47,17 @@ test "an offer is withheld until the market has its own terms and price" with sc
   })
 }
 
+test "an offer isn't released with terms that nobody can see" with scenarios {
+  with_studio((Studio { pat, wes, tia }) => {
+    expect add_record(wes, "offer/gems", `{"terms":"No refunds"}`).status() == 201
+    expect set_in_country(pat, "offer/gems", "FR", `{"price":499}`).status() == 204
+
+    // An empty file from some editors has just this byte order mark.
+    expect translate_field(tia, "offer/gems", "terms", "fr", "\u{feff}").status() == 400
+    expect fetch("france/offer/gems").status() == 404
+  })
+}
+
 test "a record goes with what it requires, and only loses an optional reference" with scenarios {
   with_studio((Studio { pat, wes, .. }) => {
     add_sword(wes)
