@@ -35,3 +35,27 @@ test "any other value is refused" {
 
   expect read_back(kind, text) is none
 }
+
+// Each character that Unicode says is a space, a control or not to be drawn.
+fn invisible_chars() -> List<Char> {
+  var chars = List<Char>()
+  for property in ["White_Space", "Cc", "Default_Ignorable_Code_Point"] {
+    bounds = unicode.property_ranges(property) else panic("that's a property")
+    for range in bounds.chunks(2) {
+      for code in range[0]..=range[1] { chars.push(Char.of(u32(code)) else panic("it's a Char")) }
+    }
+  }
+
+  chars
+}
+
+// Source text, translations and all other text are read by `read_text`.
+test "a text is accepted, just as it was sent, exactly if some of it can be seen" {
+  // Games draw their buttons with private characters, such as the last of these.
+  visible = each("a", "-", "剣", "\u{645}", "\u{1f5e1}", "\u{e000}")
+  for char in invisible_chars() {
+    expect read_text("{char}") fails _
+    expect read_text("{char} \u{200b}{char}") fails _
+    expect read_text("{char}{visible}{char}") == "{char}{visible}{char}"
+  }
+}
