@@ -40,9 +40,13 @@ pub fn read_value(kind: Kind, sent: Tree) -> Value? {
 
 // A blank text is refused, since it would count as translated and show the player nothing.
 pub fn read_text(text: Str) -> Text {
-  if unicode.trim(text).is_empty() { fail bad_value("can't be blank, but null clears it") }
+  if text.chars.all(is_invisible) { fail bad_value("can't be blank, but null clears it") }
   if text.size > max_text_bytes { fail bad_value("can have at most {max_text_bytes} bytes") }
   text
+}
+
+fn is_invisible(char: Char) -> Bool {
+  char.is_space() or unicode.category(char) is :control or unicode.is_default_ignorable(char)
 }
 
 fn read_references(sent: Tree) -> List<RecordKey> {
