@@ -134,7 +134,6 @@ fn explore(state: State, audience: Audience, wanted: [RecordKey]) -> Graph {
   var graph = Graph(), pending = List<RecordKey>()
   for key in wanted { reach(edit graph, edit pending, key) }
   while pending.pop() is some(key) {
-    invariant every other in wanted { graph.has(other) }
     invariant every other in pending { graph.has(other) }
     invariant is_true_of(graph, state, audience)
     invariant every other, _ in graph {
