@@ -12,8 +12,11 @@ and what was decided where SPEC.md is silent.
 
 It listens on `HOST` and `PORT` (127.0.0.1:8080), and saves to the folder `DATA` (data/). The two
 `PRODUCER_` settings add the first producer, who adds everyone else. If every producer is locked
-out, start it with a new name. Anywhere but on this machine, put it behind a proxy with TLS, and set
-`HOSTS` to its names.
+out, start it with a new name.
+
+Anywhere but on this machine, put it behind a proxy with TLS that adds `X-Forwarded-For`. Set `HOSTS`
+to its names, and `STET_BEHIND_PROXY=https`. Without that, all callers count as one, so a stranger's
+wrong passwords keep the staff from logging in.
 
 ## A first record
 
