@@ -112,7 +112,8 @@ Proved of what a game client is handed (src/due.stet says what a market is due):
   leads to a record that the market can have.
 
 These proofs run from the stored rows to the record that's given to the JSON encoder
-(src/resolution.stet, src/catalog.stet, src/delivery.stet). They take the rows to be valid, as below.
+(src/resolution.stet, src/catalog.stet, src/delivery.stet). They take the rows to be valid, as below,
+and the request to have enough time and memory. One that doesn't gets an error, such as 429 or 504.
 
 Proved of what every route saves, including routes that are added later (src/state.stet):
 
@@ -128,23 +129,28 @@ Proved of what every route saves, including routes that are added later (src/sta
   and writers add a record or set its other values. No producer gives up their own right. The
   operator can also add a producer as the server starts.
 
-Proved of one field's edit: the text that's saved is the one that was sent, and a translation is
-accepted only if it's of the current revision of a text that isn't stale, from which it then descends
-(src/editing.stet, src/passage.stet).
+Proved of an edit to source text or a translation: the text that's saved is the one that was sent. A
+translation is accepted only if it's of the current revision of a text that isn't stale, from which it
+then descends (src/editing.stet, src/passage.stet).
 
 The proofs trust the library's store, and that signing in finds the right person. The rules on who
 may do what are also checked on every change. Validity and staleness aren't, and nothing looks at
 data that an earlier build saved. Such a build let a locale be deleted while a translation gave it as
-its `from`, and adding that locale again makes the data valid.
+its `from`, and adding that locale again makes the data valid. It also accepted text that's all
+invisible, which is served until someone replaces it.
 
 Only tested:
 
-- That valid edits are accepted and reach the right record and country, that pages skip no record,
-  the JSON that's sent, the readiness report and the work list. Besides examples, these are compared
-  with a plain model over random edits, definitions and deletions (src/model.tests).
+- That valid edits are accepted and reach the right record and country, that prices and other
+  untranslated values are saved as they were sent, that a request reads the market that it names,
+  that pages skip no record, the JSON that's sent, the readiness report and the work list. Besides
+  examples, these are compared with a plain model over random edits, definitions and deletions
+  (src/model.tests).
+- That blank text is refused (src/values.tests).
 - That each kind of change to content, definitions or staff is saved whole, and once acknowledged
   survives crashes, power losses and disk faults (src/faults.tests, src/main.tests).
 - Requests that race each other (src/races.tests, src/main.tests), and signing in.
 - That the public can't tell a withheld record from one that doesn't exist, apart from how long a
   reply takes (src/delivery.tests).
-- The limits on locales, records and a record's size, on the built server (test/largest.stet).
+- The limits on locales, records and a record's size, on the built server with millions of
+  references (test/largest.stet), and the memory that following those takes (src/catalog.tests).
