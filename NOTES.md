@@ -17,6 +17,18 @@ SPEC.md is a brief, so these were decided here. Each says what the program does 
   spec has no drafts or launch dates, so a record is public in a market as soon as it has all that
   it requires there.
 - **How many studios?** One for each server.
+- **How large a catalog has to be quick?** Nothing is cached, so that an edit counts at once, and a
+  request has 30 s. Each page of the report reads every record, and anyone can make the server read
+  a whole type by listing it in a market where it's mostly withheld. At 100,000 records of 100
+  fields those take 8 s and 5 s, and 40 such listings at once hold up other long reads for nearly
+  30 s. A large studio would need to keep what's available between requests, or to limit the
+  public's rate at its proxy.
+- **Is the id of a withheld record a secret?** Rule 9 says so, but has a gap. Its 404 can take
+  longer than that of a record that doesn't exist, and if it requires very many others, a busy server
+  may answer 429. Closing that would also take keeping what's available between requests.
+- **May one person's save overwrite another's?** Yes, without warning, for the same field in the same
+  locale or country, and for a definition. The alternative is to have each save name the revision
+  that it replaces.
 
 ## Rules that must always hold
 
@@ -57,7 +69,6 @@ Translations
 - A translation gets 409 if its original is missing, has changed since it was read, is stale, or
   descends from the translation that's being saved.
 - Clearing source text or a translation keeps those made from it, as stale.
-- If two people save the same field in the same locale or country, the later one wins.
 
 Definitions and people
 

@@ -151,6 +151,6 @@ Only tested:
   survives crashes, power losses and disk faults (src/faults.tests, src/main.tests).
 - Requests that race each other (src/races.tests, src/main.tests), and signing in.
 - That the public can't tell a withheld record from one that doesn't exist, apart from how long a
-  reply takes (src/delivery.tests).
+  reply takes, and whether a busy server turns the request away (src/delivery.tests).
 - The limits on locales, records and a record's size, on the built server with millions of
   references (test/largest.stet), and the memory that following those takes (src/catalog.tests).
