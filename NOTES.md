@@ -2,33 +2,15 @@
 
 ## Open questions about the spec
 
-SPEC.md is a brief, so these were decided here. Each says what the program does today.
+The owner has settled the earlier ones, which are now among the rules below. These came with drafts,
+and each says what the program does today.
 
-- **What is a market?** One locale in one country, under a name of its own. Canada in English and
-  Canada in French are two markets.
-- **Is "one language" a language or a locale?** A locale, which is stricter. A group never mixes
-  fr-CA with fr, and a field that's barred from fallback doesn't take fr for fr-CA.
-- **May a stale translation be served?** Not unless a producer sets `may_serve_stale` on its field.
-  The chain passes over it as if it were missing.
-- **Where does a regional field fall back?** To the record's default value, and never to another
-  country's, whatever the locale's chain says. Otherwise Canada could be shown France's price.
-- **What does a record require?** Its required fields, and every record that one of those refers to.
-- **Who may read the resolved records?** Anyone, since a key inside a mobile game is no secret. The
-  spec has no drafts or launch dates, so a record is public in a market as soon as it has all that
-  it requires there.
-- **How many studios?** One for each server.
-- **How large a catalog has to be quick?** Nothing is cached, so that an edit counts at once, and a
-  request has 30 s. Each page of the report reads every record, and anyone can make the server read
-  a whole type by listing it in a market where it's mostly withheld. At 100,000 records of 100
-  fields those take 8 s and 5 s, and 40 such listings at once hold up other long reads for nearly
-  30 s. A large studio would need to keep what's available between requests, or to limit the
-  public's rate at its proxy.
-- **Is the id of a withheld record a secret?** Rule 9 says so, but has a gap. Its 404 can take
-  longer than that of a record that doesn't exist, and if it requires very many others, a busy server
-  may answer 429. Closing that would also take keeping what's available between requests.
-- **May one person's save overwrite another's?** Yes, without warning, for the same field in the same
-  locale or country, and for a definition. The alternative is to have each save name the revision
-  that it replaces.
+- **Should deleting a record or changing a definition be checked for losses too?** Only a publish
+  is. Deleting a published record withholds those that require it, at once and without warning, so
+  withdraw it first to see what that would cost.
+- **Should a definition that leaves out `has_drafts` keep the type's setting?** It turns drafts off,
+  since a definition replaces the whole of the last one. That's refused while a record is pending,
+  but otherwise the type's next edit goes straight to players.
 
 ## Rules that must always hold
 
@@ -40,16 +22,55 @@ SPEC.md is a brief, so these were decided here. Each says what the program does 
 5. A market never gets a record that lacks something it requires, however indirectly, and no record
    is withheld for any other reason.
 6. Translators change only their own locales, only writers change source text, and only producers
-   change the definitions.
+   change the definitions, publish or withdraw.
 7. A change that was acknowledged is never lost.
 8. Saved content fits a field of a record that exists, and nothing names a locale or a type that
    doesn't, except for a reference.
-9. No reply to the public tells a withheld record from one that doesn't exist.
+9. No reply to the public tells a withheld or unpublished record from one that doesn't exist. That
+   doesn't extend to how long a reply takes, or to a busy server's refusals.
+10. No edit to a draft changes any reply to the public, its ETag included.
+11. A publish puts out exactly the versions that it names, all or none. A draft that changes gets a
+    version that its id has never had, even before a deletion.
+12. Unless a publish has `allow_losses`, no market loses a record that it didn't withdraw.
+
+Each of these holds for published copies as it does for drafts. Staleness is judged within each
+copy, so editing a draft makes no published translation stale.
 
 ## Other rules
 
+Markets
+
+- A server has one studio. A market is one locale in one country, so Canada in English and Canada in
+  French are two markets.
+- Anyone may read the resolved records. One whose type has no drafts is public in a market as soon
+  as it has all that it requires there.
+- A record requires its required fields, and every record that one of those refers to.
+- Nothing is cached, and a request has 30 s. Anyone can make the server read a whole type, by listing
+  it in a market where it's mostly withheld, so a large studio limits the public's rate at its proxy.
+
+Drafts
+
+- With `has_drafts`, a record has a draft and at most one published copy. Edits, the staff's reads
+  and work lists use the draft. To clients, the report and references, only published copies exist.
+- A record is pending if it's unpublished or its published copy has another version. So undoing an
+  edit by hand leaves it pending, but saving what's already there changes no version, and nor does
+  deleting a field.
+- Versions only go up, and may skip numbers. A record shows one only while its type has drafts.
+- Turning `has_drafts` on publishes each record as it stands. Turning it off gets 409 `has_pending`
+  while any is pending, unless the definition gets `has_content` first.
+- A definition's refusals count what either copy holds, and deleting a record or a field acts on both.
+- Publishing copies the whole draft, even if it's incomplete. Withdrawing keeps the draft.
+- Each of a publish's refusals is tried on all of its records before the next one is. A name that
+  isn't of the form `type/id` gets 400.
+- A loss is a market and a record that it gets now and wouldn't get afterward, other than a withdrawn
+  one. Falling back to another language isn't one, and nor is dropping an optional reference.
+
 Fallback
 
+- "One language" means one locale. A group never mixes fr-CA with fr, and a field that's barred from
+  fallback doesn't take fr for fr-CA.
+- The chain passes over a stale translation, unless its field has `may_serve_stale`.
+- A regional field falls back to the record's default value, and never to another country's.
 - A chain is the locale and then exactly its `fallbacks`. Their own fallbacks aren't followed, and
   the source locale is in a chain only if it's listed.
 - If no locale in the chain has a whole group, it comes from the first that has all of the required
@@ -72,6 +93,8 @@ Translations
 
 Definitions and people
 
+- The later of two saves wins, without warning, for a definition or for the same field in the same
+  locale or country.
 - A type's new definition takes effect at once. It gets 409 if it drops a field that has content, or
   changes that field's kind, what it varies by or its source locale.
 - A type that has records can't be deleted, nor can a locale that anything names.
