@@ -35,15 +35,24 @@ pub spec fn Reading.is_of(self, state: State, audience: Audience, key: RecordKey
     and every i in 0..slots.size { @resolved[i] == due.resolved(slots, slots[i], audience) }
 }
 
-// Returns none if there's no such record.
+// Returns none if there's no such record, or it's unpublished.
 pub fn read_record(state: State, audience: Audience, key: RecordKey) -> Reading? {
   claim (result is not none) == due.exists(state, key)
   claim if result is some(reading) { reading.is_of(state, audience, key) }
 
-  content_type = try state.type_of(key)
-  slots =
-    content_type.fields.map(field => Slot { field, content: state.content_of(key, field.name) })
+  slots = try read_slots(state, key)
   Reading { resolved: resolution.resolve(slots, audience), slots }
+}
+
+fn read_slots(state: State, key: RecordKey) -> List<Slot>? {
+  rows = match try state.records.get(key)?.stage {
+    :published => state.contents
+    :edited => state.set_aside
+    :unpublished => return none
+  }
+
+  content_type = try state.types.get(key.0)
+  content_type.fields.map(field => Slot { field, content: rows.get((key.0, field.name, key.1)) })
 }
 
 // What one record needs in one market. It's complete if it exists and has every required field.

@@ -5,6 +5,7 @@ import json { Json, Tree }
 import ./access
 import ./authorship
 import ./content { Content, Place, RecordKey, Regional, wording_in }
+import ./drafts
 import ./names { Country, Name, Tag }
 import ./passage { Ancestor, Passage, Refusal }
 import ./schema { ContentType, Field }
@@ -221,7 +222,11 @@ fn edit_fields<T>(
     prove if validity.is_valid(old state) { target.can_hold(target.stored) }
     updated = edited(target, input) catch e { fail error.with_field(e, name) }
     prove target.may_become(updated)
-    if updated is some(content) and not content.is_empty() {
+    kept = if updated is some(content) and not content.is_empty() { updated } else { none }
+    if kept == target.stored { continue }
+
+    drafts.prepare_edit(edit state, key, content_type)
+    if kept is some(content) {
       state.contents.put(place, Frozen.of(content))
     } else {
       state.contents.remove(place)
@@ -264,6 +269,11 @@ pub fn remove_record(edit state: State, key: RecordKey) {
   }
 
   content_type = state.type_of(key) else fail error.not_found()
-  for field in content_type.fields { state.contents.remove((key.0, field.name, key.1)) }
+  for field in content_type.fields {
+    place = (key.0, field.name, key.1)
+    state.contents.remove(place)
+    state.set_aside.remove(place)
+  }
+
   state.records.remove(key)
 }

@@ -96,6 +96,12 @@ fn use_of(state: State, tag: Tag) -> Literal? {
     if row.value() is :translatable(passage) and passage.names(tag) { return "a translation" }
   }
 
+  for row in state.set_aside.all() {
+    if row.value() is :translatable(passage) and passage.names(tag) {
+      return "a published translation"
+    }
+  }
+
   none
 }
 

@@ -80,7 +80,7 @@ fn report_on(state: State, audience: Audience, wanted: Wanted) -> Report {
   var report = Report {}, page_names = 0
   for type_name in state.types.all().keys() { report.types[type_name] = Counts {} }
 
-  keys = state.records.all().keys()
+  keys = state.records.all().keys().filter(key => state.is_published(key))
   available = catalog.find_available(state, audience, keys)
   for key in keys {
     issues = issues_in(state, audience, key, available)

@@ -5,10 +5,11 @@ import server/http { Created, Request, Response, SignedIn }
 import server/verbs { Verbs }
 import ./access
 import ./content { Content }
+import ./drafts
 import ./editing
 import ./names { Country, Name, Tag }
 import ./passage { Passage }
-import ./state { database, Record }
+import ./state { database }
 import ./values
 
 const max_records = 100_000
@@ -43,14 +44,14 @@ data RecordId is Json { id: Text }
 fn create(caller: SignedIn<Text>, request: Request, type_name: Name, new: NewRecord) -> Response {
   database.write(request, caller, (state, tx) => {
     access.require_editor(state, tx.user_id)
-    _ = error.found(state.types.get(type_name))
+    content_type = error.found(state.types.get(type_name))
     key = (type_name, new.id)
     if state.records.has(key) { fail error.conflict("that id is in use", code: "taken") }
     if state.records.size() >= max_records {
       fail error.conflict("there can be at most {max_records} records", code: "over_quota")
     }
 
-    state.records.insert(key, Record {})
+    drafts.insert_record(edit state, key, content_type)
     editing.set_fields(edit state, tx.user_id, key, new.fields)
     Created(RecordId { id: new.id }).respond()
   })
@@ -118,7 +119,12 @@ data FieldView is Json {
   locales: Map<Text, WordingView>? = none,
 }
 
-data RecordView is Json { id: Text, source_locale: Text, fields: Map<Text, FieldView> }
+data RecordView is Json {
+  id: Text,
+  version: Int?,
+  source_locale: Text,
+  fields: Map<Text, FieldView>,
+}
 
 fn show(_: SignedIn<Text>, request: Request, type_name: Name, id: Name) -> RecordView {
   database.read(request, state => {
@@ -130,7 +136,13 @@ fn show(_: SignedIn<Text>, request: Request, type_name: Name, id: Name) -> Recor
       }
     }
 
-    RecordView { id, source_locale: content_type.source_locale, fields }
+    version = if content_type.has_drafts {
+      state.records.get((type_name, id))?.version
+    } else {
+      none
+    }
+
+    RecordView { id, version, source_locale: content_type.source_locale, fields }
   })
 }
 

@@ -19,7 +19,7 @@ const max_fields = 100
 
 pub type Fields = List<Field> where it.size <= max_fields, "can have at most 100 fields"
 
-pub data ContentType is Json { source_locale: Tag, fields: Fields }
+pub data ContentType is Json { source_locale: Tag, fields: Fields, has_drafts: Bool = false }
 
 pub fn ContentType.field(self, name: Str) -> Field? {
   @fields.first_where(field => field.name == name)

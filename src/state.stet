@@ -17,9 +17,18 @@ pub data Locale { fallbacks: List<Tag> }
 
 pub data Market { locale: Tag, country: Country }
 
-// A record's row only says that it exists. Each of its fields has a row in `contents`, so that an
-// edit doesn't rewrite the other fields in every language.
-pub data Record {}
+// How a record's draft stands to its published copy. If its type has no drafts, it's `published`.
+pub type Stage =
+  | published  // They're the same, and are stored once.
+  | edited     // The draft has changed since, so the published copy is in `set_aside`.
+  | unpublished
+
+// Each of a record's fields has a row in `contents`, so that an edit doesn't rewrite the other
+// fields in every language. The version is counted even while its type has no drafts, so that
+// turning them on changes no row.
+pub data Record { version: Int = 0, stage: Stage = :published }
+
+pub fn Record.is_pending(self) -> Bool { @stage is not :published }
 
 pub type State {
   pub staff: store.Table<Text, Rights> = store.Table(),  // by member id
@@ -28,12 +37,17 @@ pub type State {
   pub types: store.Table<Name, ContentType> = store.Table(),
   pub records: store.Table<RecordKey, Record> = store.Table(),
 
-  // By type, field and record id. A field that holds nothing has no row.
+  // What the staff edit, by type, field and record id. A field that holds nothing has no row.
   pub contents: store.Table<(Name, Name, Name), Frozen<Content>> = store.Table(),
 
-  // Revisions are counted across all records, so one that's deleted and made again can't reuse the
-  // revision that a translator read before.
+  // The published copies of the records that are `edited`. A record's first edit puts it here, so
+  // publishing only has to remove rows, and fits in one change however large the records are.
+  pub set_aside: store.Table<Place, Frozen<Content>> = store.Table(),
+
+  // These are counted across all records, so one that's deleted and made again can't reuse the
+  // revision that a translator read before, or the version that a producer did.
   pub last_revision: Int = 0,
+  pub last_version: Int = 0,
 }
 
 pub State is store.Tables
@@ -60,6 +74,22 @@ pub fn State.content_of(self, key: RecordKey, field: Name) -> Frozen<Content>? {
   @contents.get((key.0, field, key.1))
 }
 
+pub fn State.has_drafts(self, type_name: Name) -> Bool {
+  @types.read(type_name, content_type => content_type.has_drafts) == true
+}
+
+pub fn State.is_published(self, key: RecordKey) -> Bool {
+  @records.get(key) is some(record) and record.stage is not :unpublished
+}
+
+fn State.published_at(self, place: Place) -> Frozen<Content>? {
+  match try @records.get((place.0, place.2))?.stage {
+    :published => @contents.get(place)
+    :edited => @set_aside.get(place)
+    :unpublished => none
+  }
+}
+
 pub spec fn State.held_at(self, place: Place) -> Content? { thawed(@contents.row(place)) }
 
 pub State is saved_state.Stored {
@@ -67,7 +97,18 @@ pub State is saved_state.Stored {
 
   fn rules(before: State, after: State, edit tx: Tx) {
     // A new table won't compile until it's listed here.
-    State { staff, locales, markets, types, records, contents, last_revision: _ } = after
+    State {
+      staff,
+      locales,
+      markets,
+      types,
+      records,
+      contents,
+      set_aside,
+      last_revision: _,
+      last_version: _,
+    } = after
+
     rights = before.rights_of(tx.user_id)
 
     granted_by_producer = staff.all_changes(before.staff, (id, old_rights, _) => {
@@ -89,8 +130,8 @@ pub State is saved_state.Stored {
       tx.keeps_rule("only a producer changes the definitions", defined_by_producer)
     proved require kept_defined_by_producer
 
-    records_by_editors = records.all_changes(before.records, (_, _, record) => {
-      rights.is_producer or (rights.is_writer and record is not none)
+    records_by_editors = records.all_changes(before.records, (_, was, now) => {
+      rights.is_producer or (now is not none and (rights.is_writer or was is not none))
     })
 
     kept_records_by_editors = tx.keeps_rule(
@@ -109,6 +150,18 @@ pub State is saved_state.Stored {
 
     tx.guard_rule("people edit only the content that they have the right to", edited_by_right)
 
+    published_by_producer = rights.is_producer
+      or (records.all_changes(before.records, (key, _, _) => keeps_published(before, after, key))
+        and contents.all_changes(
+          before.contents,
+          (at, _, _) => keeps_published_at(before, after, at),
+        )
+        and set_aside.all_changes(
+          before.set_aside,
+          (at, _, _) => keeps_published_at(before, after, at),
+        ))
+    tx.guard_rule("with drafts, only a producer changes what's published", published_by_producer)
+
     // These never run. Each route has to prove them, starting from data that's valid.
     if not tx.skips_proof {
       proved require if validity.is_valid(before) { validity.is_valid(after) }
@@ -120,6 +173,20 @@ pub State is saved_state.Stored {
       proved require if validity.is_valid(before) { staleness.is_tracked(before, after) }
     }
   }
+}
+
+// Whether a change left this record's published copy alone, if its type has drafts.
+fn keeps_published(before: State, after: State, key: RecordKey) -> Bool {
+  content_type = before.types.get(key.0) else return true
+  not content_type.has_drafts
+    or (after.is_published(key) == before.is_published(key)
+      and content_type.fields.all(
+        field => keeps_published_at(before, after, (key.0, field.name, key.1))
+      ))
+}
+
+fn keeps_published_at(before: State, after: State, place: Place) -> Bool {
+  not before.has_drafts(place.0) or after.published_at(place) == before.published_at(place)
 }
 
 // Whether these rights cover each part of `one` that `other` doesn't have.

@@ -1,5 +1,6 @@
 // These tests break each rule in `State.rules` on purpose. The routes never do, so nothing else
 // would notice if a rule were weakened or removed.
+import ./drafts
 import ./passage { Ancestor, Passage }
 import ./schema { Field }
 
@@ -34,12 +35,14 @@ fn set_name(edit state: State, source: Str, translated: [Tag]) {
   state.contents.put(sword_name, Frozen.of(Content.translatable(name)))
 }
 
+fn allowed_to(make_edit: fn(edit State)) -> List<Text> { allowed_in(studio(), make_edit) }
+
 // Returns those whom the rules would let make this edit.
-fn allowed_to(make_edit: fn(edit State)) -> List<Str> {
-  before = studio()
+fn allowed_in(before: State, make_edit: fn(edit State)) -> List<Text> {
   var after = copy before
   make_edit(edit after)
-  ["pat", "wes", "tia", "stranger", ""].filter(user_id => {
+  people: List<Text> = ["pat", "wes", "tia", "stranger", ""]
+  people.filter(user_id => {
     var tx = saved_state.fake_tx(user_id, Moment.epoch())
     saved_state.run_rules(before, after, edit tx)
     tx.broken_rule is none
@@ -86,4 +89,24 @@ test "people edit only the content that they have the right to" {
   power = Frozen.of(Content.fixed(:integer(7)))
   expect allowed_to(state => state.contents.put(("item", "power", "sword"), power))
     == ["pat", "wes"]
+}
+
+test "with drafts, only a producer changes what's published" {
+  sword: RecordKey = ("item", "sword")
+  var current = studio()
+  expect current.types.update("item", item => item.has_drafts = true)
+  item = current.type_of(sword) else panic("the sword exists")
+  var edited = copy current
+  drafts.prepare_edit(edit edited, sword, item)
+
+  expect allowed_in(current, state => set_name(edit state, "Blade", ["fr"])).is_empty()
+  expect allowed_in(edited, state => set_name(edit state, "Blade", ["fr"])) == ["wes"]
+  expect allowed_in(edited, state => state.set_aside.remove(sword_name)) == ["pat"]
+  expect allowed_in(current, state => state.records.put(("item", "axe"), Record {})) == ["pat"]
+
+  stage = each(Stage.edited, Stage.unpublished)
+  expect allowed_in(current, state => state.records.put(sword, Record { stage })) == ["pat"]
+
+  set_name(edit edited, "Blade", ["fr"])
+  expect allowed_in(edited, state => state.records.put(sword, Record {})) == ["pat"]
 }

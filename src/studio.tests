@@ -127,3 +127,20 @@ pub fn add_sword(wes: TestClient) {
   expect add_record(wes, "item/sword", `{"name":"Sword","blurb":"Sharp.","power":7}`).status()
     == 201
 }
+
+pub fn with_drafts(definition: Str) -> Text {
+  definition.replace(`"fields"`, `"has_drafts":true,"fields"`)
+}
+
+// Items have drafts, and the sword is published in English.
+pub fn with_published_sword(scene: fn(Studio)) {
+  with_studio(studio => {
+    add_sword(studio.wes)
+    expect studio.pat.put("/types/item", with_drafts(item_type)).status() == 200
+    scene(studio)
+  })
+}
+
+pub fn version_of(reader: TestClient, key: Str) -> Int {
+  reader.get("/records/{key}").int_at("version")
+}

@@ -41,7 +41,10 @@ fn put(caller: SignedIn<Text>, request: Request, type_name: Str, new: ContentTyp
     name = names.read_name(type_name)
     locales.require_known(state, new.source_locale, "source_locale")
     check_fields(new)
-    if state.types.get(name) is some(current) { check_keeps_content(state, name, current, new) }
+    if state.types.get(name) is some(current) {
+      check_keeps_content(state, name, current, new)
+      if current.has_drafts and not new.has_drafts { check_none_pending(state, name) }
+    }
 
     is_new = not state.types.has(name)
     if is_new and state.types.size() >= max_types {
@@ -67,13 +70,18 @@ fn check_fields(new: ContentType) {
 fn check_keeps_content(state: State, name: Name, current: ContentType, new: ContentType) {
   claim if succeeds {
     every field in current.fields {
-      current.stores_like(new, field)
-        or every id: Name { state.contents.row((name, field.name, id)) is none }
+      current.stores_like(new, field) or every id: Name {
+        state.contents.row((name, field.name, id)) is none
+          and state.set_aside.row((name, field.name, id)) is none
+      }
     }
   }
 
   for field in current.fields {
-    if state.contents.count_under((name, field.name)) == 0 { continue }
+    if state.contents.count_under((name, field.name)) == 0
+        and state.set_aside.count_under((name, field.name)) == 0 {
+      continue
+    }
 
     if not current.stores_like(new, field) {
       refusal = error.conflict(
@@ -86,7 +94,14 @@ fn check_keeps_content(state: State, name: Name, current: ContentType, new: Cont
   }
 }
 
-// Deletes a field, along with what it holds in every record.
+// Without drafts a record has one copy, so its two have to be the same by then.
+fn check_none_pending(state: State, name: Name) {
+  if state.records.all().under(name).any(row => row.value().is_pending()) {
+    fail error.conflict("that type has drafts that aren't published", code: "has_pending")
+  }
+}
+
+// Deletes a field, along with what it holds in both copies of every record.
 fn delete_field(
   caller: SignedIn<Text>,
   request: Request,
@@ -103,6 +118,7 @@ fn delete_field(
     })
 
     _ = state.contents.remove_range(:under((type_name, field)))
+    _ = state.set_aside.remove_range(:under((type_name, field)))
     http.empty(204)
   })
 }

@@ -1,0 +1,98 @@
+import server/scenarios { anonymous }
+import ./studio {
+  Studio, add_record, add_sword, id_of, item_type, refusal, set_fields, translate_field, version_of,
+  with_drafts, with_published_sword, with_studio,
+}
+
+const sword = "item/sword"
+
+test "clients and the report see only what's published" with scenarios {
+  with_published_sword((Studio { pat, wes, tia }) => {
+    before = anonymous().get("/content/france/item")
+    expect before.text_at("records.0.fields.name") == "Sword"
+
+    expect set_fields(wes, sword, `{"name":"Saber","blurb":null}`).status() == 204
+    expect set_fields(pat, sword, `{"power":null}`).status() == 204
+    expect translate_field(tia, sword, "name", "fr", "Sabre").status() == 204
+    expect add_record(wes, "item/axe", `{"name":"TODO","power":1}`).status() == 201
+    expect add_record(wes, "quest/chop", `{"title":"Chop","needs":["item/axe"]}`).status() == 201
+
+    after = anonymous().get("/content/france/item")
+    expect after.body == before.body and after.header("etag") == before.header("etag")
+    expect anonymous().get("/content/us/quest/chop").status() == 404
+    expect pat.get("/markets/us/readiness").json_at("total")
+      == `{"complete":1,"partial":0,"withheld":1}`
+    expect wes.get("/records/{sword}").text_at("fields.name.locales.en.text") == "Saber"
+  })
+}
+
+test "only an edit that changes a draft gives it a new version" with scenarios {
+  with_published_sword((Studio { pat, wes, tia }) => {
+    first = version_of(wes, sword)
+    expect set_fields(wes, sword, `{"name":"Sword","power":7}`).status() == 204
+    expect set_fields(tia, "{sword}/translations/fr", `{"name":null}`).status() == 204
+    expect set_fields(wes, sword, `{"name":"Saber","power":"high"}`).status() == 400
+    expect pat.delete("/types/item/fields/blurb").status() == 204
+    expect version_of(wes, sword) == first
+
+    var versions: List<Int> = [first]
+    for power in [8, 7] {
+      expect set_fields(wes, sword, "\{\"power\":{power}}").status() == 204
+      versions.push(version_of(wes, sword))
+    }
+
+    for _ in 0..2 {
+      expect pat.delete("/records/{sword}").status() == 204
+      expect add_record(wes, sword, "\{}").status() == 201
+      versions.push(version_of(wes, sword))
+    }
+
+    expect Set.of(versions).size == 5
+  })
+}
+
+test "drafts can be turned off until one is pending, and edits meanwhile count" with scenarios {
+  with_published_sword((Studio { pat, wes, .. }) => {
+    first = version_of(wes, sword)
+    expect pat.put("/types/item", item_type).json_at("has_drafts") == "false"
+    expect set_fields(wes, sword, `{"power":8}`).status() == 204
+    expect not wes.get("/records/{sword}").body.contains("version")
+
+    expect pat.put("/types/item", with_drafts(item_type)).json_at("has_drafts") == "true"
+    expect version_of(wes, sword) != first
+    expect set_fields(wes, sword, `{"power":9}`).status() == 204
+    expect refusal(pat.put("/types/item", item_type)) == "409 has_pending"
+    expect anonymous().get("/content/us/{sword}").int_at("fields.power") == 8
+  })
+}
+
+test "a definition counts what's published, and deletions act on both copies" with scenarios {
+  with_published_sword((Studio { pat, wes, .. }) => {
+    definition = with_drafts(item_type)
+    expect set_fields(wes, sword, `{"blurb":null}`).status() == 204
+    expect refusal(pat.put("/types/item", definition.replace("blurb", "lore"))) == "409 has_content"
+
+    expect pat.delete("/types/item/fields/blurb").status() == 204
+    expect pat.put("/types/item", definition).status() == 200
+    expect anonymous().get("/content/us/{sword}").json_at("fields") == `{"name":"Sword","power":7}`
+
+    expect pat.delete("/records/{sword}").status() == 204
+    expect anonymous().get("/content/us/{sword}").status() == 404
+    expect pat.put("/types/item", `{"source_locale":"de","fields":[]}`).status() == 200
+  })
+}
+
+test "a locale can't be deleted while a published copy has its text" with scenarios {
+  with_studio((Studio { pat, wes, tia }) => {
+    add_sword(wes)
+    expect translate_field(tia, sword, "name", "fr-CA", "Lame").status() == 204
+    expect pat.put("/types/item", with_drafts(item_type)).status() == 200
+    expect set_fields(tia, "{sword}/translations/fr-CA", `{"name":null}`).status() == 204
+    expect pat.delete("/markets/quebec").status() == 204
+    expect pat.delete("/staff/{id_of(tia)}").status() == 204
+    expect refusal(pat.delete("/locales/fr-CA")) == "409 in_use"
+
+    expect pat.delete("/records/{sword}").status() == 204
+    expect pat.delete("/locales/fr-CA").status() == 204
+  })
+}
