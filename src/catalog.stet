@@ -1,7 +1,7 @@
 // The stored records as one market sees them. Nothing here is cached, so an edit counts at once.
 import error
 import ./availability { Graph, Node }
-import ./content { RecordKey }
+import ./content { Edition, RecordKey }
 import ./due
 import ./names { Name }
 import ./resolution { Audience, Resolved, Slot }
@@ -11,7 +11,7 @@ import ./state { State }
 // required reference. This is enough for as many as a request has time to follow.
 pub const request_memory = 2 << 30
 
-pub fn audience_of(state: State, market_name: Name) -> Audience {
+pub fn audience_of(state: State, market_name: Name, edition: Edition) -> Audience {
   claim succeeds == (state.markets.row(market_name) is not none)
   claim if succeeds {
     state.markets.row(market_name) is some(saved)
@@ -19,11 +19,12 @@ pub fn audience_of(state: State, market_name: Name) -> Audience {
       and result.country == saved.country
       and state.locales.row(saved.locale) is some(chain)
       and result.fallbacks == chain.fallbacks
+      and result.edition == edition
   }
 
   market = error.found(state.markets.get(market_name))
   locale = state.locales.get(market.locale) else panic("a market's locale can't be deleted")
-  Audience { locale: market.locale, fallbacks: locale.fallbacks, country: market.country }
+  Audience { locale: market.locale, fallbacks: locale.fallbacks, country: market.country, edition }
 }
 
 // A record's fields, and beside each the value that one market would get.
@@ -35,20 +36,21 @@ pub spec fn Reading.is_of(self, state: State, audience: Audience, key: RecordKey
     and every i in 0..slots.size { @resolved[i] == due.resolved(slots, slots[i], audience) }
 }
 
-// Returns none if there's no such record, or it's unpublished.
+// Returns none if there's no such record, in the audience's edition.
 pub fn read_record(state: State, audience: Audience, key: RecordKey) -> Reading? {
   claim (result is not none) == due.exists(state, key)
   claim if result is some(reading) { reading.is_of(state, audience, key) }
 
-  slots = try read_slots(state, key)
+  slots = try read_slots(state, audience.edition, key)
   Reading { resolved: resolution.resolve(slots, audience), slots }
 }
 
-fn read_slots(state: State, key: RecordKey) -> List<Slot>? {
-  rows = match try state.records.get(key)?.stage {
-    :published => state.contents
-    :edited => state.set_aside
-    :unpublished => return none
+fn read_slots(state: State, edition: Edition, key: RecordKey) -> List<Slot>? {
+  record = try state.records.get(key)
+  rows = match (edition, record.stage) {
+    (:drafts, _) | (:published, :published) => state.contents
+    (:published, :edited) => state.set_aside
+    (:published, :unpublished) => return none
   }
 
   content_type = try state.types.get(key.0)

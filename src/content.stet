@@ -12,6 +12,9 @@ pub fn parse_key(text: Str) -> RecordKey? {
   (try Name.of(type_name), try Name.of(try id))
 }
 
+// Which copy of each record is read. One whose type has no drafts is the same in both.
+pub type Edition = published | drafts
+
 // Where content is stored: its type, its field and its record's id.
 pub type Place = (Name, Name, Name)
 

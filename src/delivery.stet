@@ -1,12 +1,12 @@
-// The public routes by which game clients get resolved records.
+// The public routes by which game clients get resolved records, and the staff's preview of them.
 part proofs/delivery
 
 import error
 import json { Json, Tree }
-import server/http { Anyone, Request, Response }
+import server/http { Anyone, Request, Response, SignedIn }
 import server/verbs { Verbs }
 import ./catalog { Reading }
-import ./content { RecordKey }
+import ./content { Edition, RecordKey }
 import ./due
 import ./names { Name }
 import ./records { Paging }
@@ -23,6 +23,8 @@ pub fn add_routes(edit router: http.Router<Text>) {
   router.with(http.Options { slow: :cut, memory: catalog.request_memory }, group => {
     group.read("GET /content/:market/:type_name", list)
     group.read("GET /content/:market/:type_name/:id", show)
+    group.read("GET /preview/:market/:type_name", list_preview)
+    group.read("GET /preview/:market/:type_name/:id", show_preview)
   })
 }
 
@@ -59,14 +61,28 @@ spec fn Delivered.shows(self, name: Text, resolved: Resolved?) -> Bool {
 }
 
 fn show(_: Anyone, request: Request, market: Name, type_name: Name, id: Name) -> Response {
+  send_record(request, market, :published, (type_name, id))
+}
+
+fn show_preview(
+  _: SignedIn<Text>,
+  request: Request,
+  market: Name,
+  type_name: Name,
+  id: Name,
+) -> Response {
+  send_record(request, market, :drafts, (type_name, id))
+}
+
+fn send_record(request: Request, market: Name, edition: Edition, key: RecordKey) -> Response {
   body = database.read(request, state => {
-    json.encode(record_for(state, catalog.audience_of(state, market), (type_name, id)))
+    json.encode(record_for(state, catalog.audience_of(state, market, edition), key))
   })
 
   respond(request, body)
 }
 
-// A withheld record gets the same 404 as one that doesn't exist.
+// A withheld or unpublished record gets the same 404 as one that doesn't exist.
 fn record_for(state: State, audience: Audience, key: RecordKey) -> Delivered {
   claim succeeds == due.is_available(state, audience, key)
   claim if succeeds and validity.is_valid(state) { result.is_due(state, audience, key) }
@@ -76,8 +92,28 @@ fn record_for(state: State, audience: Audience, key: RecordKey) -> Delivered {
 }
 
 fn list(_: Anyone, request: Request, market: Name, type_name: Name, paging: Paging) -> Response {
+  send_page(request, market, :published, type_name, paging)
+}
+
+fn list_preview(
+  _: SignedIn<Text>,
+  request: Request,
+  market: Name,
+  type_name: Name,
+  paging: Paging,
+) -> Response {
+  send_page(request, market, :drafts, type_name, paging)
+}
+
+fn send_page(
+  request: Request,
+  market: Name,
+  edition: Edition,
+  type_name: Name,
+  paging: Paging,
+) -> Response {
   body = database.read(request, state => {
-    audience = catalog.audience_of(state, market)
+    audience = catalog.audience_of(state, market, edition)
     _ = error.found(state.types.get(type_name))
     json.encode(page_for(state, audience, type_name, paging))
   })

@@ -96,3 +96,45 @@ test "a locale can't be deleted while a published copy has its text" with scenar
     expect pat.delete("/locales/fr-CA").status() == 204
   })
 }
+
+test "staff can list the pending records, by type and then id" with scenarios {
+  with_published_sword((Studio { pat, wes, tia }) => {
+    expect tia.get("/drafts").body == `{"records":[]}`
+    expect pat.put("/types/item-set", with_drafts(item_type)).status() == 201
+    for key in ["item-set/a", "item/torch", "quest/live"] {
+      expect add_record(wes, key, "\{}").status() == 201
+    }
+
+    expect set_fields(wes, sword, `{"power":8}`).status() == 204
+    first = tia.get("/drafts?limit=2")
+    expect first.json_at("records.0")
+      == `{"record":"item/sword","version":` + "{version_of(wes, sword)}" + `,"is_published":true}`
+    expect first.text_at("records.1.record") == "item/torch"
+    expect first.json_at("records.1.is_published") == "false"
+
+    last = tia.get("/drafts?limit=1&after={first.text_at("next")}")
+    expect last.text_at("records.0.record") == "item-set/a" and not last.body.contains("next")
+    expect anonymous().get("/drafts").status() == 401
+  })
+}
+
+test "staff can preview a market as if every draft were published" with scenarios {
+  with_published_sword((Studio { pat, wes, tia }) => {
+    expect set_fields(wes, sword, `{"power":null}`).status() == 204
+    expect add_record(wes, "item/axe", `{"name":"Axe","power":1}`).status() == 201
+    expect add_record(wes, "quest/chop", `{"title":"Chop","needs":["item/axe"]}`).status() == 201
+
+    expect tia.get("/preview/us/quest/chop").text_at("fields.title") == "Chop"
+    expect tia.get("/preview/us/{sword}").status() == 404
+    expect tia.get("/preview/us/item").body
+      == `{"records":[` + tia.get("/preview/us/item/axe").body + "]}"
+    expect pat.get("/markets/us/readiness?drafts=true").json_at("total")
+      == `{"complete":2,"partial":0,"withheld":1}`
+
+    expect anonymous().get("/preview/us/item").status() == 401
+    expect anonymous().get("/preview/us/item/axe").status() == 401
+    expect anonymous().get("/content/us/item/axe?drafts=true").status() == 404
+    expect tia.get("/content/us/item/axe").status() == 404
+    expect refusal(wes.get("/markets/us/readiness?drafts=true")) == "403 not_a_producer"
+  })
+}

@@ -5,7 +5,7 @@ import server/http { Request, SignedIn }
 import server/verbs { Verbs }
 import ./access
 import ./catalog
-import ./content { RecordKey }
+import ./content { Edition, RecordKey }
 import ./names { Name }
 import ./records { PageSize }
 import ./resolution { Audience, Resolved, Slot }
@@ -62,12 +62,14 @@ data Wanted is http.Query {
   after: Text? = none,
   limit: PageSize = 100,
   only_withheld: Bool = false,
+  drafts: Bool = false,  // Reports as if every draft were published.
 }
 
 fn show(caller: SignedIn<Text>, request: Request, market: Name, wanted: Wanted) -> Report {
   database.read(request, state => {
     access.require_producer(state, caller.id)
-    report_on(state, catalog.audience_of(state, market), wanted)
+    edition: Edition = if wanted.drafts { :drafts } else { :published }
+    report_on(state, catalog.audience_of(state, market, edition), wanted)
   })
 }
 
@@ -80,7 +82,7 @@ fn report_on(state: State, audience: Audience, wanted: Wanted) -> Report {
   var report = Report {}, page_names = 0
   for type_name in state.types.all().keys() { report.types[type_name] = Counts {} }
 
-  keys = state.records.all().keys().filter(key => state.is_published(key))
+  keys = state.records.all().keys().filter(key => wanted.drafts or state.is_published(key))
   available = catalog.find_available(state, audience, keys)
   for key in keys {
     issues = issues_in(state, audience, key, available)

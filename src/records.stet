@@ -22,6 +22,9 @@ pub fn add_routes(edit router: http.Router<Text>) {
   router.write("PATCH /records/:type_name/:id/countries/:country", update_country)
   router.write("PATCH /records/:type_name/:id/translations/:locale", translate)
   router.write("DELETE /records/:type_name/:id", delete)
+
+  // This may read every record's row, so it has to be allowed to finish on a busy server.
+  router.with(http.Options { slow: :finish }, group => group.read("GET /drafts", list_pending))
 }
 
 pub type PageSize = Int where 1 <= it <= 1_000
@@ -35,6 +38,24 @@ fn list(_: SignedIn<Text>, request: Request, type_name: Name, paging: Paging) ->
     page = state.records.all()
       .under(type_name).page<Text>(paging.after, paging.limit, ((_, id), _) => id)
     IdPage { ids: page.items, next: page.next }
+  })
+}
+
+data Pending is Json { record: Text, version: Int, is_published: Bool }
+data PendingPage is Json { records: List<Pending>, next: Text? }
+
+fn list_pending(_: SignedIn<Text>, request: Request, paging: Paging) -> PendingPage {
+  database.read(request, state => {
+    page = state.records.all().page<Pending>(paging.after, paging.limit, (key, record) => {
+      if not record.is_pending() { return none }
+      Pending {
+        record: content.key_text(key),
+        version: record.version,
+        is_published: record.stage is :edited,
+      }
+    })
+
+    PendingPage { records: page.items, next: page.next }
   })
 }
 

@@ -1,11 +1,16 @@
 // Chooses the value that each field of one record has in one market.
-import ./content { Content, Regional, Value }
+import ./content { Content, Edition, Regional, Value }
 import ./due
 import ./names { Country, Name, Tag }
 import ./schema { Field }
 
-// The players of one market.
-pub data Audience { locale: Tag, fallbacks: List<Tag>, country: Country }
+// The players of one market. Staff can preview what they'd get if the drafts were published.
+pub data Audience {
+  locale: Tag,
+  fallbacks: List<Tag>,
+  country: Country,
+  edition: Edition = :published,
+}
 
 fn Audience.chain(self) -> List<Tag> { [@locale] + @fallbacks }
 
