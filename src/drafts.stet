@@ -26,3 +26,12 @@ pub fn prepare_edit(edit state: State, key: RecordKey, content_type: ContentType
   record.version = state.last_version
   state.records.put(key, record)
 }
+
+// Drops a record's published copy, and with `:published` makes its draft the new one.
+pub fn set_stage(edit state: State, key: RecordKey, stage: Stage) {
+  require stage is not :edited
+
+  content_type = state.type_of(key) else panic("a record that's being published exists")
+  for field in content_type.fields { state.set_aside.remove((key.0, field.name, key.1)) }
+  _ = state.records.update(key, record => record.stage = stage)
+}

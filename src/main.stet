@@ -12,6 +12,7 @@ import server/saved_state
 import ./accounts
 import ./delivery
 import ./locales
+import ./publishing
 import ./readiness
 import ./records
 import ./staff
@@ -25,6 +26,7 @@ fn add_routes(edit router: http.Router<Text>) {
   locales.add_routes(edit router)
   types.add_routes(edit router)
   records.add_routes(edit router)
+  publishing.add_routes(edit router)
   delivery.add_routes(edit router)
   readiness.add_routes(edit router)
   work.add_routes(edit router)

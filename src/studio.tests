@@ -1,5 +1,5 @@
 // Helpers for the tests that run the real server on a simulated network, disk and clock.
-import json
+import json { Json }
 import server/scenarios { Reply, TestClient, anonymous, as_user }
 import ./main
 
@@ -143,4 +143,19 @@ pub fn with_published_sword(scene: fn(Studio)) {
 
 pub fn version_of(reader: TestClient, key: Str) -> Int {
   reader.get("/records/{key}").int_at("version")
+}
+
+pub data Draft is Json { record: Text, version: Int }
+
+pub fn draft_of(reader: TestClient, key: Str) -> Draft {
+  Draft { record: key, version: version_of(reader, key) }
+}
+
+pub fn send_publish(producer: TestClient, drafts: [Draft], withdraw: [Text] = []) -> Reply {
+  producer.post("/publish", json.object().put("publish", drafts).put("withdraw", withdraw).finish())
+}
+
+// Publishes the versions that these records have now.
+pub fn publish_current(producer: TestClient, keys: [Str]) -> Reply {
+  send_publish(producer, keys.map(key => draft_of(producer, key)))
 }

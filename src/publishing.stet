@@ -1,0 +1,81 @@
+// The route by which producers publish drafts and withdraw records, all in one change.
+import error
+import json { Json }
+import server/http { Request, Response, SignedIn }
+import server/verbs { Verbs }
+import ./access
+import ./content { RecordKey }
+import ./drafts
+import ./state { database, State }
+
+const max_named_records = 1_000
+
+pub fn add_routes(edit router: http.Router<Text>) {
+  router.with(http.Options { cpu: 10s }, group => group.write("POST /publish", publish))
+}
+
+data Draft is Json { record: Text, version: Int }
+data Order is Json { publish: List<Draft> = [], withdraw: List<Text> = [] }
+
+type Action = publish(version: Int) | withdraw
+type Plan = Map<RecordKey, Action>
+
+fn publish(caller: SignedIn<Text>, request: Request, order: Order) -> Response {
+  database.write(request, caller, (state, tx) => {
+    access.require_producer(state, tx.user_id)
+    plan = order.to_plan()
+    check_records(state, plan)
+    apply(edit state, plan)
+    http.empty(204)
+  })
+}
+
+fn Order.to_plan(self) -> Plan {
+  if not (1 <= @publish.size + @withdraw.size <= max_named_records) {
+    fail error.bad_request("name 1 to {max_named_records} records", code: "bad_count")
+  }
+
+  var plan = Plan()
+  for draft in @publish { add_action(edit plan, draft.record, :publish(draft.version)) }
+  for record in @withdraw { add_action(edit plan, record, :withdraw) }
+  plan
+}
+
+fn add_action(edit plan: Plan, record: Str, action: Action) {
+  key = content.parse_key(record)
+    else fail error.bad_request("a record's name looks like item/sword", code: "bad_name")
+  if plan.has(key) {
+    fail about(key, error.bad_request("is named twice", code: "repeated_record"))
+  }
+
+  plan[key] = action
+}
+
+// Each refusal is tried on every record before the next one is.
+fn check_records(state: State, plan: Plan) {
+  for key, _ in plan {
+    if not state.records.has(key) { fail about(key, error.not_found()) }
+  }
+
+  for key, _ in plan {
+    if not state.has_drafts(key.0) {
+      fail about(key, error.conflict("its type has no drafts", code: "no_drafts"))
+    }
+  }
+
+  for key, action in plan {
+    if action is :publish(version) and state.records.get(key)?.version != version {
+      fail about(key, error.conflict("that isn't its current version", code: "draft_changed"))
+    }
+  }
+}
+
+fn about(key: RecordKey, take refusal: error.Error) -> error.Error {
+  error.with_field(refusal, content.key_text(key))
+}
+
+fn apply(edit state: State, plan: Plan) {
+  for key, action in plan {
+    drafts.set_stage(edit state, key, if action is :withdraw { :unpublished } else { :published })
+  }
+}
