@@ -45,7 +45,7 @@ pub fn read_record(state: State, audience: Audience, key: RecordKey) -> Reading?
   Reading { resolved: resolution.resolve(slots, audience), slots }
 }
 
-fn read_slots(state: State, edition: Edition, key: RecordKey) -> List<Slot>? {
+pub fn read_slots(state: State, edition: Edition, key: RecordKey) -> List<Slot>? {
   record = try state.records.get(key)
   rows = match (edition, record.stage) {
     (:drafts, _) | (:published, :published) => state.contents
@@ -58,23 +58,24 @@ fn read_slots(state: State, edition: Edition, key: RecordKey) -> List<Slot>? {
 }
 
 // What one record needs in one market. It's complete if it exists and has every required field.
-data Needs { is_complete: Bool, requires: List<RecordKey> }
+pub data Needs { is_complete: Bool, requires: List<RecordKey> }
 
-fn Reading.needs(self) -> Needs {
+pub fn needs_in(slots: [Slot], resolved: [Resolved?]) -> Needs {
+  require resolved.size == slots.size
   claim result.is_complete
-    == every i in 0..@slots.size { not @slots[i].field.is_required or @resolved[i] is not none }
+    == every i in 0..slots.size { not slots[i].field.is_required or resolved[i] is not none }
 
   claim every other: RecordKey {
-    result.requires.has(other) == any i in 0..@slots.size {
-      @slots[i].field.is_required and references_in(@resolved[i]).has(other)
+    result.requires.has(other) == any i in 0..slots.size {
+      slots[i].field.is_required and references_in(resolved[i]).has(other)
     }
   }
 
   var needs = Needs { is_complete: true, requires: [] }
-  for at, slot in @slots {
+  for at, slot in slots {
     if not slot.field.is_required { continue }
-    if @resolved[at] is none { needs.is_complete = false }
-    needs.requires.extend(references_in(@resolved[at]))
+    if resolved[at] is none { needs.is_complete = false }
+    needs.requires.extend(references_in(resolved[at]))
   }
 
   needs
@@ -96,10 +97,11 @@ spec fn are_needs_of(needs: Needs, state: State, audience: Audience, key: Record
     }
 }
 
-fn needs_of(state: State, audience: Audience, key: RecordKey) -> Needs {
+pub fn needs_of(state: State, audience: Audience, key: RecordKey) -> Needs {
   claim are_needs_of(result, state, audience, key)
 
-  read_record(state, audience, key)?.needs() else Needs { is_complete: false, requires: [] }
+  reading = read_record(state, audience, key) else return Needs { is_complete: false, requires: [] }
+  needs_in(reading.slots, reading.resolved)
 }
 
 // Returns those that the market may have, among `wanted` and all that they require.

@@ -4,18 +4,29 @@ import json { Json }
 import server/http { Request, Response, SignedIn }
 import server/verbs { Verbs }
 import ./access
+import ./catalog
 import ./content { RecordKey }
 import ./drafts
+import ./losses { Losses }
 import ./state { database, State }
 
 const max_named_records = 1_000
 
 pub fn add_routes(edit router: http.Router<Text>) {
-  router.with(http.Options { cpu: 10s }, group => group.write("POST /publish", publish))
+  // Looking for losses may read every record.
+  router.with(
+    http.Options { cpu: 25s, memory: catalog.request_memory },
+    group => group.write("POST /publish", publish),
+  )
 }
 
 data Draft is Json { record: Text, version: Int }
-data Order is Json { publish: List<Draft> = [], withdraw: List<Text> = [] }
+
+data Order is Json {
+  publish: List<Draft> = [],
+  withdraw: List<Text> = [],
+  allow_losses: Bool = false,
+}
 
 type Action = publish(version: Int) | withdraw
 type Plan = Map<RecordKey, Action>
@@ -23,9 +34,10 @@ type Plan = Map<RecordKey, Action>
 fn publish(caller: SignedIn<Text>, request: Request, order: Order) -> Response {
   database.write(request, caller, (state, tx) => {
     access.require_producer(state, tx.user_id)
-    plan = order.to_plan()
-    check_records(state, plan)
-    apply(edit state, plan)
+    carry_out(edit state, order.to_plan(), order.allow_losses) catch Losses(found) {
+      return would_withhold(found)
+    }
+
     http.empty(204)
   })
 }
@@ -74,8 +86,35 @@ fn about(key: RecordKey, take refusal: error.Error) -> error.Error {
   error.with_field(refusal, content.key_text(key))
 }
 
+fn carry_out(edit state: State, plan: Plan, allow_losses: Bool) {
+  check_records(state, plan)
+  var after = copy state
+  apply(edit after, plan)
+  if not allow_losses {
+    found = losses.find(state, after, plan.keys())
+    if found.count > 0 { fail found }
+  }
+
+  state = after
+}
+
 fn apply(edit state: State, plan: Plan) {
   for key, action in plan {
     drafts.set_stage(edit state, key, if action is :withdraw { :unpublished } else { :published })
   }
+}
+
+data LossView is Json { market: Text, record: Text }
+data Refusal is Json { error: Text, message: Text, loss_count: Int, losses: List<LossView> }
+
+fn would_withhold(found: Losses) -> Response {
+  http.json(409, json.encode(Refusal {
+    error: "would_withhold",
+    message: "markets would lose records, so this needs allow_losses",
+    loss_count: found.count,
+    losses: found.listed.map(loss => LossView {
+      market: loss.market,
+      record: content.key_text(loss.record),
+    }),
+  }))
 }
