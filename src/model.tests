@@ -1,6 +1,7 @@
 // Compares the server with a plain model, over random edits. The model is written from the spec
 // and NOTES.md, and calls none of the server's code. It marks translations stale as each edit is
-// made, where the server works that out from their revisions.
+// made, where the server works that out from their revisions. It keeps published copies in a second
+// model, and finds a publish's losses by comparing what each market gets before and after.
 import json { Json, Tree }
 import random { Rng }
 import server/scenarios { TestClient, anonymous, kill, start }
@@ -12,7 +13,7 @@ const type_names = ["item", "quest"]
 const keys = ["item/a", "item/b", "quest/a", "quest/b"]
 const tags = ["en", "fr", "fr-CA", "de"]
 const countries = ["US", "FR", "CA"]
-const market_names = ["us", "france", "quebec"]
+const market_names = ["us", "france", "quebec", "germany"]
 
 // Each field's name, its kind and what it varies by.
 const shapes = [
@@ -35,7 +36,7 @@ data Rule is Json {
   group: Text?,
 }
 
-data Definition is Json { source_locale: Text, fields: List<Rule> }
+data Definition is Json { source_locale: Text, fields: List<Rule>, has_drafts: Bool }
 data Market is Json { locale: Text, country: Text }
 data Line { text: Text, from: Text = "", is_stale: Bool = false }
 
@@ -120,6 +121,34 @@ fn Model.forget_content(edit self, is_meant: fn(Str, Str) -> Bool) {
   @lines.retain(((key, field, _), _) => not is_meant(key, field))
   @values.retain(((key, field, _), _) => not is_meant(key, field))
 }
+
+// Everything that one record holds.
+fn Model.part(self, key: Str) -> Model {
+  var part = Model { lines: @lines, values: @values }
+  part.forget_content((other, _) => other != key)
+  if @records.has(key) { part.records.add(key) }
+  part
+}
+
+fn Model.remove(edit self, key: Str) {
+  _ = @records.swap_remove(key)
+  @forget_content((other, _) => other == key)
+}
+
+fn Model.copy_record(edit self, from: Model, key: Str) {
+  @remove(key)
+  part = from.part(key)
+  @records.add_all(part.records)
+  for place, line in part.lines { @lines[place] = line }
+  for place, value in part.values { @values[place] = value }
+}
+
+// The same definitions, with another model's records.
+fn Model.with_records_of(self, other: Model) -> Model {
+  Model { ..self, records: other.records, lines: other.lines, values: other.values }
+}
+
+fn Model.has_drafts(self, key: Str) -> Bool { @types[type_in(key)].has_drafts }
 
 fn Model.may_translate(self, key: Str, field: Str, tag: Str, from: Str) -> Bool {
   if from == tag { return false }
@@ -292,7 +321,17 @@ fn Model.work(self, tag: Str) -> List<Work> {
 }
 
 // Makes each random edit to both the server and the model. Ada has every right.
-type Trial { ada: TestClient, rng: Rng, model: Model = Model {} }
+type Trial {
+  ada: TestClient,
+  rng: Rng,
+  model: Model = Model {},   // the definitions and the drafts
+  copies: Model = Model {},  // the published copies, and nothing else
+  pending: Set<Text> = Set(),
+  versions: Map<Text, List<Int>> = Map(),  // all that each key has shown, with the current one last
+  edited: Set<Text> = Set(),               // keys that have changed since they showed a version
+}
+
+fn Trial.public(self) -> Model { @model.with_records_of(@copies) }
 
 fn Trial.one_in(edit self, chances: Int) -> Bool { @rng.below(chances) == 0 }
 
@@ -327,17 +366,19 @@ fn Trial.define_type(edit self, type_name: Str) {
     })
   }
 
-  var new = Definition { source_locale: @pick(tags), fields }
+  var new = Definition { source_locale: @pick(tags), fields, has_drafts: not @one_in(3) }
   if not @one_in(8) and @model.types.get(type_name) is some(current) {
     new.source_locale = current.source_locale
   }
 
   reply = @ada.put("/types/{type_name}", json.encode(new))
-  if @model.may_define(type_name, new) {
+  if not (@model.may_define(type_name, new) and @public().may_define(type_name, new)) {
+    expect studio.refusal(reply) == "409 has_content"
+  } else if not new.has_drafts and @pending.any(key => type_in(key) == type_name) {
+    expect studio.refusal(reply) == "409 has_pending"
+  } else {
     expect reply.status() == if @model.types.has(type_name) { 200 } else { 201 }
     @model.types[type_name] = new
-  } else {
-    expect studio.refusal(reply) == "409 has_content"
   }
 }
 
@@ -346,6 +387,7 @@ fn Trial.delete_field(edit self, type_name: Str, name: Str) {
   expect @ada.delete("/types/{type_name}/fields/{name}").status() == if exists { 204 } else { 404 }
   @model.types[type_name].fields.retain(rule => rule.name != name)
   @model.forget_content((key, field) => type_in(key) == type_name and field == name)
+  @copies.forget_content((key, field) => type_in(key) == type_name and field == name)
 }
 
 fn Trial.define_chain(edit self, tag: Str) {
@@ -440,8 +482,83 @@ fn Trial.create(edit self, key: Str, rules: [Rule]) {
 
 fn Trial.delete(edit self, key: Str) {
   expect @ada.delete("/records/{key}").status() == 204
-  _ = @model.records.swap_remove(key)
-  @model.forget_content((other, _) => other == key)
+  @model.remove(key)
+  @copies.remove(key)
+  _ = @pending.swap_remove(key)
+}
+
+// Call this after each edit, with what the record held before it.
+fn Trial.note_edit(edit self, key: Str, was: Model) {
+  if @model.part(key) == was { return }
+
+  @edited.add(key)
+  if @model.has_drafts(key) { @pending.add(key) } else { @copies.copy_record(@model, key) }
+}
+
+data Draft is Json { record: Text, version: Int }
+data Order is Json { publish: List<Draft> = [], withdraw: List<Text> = [], allow_losses: Bool }
+data Loss is Json { market: Text, record: Text }
+
+fn Trial.is_current(self, draft: Draft) -> Bool {
+  @versions.get(draft.record)?.last() == draft.version
+}
+
+// Now and then this names a record that's missing or has no drafts, or an earlier version.
+fn Trial.draw_order(edit self) -> Order {
+  var order = Order { allow_losses: @one_in(4) }
+  for key in keys {
+    is_fit = @model.records.has(key) and @model.has_drafts(key)
+    if not @one_in(if is_fit { 2 } else { 12 }) { continue }
+
+    shown: List<Int> = @versions.get(key) else [0]
+    at = if @one_in(8) { @rng.below(shown.size) } else { shown.size - 1 }
+    if @one_in(4) {
+      order.withdraw.push(key)
+    } else {
+      order.publish.push(Draft { record: key, version: shown[at] })
+    }
+  }
+
+  order
+}
+
+fn Trial.refusal_of(self, order: Order) -> Text? {
+  named = order.publish.map(draft => draft.record) + order.withdraw
+  if named.is_empty() { return "400 bad_count" }
+  if not named.all(key => @model.records.has(key)) { return "404 not_found" }
+  if not named.all(key => @model.has_drafts(key)) { return "409 no_drafts" }
+  if not order.publish.all(draft => @is_current(draft)) { return "409 draft_changed" }
+  none
+}
+
+fn Trial.publish(edit self, order: Order) {
+  reply = @ada.post("/publish", json.encode(order))
+  if @refusal_of(order) is some(refusal) {
+    expect studio.refusal(reply) == refusal
+    return
+  }
+
+  var copies = copy @copies, losses = List<Loss>()
+  for draft in order.publish { copies.copy_record(@model, draft.record) }
+  for key in order.withdraw { copies.remove(key) }
+  for name in @model.markets.keys().sorted() {
+    kept = @model.with_records_of(copies).available(@model.markets[name]) + order.withdraw
+    for key in @public().available(@model.markets[name]) {
+      if not kept.has(key) { losses.push(Loss { market: name, record: key }) }
+    }
+  }
+
+  if not losses.is_empty() and not order.allow_losses {
+    expect studio.refusal(reply) == "409 would_withhold"
+    expect reply.int_at("loss_count") == losses.size
+    expect reply.json_at("losses") == json.encode(losses)
+    return
+  }
+
+  expect reply.status() == 204
+  @copies = copies
+  for draft in order.publish { _ = @pending.swap_remove(draft.record) }
+  @pending.extend(order.withdraw)
 }
 
 // Starts from records that are mostly translated, since random edits alone would seldom get there.
@@ -456,24 +573,38 @@ fn Trial.fill(edit self) {
 
     order = tags.sorted_by(tag => tag != source)
     for at in 1..order.size { @translate(key, rules, order[at], originals: order[..at]) }
+    @note_edit(key, was: Model {})
+  }
+
+  @compare_versions()
+  for key in @pending.keys() {
+    draft = Draft { record: key, version: @versions[key][0] }
+    if not @one_in(8) { @publish(Order { publish: [draft], allow_losses: false }) }
   }
 }
 
 fn Trial.step(edit self) {
   key = @pick(keys)
   rules = @pick_rules(key)
-  if not @model.records.has(key) { return @create(key, rules) }
+  was = @model.part(key)
+  if not @model.records.has(key) {
+    @create(key, rules)
+    return @note_edit(key, was)
+  }
 
-  match @rng.below(20) {
-    0..=2 => @define_type(type_in(key))
-    3 => @delete_field(type_in(key), shapes[@rng.below(shapes.size)].0)
-    4 => @define_chain(@pick(tags))
-    5 => @define_market(@pick(market_names))
-    6 => @delete(key)
+  match @rng.below(28) {
+    0..=2 => return @define_type(type_in(key))
+    3 => return @delete_field(type_in(key), shapes[@rng.below(shapes.size)].0)
+    4 => return @define_chain(@pick(tags))
+    5 => return @define_market(@pick(market_names))
+    6 => return @delete(key)
     7..=9 => @write(key, rules)
     10..=12 => @write_in(key, rules, @pick(countries))
-    else => @translate(key, rules, @pick(tags), originals: tags)
+    13..=19 => @translate(key, rules, @pick(tags), originals: tags)
+    else => return @publish(@draw_order())
   }
+
+  @note_edit(key, was)
 }
 
 // Follows `next` to the last page, and returns the items that all of them have under `name`.
@@ -486,36 +617,35 @@ fn read_pages<T: Json + Owned>(client: TestClient, path: Str, name: Str) -> List
   }
 }
 
-fn Trial.compare_content(self, name: Str, market: Market, limit: Int) {
-  available = @model.available(market)
+fn compare_content(model: Model, client: TestClient, path: Str, market: Market, limit: Int) {
+  available = model.available(market)
   for type_name in type_names {
-    expect read_pages<Served>(anonymous(), "/content/{name}/{type_name}?limit={limit}", "records")
+    expect read_pages<Served>(client, "{path}/{type_name}?limit={limit}", "records")
       == available
         .filter(key => type_in(key) == type_name)
-        .map(key => @model.served(key, market, available))
+        .map(key => model.served(key, market, available))
   }
 
   for key in keys {
-    reply = anonymous().get("/content/{name}/{key}")
+    reply = client.get("{path}/{key}")
     if available.has(key) {
-      expect reply.body == json.encode(@model.served(key, market, available))
+      expect reply.body == json.encode(model.served(key, market, available))
     } else {
       expect reply.status() == 404
     }
   }
 }
 
-fn Trial.compare_report(self, name: Str, market: Market, limit: Int) {
-  available = @model.available(market)
-  gaps = @model.records.keys().sorted().map(key => @model.gap(key, market, available))
+fn compare_report(model: Model, client: TestClient, path: Str, market: Market) {
+  available = model.available(market)
+  gaps = model.records.keys().sorted().map(key => model.gap(key, market, available))
   withheld = gaps.filter(gap => gap.status == "withheld")
   expect withheld == gaps.filter(gap => gap.issues.any(issue => issue.withholds_record))
 
-  path = "/markets/{name}/readiness?limit={limit}"
-  expect read_pages<Gap>(@ada, path, "gaps") == gaps.filter(gap => gap.status != "complete")
-  expect read_pages<Gap>(@ada, "{path}&only_withheld=true", "gaps") == withheld
+  expect read_pages<Gap>(client, path, "gaps") == gaps.filter(gap => gap.status != "complete")
+  expect read_pages<Gap>(client, "{path}&only_withheld=true", "gaps") == withheld
 
-  report = @ada.get(path)
+  report = client.get(path)
   expect report.json_at("is_ready") == "{withheld.is_empty()}"
   expect report.json_at("total") == json.encode(count(gaps))
   for type_name in type_names {
@@ -524,12 +654,40 @@ fn Trial.compare_report(self, name: Str, market: Market, limit: Int) {
   }
 }
 
+// A version stays the same until the draft changes, and is then one that the key has never shown.
+fn Trial.compare_versions(edit self) {
+  for key in @model.records.keys().filter(it => @model.has_drafts(it)) {
+    version = studio.version_of(@ada, key)
+    if @edited.has(key) {
+      expect not @versions.get_or_insert(key, []).has(version)
+      @versions[key].push(version)
+      _ = @edited.swap_remove(key)
+    }
+
+    expect @is_current(Draft { record: key, version })
+  }
+}
+
+data Pending is Json { record: Text, version: Int, is_published: Bool }
+
 fn Trial.compare(edit self) {
   limit = 1 + @rng.below(keys.size)
   for name, market in @model.markets {
-    @compare_content(name, market, limit)
-    @compare_report(name, market, limit)
+    compare_content(@public(), anonymous(), "/content/{name}", market, limit)
+    compare_content(@model, @ada, "/preview/{name}", market, limit)
+
+    report = "/markets/{name}/readiness?limit={limit}"
+    compare_report(@public(), @ada, report, market)
+    compare_report(@model, @ada, "{report}&drafts=true", market)
   }
+
+  @compare_versions()
+  expect read_pages<Pending>(@ada, "/drafts?limit={limit}", "records")
+    == @pending.keys().sorted().map(key => Pending {
+      record: key,
+      version: studio.version_of(@ada, key),
+      is_published: @copies.records.has(key),
+    })
 
   for tag in tags {
     expect read_pages<Work>(@ada, "/locales/{tag}/work?limit={limit}", "records")
@@ -545,7 +703,7 @@ test "the server agrees with a plain model" (seed: u32) with scenarios {
     every_right = `{"is_producer":true,"is_writer":true,"translates":["en","fr","fr-CA","de"]}`
     var trial = Trial { ada: hire(pat, "ada", every_right), rng: random.new(seed) }
     trial.fill()
-    for _ in 0..30 {
+    for _ in 0..42 {
       trial.step()
       trial.compare()
     }
