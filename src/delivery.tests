@@ -148,3 +148,27 @@ test "the public can't tell that a withheld record exists" with scenarios {
     ])
   })
 }
+
+test "the public can't tell that a draft was edited, or that an unpublished one exists"
+    with scenarios {
+  set_time_limit(120s)
+  two_worlds.run(with_server, worlds => {
+    pat = studio.log_in("pat")
+    quest = `{"source_locale":"en","has_drafts":true,`
+      + `"fields":[{"name":"bonus","kind":"references","is_required":false}]}`
+    expect pat.put("/locales/en", `{"fallbacks":[]}`).status() == 201
+    expect pat.put("/markets/us", `{"locale":"en","country":"US"}`).status() == 201
+    expect pat.put("/types/quest", quest).status() == 201
+    expect add_record(pat, "quest/a", `{"bonus":["quest/finale"]}`).status() == 201
+    expect studio.publish_current(pat, ["quest/a"]).status() == 204
+
+    _ = worlds.secretly(owner: pat, outsiders: [anonymous()], () => {
+      expect set_fields(pat, "quest/a", `{"bonus":["quest/a"]}`).status() == 204
+      add_record(pat, "quest/finale", "\{}")
+    })
+
+    worlds.also_get([
+      "/content/us/quest/finale", "/content/us/quest/a", "/content/us/quest?limit=1",
+    ])
+  })
+}

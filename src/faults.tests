@@ -1,8 +1,8 @@
 // Each kind of change, with a crash, a power loss, a full disk or a failed sync at each write.
 import server/scenarios { Reply, TestClient, anonymous, power_loss, start }
 import ./studio {
-  Studio, add_record, add_sword, id_of, revision_of, set_fields, set_in_country, translate_field,
-  with_studio,
+  Draft, Studio, add_record, add_sword, id_of, revision_of, set_fields, set_in_country,
+  translate_field, draft_of, item_type, publish_current, with_drafts, with_studio,
 }
 
 type Change =
@@ -19,9 +19,13 @@ type Change =
   | add_person
   | set_rights
   | remove_person
+  | turn_drafts_on
+  | edit_published
+  | publish_and_withdraw
+  | delete_both_copies
 
 // What a change has to know, which it can't ask for while the server is failing.
-data Scene { studio: Studio, tia_id: Text, revision: Int }
+data Scene { studio: Studio, tia_id: Text, revision: Int, drafts: List<Draft> }
 
 fn set_up(studio: Studio) -> Scene {
   Studio { pat, wes, tia } = studio
@@ -31,7 +35,21 @@ fn set_up(studio: Studio) -> Scene {
   expect add_record(wes, "item/axe", `{"name":"Axe","power":1}`).status() == 201
   expect add_record(wes, "offer/gems", `{"terms":"No refunds"}`).status() == 201
   expect pat.put("/locales/es", `{"fallbacks":[]}`).status() == 201
-  Scene { studio, tia_id: id_of(tia), revision: revision_of(tia, "item/sword", "name", "en") }
+
+  // Of the tools, which have drafts, the pick is published, the saw is edited and the awl is new.
+  expect pat.put("/types/tool", with_drafts(item_type)).status() == 201
+  for key in ["tool/pick", "tool/saw", "tool/awl"] {
+    expect add_record(wes, key, `{"name":"Tool","power":1}`).status() == 201
+  }
+
+  expect publish_current(pat, ["tool/pick", "tool/saw"]).status() == 204
+  expect set_fields(wes, "tool/saw", `{"name":"Saw","power":2}`).status() == 204
+  Scene {
+    studio,
+    tia_id: id_of(tia),
+    revision: revision_of(tia, "item/sword", "name", "en"),
+    drafts: [draft_of(pat, "tool/saw"), draft_of(pat, "tool/awl")],
+  }
 }
 
 // It has the same key each time, so it's safe to send again.
@@ -46,7 +64,7 @@ fn Scene.send(self, change: Change) -> Reply {
     :set_country_values => set_in_country(pat, "offer/gems", "US", `{"price":3,"is_featured":true}`)
     :define_locale => pat.put("/locales/de", `{"fallbacks":["en"]}`)
     :define_market => pat.put("/markets/us", `{"locale":"es","country":"MX"}`)
-    :define_type => pat.put("/types/item", studio.item_type.replace("card", "label"))
+    :define_type => pat.put("/types/item", item_type.replace("card", "label"))
     :delete_record => pat.delete("/records/item/sword")
     :delete_field => pat.delete("/types/item/fields/name")
     :delete_type => pat.delete("/types/quest")
@@ -55,13 +73,18 @@ fn Scene.send(self, change: Change) -> Reply {
     :add_person => studio.add_person(pat, "dirk", `{"translates":["de"]}`)
     :set_rights => pat.put("/staff/{@tia_id}", `{"is_writer":true,"translates":["de"]}`)
     :remove_person => pat.delete("/staff/{@tia_id}")
+    :turn_drafts_on => pat.put("/types/item", with_drafts(item_type))
+    :edit_published => set_fields(pat, "tool/pick", `{"power":3}`)
+    :publish_and_withdraw => studio.send_publish(pat, @drafts, withdraw: ["tool/pick"])
+    :delete_both_copies => pat.delete("/records/tool/saw")
   }
 }
 
 fn Scene.everything(self) -> List<Text> {
   paths = [
     "/locales", "/markets", "/types", "/types/item", "/records/item/sword", "/records/item/axe",
-    "/records/offer/gems", "/content/quebec/item", "/content/us/offer",
+    "/records/offer/gems", "/content/quebec/item", "/content/us/offer", "/content/us/tool",
+    "/preview/us/tool", "/drafts",
   ]
 
   // People's ids differ from one server to the next.

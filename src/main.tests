@@ -1,4 +1,5 @@
 // These tests run the real server on a simulated network, disk and clock.
+import json
 import tasks
 import server/access_test { Customer }
 import server/request_search
@@ -126,10 +127,19 @@ fn set_up_team(name: Str) -> Customer {
 
   expect set_in_country(producer, offer, "FR", `{"price":499,"is_featured":true}`).status() == 204
   expect translator.get("/content/france/{item}").status() == 200
-  expect producer.put("/types/{name}-quest", studio.quest_type).status() == 201
+  live_quest =
+    studio.with_drafts(studio.quest_type).replace(`"has_drafts":true`, `"has_drafts":false`)
+  expect producer.put("/types/{name}-quest", live_quest).status() == 201
   expect producer.put("/types/{name}-offer", studio.offer_type).status() == 201
-  expect producer.put("/types/{name}-item", studio.item_type).status() == 201
+  expect producer.put("/types/{name}-item", studio.with_drafts(studio.item_type)).status() == 201
   expect producer.delete("/types/{name}-item/fields/blurb").status() == 204
+
+  tool = "{name}-item/pick"
+  expect add_record(writer, tool, `{"name":"Pick","power":1}`).status() == 201
+  withdrawal = json.object().put("withdraw", [tool]).put("allow_losses", true).finish()
+  expect producer.post("/publish", withdrawal).status() == 204
+  expect studio.publish_current(producer, [tool]).status() == 204
+  expect set_fields(writer, tool, `{"power":2}`).status() == 204
 
   own = "/login /logout /me/password"
   Customer {

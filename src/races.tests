@@ -1,7 +1,10 @@
 // Two people's requests at the same time, where one takes away what the other relies on.
 import tasks
 import server/scenarios { Reply, anonymous }
-import ./studio { Studio, add_record, add_sword, revision_of, set_fields, translation, with_studio }
+import ./studio {
+  Studio, add_record, add_sword, draft_of, item_type, publish_current, revision_of, send_publish,
+  set_fields, translation, with_published_sword, with_studio,
+}
 
 // Returns both statuses. Either request may be sent first.
 fn race(one: concurrent fn() -> Reply, other: concurrent fn() -> Reply) -> (Int, Int) {
@@ -51,5 +54,46 @@ test "a locale isn't deleted from under a new market" with scenarios {
 
     served = anonymous().get("/content/spain/item").status()
     expect (deleted, added, served) is (204, 400, 404) | (409, 201, 200)
+  })
+}
+
+test "an edit that races a publish never goes out unseen" with scenarios {
+  with_published_sword((Studio { pat, wes, .. }) => {
+    expect set_fields(wes, "item/sword", `{"name":"Saber"}`).status() == 204
+    seen = draft_of(pat, "item/sword")
+    (written, published) =
+      race(() => set_fields(wes, "item/sword", `{"name":"TODO"}`), () => send_publish(pat, [seen]))
+
+    name = anonymous().get("/content/us/item/sword").text_at("fields.name")
+    expect (written, published, name[..]) is (204, 204, "Saber") | (204, 409, "Sword")
+    expect wes.get("/drafts").text_at("records.0.record") == "item/sword"
+  })
+}
+
+test "two publishes that are each harmless can't cause a loss between them" with scenarios {
+  with_published_sword((Studio { pat, wes, .. }) => {
+    expect pat.put("/types/quest", studio.with_drafts(studio.quest_type)).status() == 200
+    expect add_record(wes, "quest/duel", `{"title":"Duel","needs":[]}`).status() == 201
+    expect publish_current(pat, ["quest/duel"]).status() == 204
+    expect set_fields(wes, "quest/duel", `{"needs":["item/sword"]}`).status() == 204
+
+    duel = draft_of(pat, "quest/duel")
+    expect race(() => send_publish(pat, [duel]), () => send_publish(pat, [], ["item/sword"])) is (
+      204,
+      409,
+    ) | (409, 204)
+    expect anonymous().get("/content/us/quest/duel").status() == 200
+  })
+}
+
+test "drafts aren't turned off from under an edit" with scenarios {
+  with_published_sword((Studio { pat, wes, .. }) => {
+    (defined, written) = race(
+      () => pat.put("/types/item", item_type),
+      () => set_fields(wes, "item/sword", `{"power":8}`),
+    )
+
+    power = anonymous().get("/content/us/item/sword").int_at("fields.power")
+    expect (defined, written, power) is (200, 204, 8) | (409, 204, 7)
   })
 }
