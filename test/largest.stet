@@ -4,7 +4,7 @@
 // address in URL.
 import error
 import exec
-import json
+import json { Json }
 import settings
 import tasks
 import web
@@ -15,6 +15,8 @@ const max_fields = 100
 const longest_text = 20_000
 const writers = 50
 const prerequisites = 25
+const markets = 30
+const max_named_records = 1_000
 
 // Starts the server, and waits until it says that it's ready.
 fn start() -> exec.Child {
@@ -84,7 +86,12 @@ fn try_largest_record(api: web.Client) {
       .finish()
   })
 
-  send(api, "PUT", "/types/book", `{"source_locale":"en","fields":[` + fields.join(",") + "]}")
+  send(
+    api,
+    "PUT",
+    "/types/book",
+    `{"source_locale":"en","has_drafts":true,"fields":[` + fields.join(",") + "]}",
+  )
   text = json.quote("a".repeat(longest_text - 100))  // The rest of the body needs some room.
   send(api, "POST", "/records/book", `{"id":"saga","fields":` + every_field(text) + "}")
 
@@ -105,20 +112,42 @@ fn try_largest_record(api: web.Client) {
     "a record holds 10 MB",
   )
 
+  // The first edit sets all of the published copy aside.
+  publish(api, ["book/saga"])
+  send(api, "PATCH", "/records/book/saga", `{"fields":` + every_field(text.replace("a", "b")) + "}")
   saga = fetch(api, "/content/far/book/saga")
   check(saga.at("locales").at("f99").text() == tag(101), "the chain is followed")
+}
+
+data Draft is Json { record: Text, version: Int }
+
+fn publish(api: web.Client, keys: [Text]) {
+  drafts = keys.map(key => {
+    (type_name, id) = key.cut('/')
+    Draft {
+      record: key,
+      version: fetch(api, "/records/{type_name}/{id else ""}").at("version").int(),
+    }
+  })
+
+  send(api, "POST", "/publish", json.object().put("publish", drafts).finish())
+}
+
+fn define_quests(api: web.Client, has_drafts: Bool) {
+  send(
+    api,
+    "PUT",
+    "/types/quest",
+    "\{\"source_locale\":\"en\",\"has_drafts\":{has_drafts},"
+      + `"fields":[{"name":"needs","kind":"references"},`
+      + `{"name":"title","kind":"text","varies_by":"language"}]}`,
+  )
 }
 
 // Fills the server with quests that each require those just before, which is millions of
 // references.
 fn add_quests(api: web.Client, count: Int) {
-  send(
-    api,
-    "PUT",
-    "/types/quest",
-    `{"source_locale":"en","fields":[{"name":"needs","kind":"references"},`
-      + `{"name":"title","kind":"text","varies_by":"language"}]}`,
-  )
+  define_quests(api, has_drafts: false)
   _ = tasks.map_index(
     writers,
     first => for number in first..count by writers {
@@ -138,6 +167,41 @@ fn add_quests(api: web.Client, count: Int) {
 
 fn withheld_count(api: web.Client) -> Int {
   fetch(api, "/markets/far/readiness").at("total").at("withheld").int()
+}
+
+// Gives the quests drafts for a while, in every market.
+fn try_largest_publish(api: web.Client, quests: Int) {
+  for number in 1..markets {
+    send(api, "PUT", "/markets/near-{number}", `{"locale":"en","country":"US"}`)
+  }
+
+  define_quests(api, has_drafts: true)
+  body = `{"withdraw":["quest/0"]}`
+  :response(reply) = api.send("/publish", web.Request {
+    method: "POST",
+    body: :bytes("application/json", body),
+  }) else fail error.other("the withdrawal got no reply")
+
+  check(
+    json.parse(reply.body).at("loss_count").int() == markets * (quests - 1),
+    "every other quest would be lost everywhere",
+  )
+
+  _ = tasks.map_index(
+    writers,
+    first => for number in first..max_named_records by writers {
+      send(api, "PATCH", "/records/quest/{number}", `{"fields":{"title":"Revised"}}`)
+    },
+  )
+
+  check(fetch(api, "/drafts?limit=1000").list_at("records")?.size == 1_000, "the edits are pending")
+  publish(api, List.filled_by(max_named_records, number => "quest/{number}"))
+  check(
+    fetch(api, "/content/far/quest/999").at("fields").at("title").text() == "Revised",
+    "the edits are published",
+  )
+
+  define_quests(api, has_drafts: false)
 }
 
 fn main() {
@@ -164,6 +228,7 @@ fn main() {
   )
   check(fetch(api, "/locales/en/work").list_at("records")?.size == 0, "the source needs no work")
   check(withheld_count(api) == 0, "nothing is withheld")
+  try_largest_publish(api, quests)
 
   send(api, "PATCH", "/records/quest/0", `{"fields":{"title":null}}`)
   check(withheld_count(api) == quests, "every quest goes with the first")
