@@ -19,7 +19,7 @@ pub spec fn spares_others_text(rights: Rights, before: State, after: State) -> B
   }
 }
 
-spec fn has_place(state: State, place: Place) -> Bool {
+pub spec fn has_place(state: State, place: Place) -> Bool {
   state.records.row((place.0, place.2)) is not none
     and state.types.row(place.0) is some(content_type)
     and any field in content_type.fields { field.name == place.1 }

@@ -31,14 +31,14 @@ pub fn audience_of(state: State, market_name: Name, edition: Edition) -> Audienc
 pub data Reading { slots: List<Slot>, resolved: List<Resolved?> } where resolved.size == slots.size
 
 pub spec fn Reading.is_of(self, state: State, audience: Audience, key: RecordKey) -> Bool {
-  slots = due.slots_of(state, key)
+  slots = due.slots_of(state, audience.edition, key)
   identical(@slots[..], slots)
     and every i in 0..slots.size { @resolved[i] == due.resolved(slots, slots[i], audience) }
 }
 
 // Returns none if there's no such record, in the audience's edition.
 pub fn read_record(state: State, audience: Audience, key: RecordKey) -> Reading? {
-  claim (result is not none) == due.exists(state, key)
+  claim (result is not none) == due.exists(state, audience.edition, key)
   claim if result is some(reading) { reading.is_of(state, audience, key) }
 
   slots = try read_slots(state, audience.edition, key)
@@ -46,6 +46,9 @@ pub fn read_record(state: State, audience: Audience, key: RecordKey) -> Reading?
 }
 
 pub fn read_slots(state: State, edition: Edition, key: RecordKey) -> List<Slot>? {
+  claim (result is not none) == due.exists(state, edition, key)
+  claim if result is some(slots) { identical(slots[..], due.slots_of(state, edition, key)) }
+
   record = try state.records.get(key)
   rows = match (edition, record.stage) {
     (:drafts, _) | (:published, :published) => state.contents
@@ -90,10 +93,12 @@ pub fn references_in(resolved: Resolved?) -> [RecordKey] {
 }
 
 spec fn are_needs_of(needs: Needs, state: State, audience: Audience, key: RecordKey) -> Bool {
-  slots = due.slots_of(state, key)
-  needs.is_complete == (due.exists(state, key) and due.is_complete(slots, audience))
+  slots = due.slots_of(state, audience.edition, key)
+  needs.is_complete
+      == (due.exists(state, audience.edition, key) and due.is_complete(slots, audience))
     and every other: RecordKey {
-      needs.requires.has(other) == (due.exists(state, key) and due.requires(slots, audience, other))
+      needs.requires.has(other)
+        == (due.exists(state, audience.edition, key) and due.requires(slots, audience, other))
     }
 }
 
@@ -202,18 +207,22 @@ spec fn is_true_of(graph: Graph, state: State, audience: Audience) -> Bool {
   every key: RecordKey {
     not (is_lacking(graph, key) and due.is_available(state, audience, key))
       and every other: RecordKey {
-        if has_edge(graph, key, other) { due.requires(due.slots_of(state, key), audience, other) }
+        if has_edge(graph, key, other) {
+          due.requires(due.slots_of(state, audience.edition, key), audience, other)
+        }
       }
   }
 }
 
 // Whether the graph leaves out nothing that could withhold this record.
 spec fn is_explored(graph: Graph, state: State, audience: Audience, key: RecordKey) -> Bool {
-  slots = due.slots_of(state, key)
+  slots = due.slots_of(state, audience.edition, key)
   is_lacking(graph, key)
-    or (due.exists(state, key) and due.is_complete(slots, audience) and every other: RecordKey {
-      if due.requires(slots, audience, other) { has_edge(graph, key, other) }
-    })
+    or (due.exists(state, audience.edition, key)
+      and due.is_complete(slots, audience)
+      and every other: RecordKey {
+        if due.requires(slots, audience, other) { has_edge(graph, key, other) }
+      })
 }
 
 spec fn is_lacking(graph: Graph, key: RecordKey) -> Bool { graph.get(key)?.is_lacking == true }

@@ -40,7 +40,7 @@ data DeliveredPage is Json { records: List<Delivered>, next: Text? }
 
 // Whether this has all that the market is due of that record, and nothing else.
 spec fn Delivered.is_due(self, state: State, audience: Audience, key: RecordKey) -> Bool {
-  slots = due.slots_of(state, key)
+  slots = due.slots_of(state, audience.edition, key)
   @id == key.1
     and (every slot in slots {
       @shows(slot.field.name, due.delivered(state, audience, slots, slot))

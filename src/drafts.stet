@@ -1,7 +1,9 @@
 // Keeps each record's draft apart from its published copy, and counts its versions.
-import ./content { RecordKey }
+import ./content { Place, RecordKey }
+import ./publication
 import ./schema { ContentType }
 import ./state { Record, Stage, State }
+import ./validity
 
 pub fn insert_record(edit state: State, key: RecordKey, content_type: ContentType) {
   state.last_version += 1
@@ -12,13 +14,20 @@ pub fn insert_record(edit state: State, key: RecordKey, content_type: ContentTyp
 // Gives a record a new version, and keeps its published copy as it is. Call this before changing
 // any of its content.
 pub fn prepare_edit(edit state: State, key: RecordKey, content_type: ContentType) {
+  proved require state.types.row(key.0) == content_type
+  claim state.last_version == old state.last_version + 1
+  claim state.records.differs_only_at(old state.records, key)
+  claim (old state).records.row(key) is not none
+  claim state.records.row(key) is some(record)
+    and record.version == state.last_version
+    and (not content_type.has_drafts or record.stage is not :published)
+  claim if validity.is_valid(old state) {
+    validity.is_valid(state) and publication.looks_the_same(old state, state)
+  }
+
   var record = state.records.get(key) else panic("a record that's being edited exists")
   if content_type.has_drafts and record.stage is :published {
-    for field in content_type.fields {
-      place = (key.0, field.name, key.1)
-      if state.contents.get(place) is some(content) { state.set_aside.put(place, content) }
-    }
-
+    set_aside(edit state, key, content_type)
     record.stage = :edited
   }
 
@@ -27,9 +36,37 @@ pub fn prepare_edit(edit state: State, key: RecordKey, content_type: ContentType
   state.records.put(key, record)
 }
 
+fn set_aside(edit state: State, key: RecordKey, content_type: ContentType) {
+  claim every place: Place {
+    is_copied = (place.0, place.2) == key
+      and content_type.fields.any(field => field.name == place.1)
+      and state.contents.row(place) is not none
+    identical(
+      state.set_aside.row(place),
+      if is_copied { state.contents.row(place) } else { (old state).set_aside.row(place) },
+    )
+  }
+
+  for field in content_type.fields {
+    place = (key.0, field.name, key.1)
+    if state.contents.get(place) is some(content) { state.set_aside.put(place, content) }
+  }
+}
+
 // Drops a record's published copy, and with `:published` makes its draft the new one.
 pub fn set_stage(edit state: State, key: RecordKey, stage: Stage) {
   require stage is not :edited
+  claim state.records.differs_only_at(old state.records, key)
+  claim (old state).records.row(key) is some(was)
+    and state.records.row(key) == Record { version: was.version, stage }
+  claim every place: Place {
+    (place.0, place.2) == key
+      or identical(state.set_aside.row(place), (old state).set_aside.row(place))
+  }
+
+  claim if validity.is_valid(old state) and publication.has_drafts(state, key) {
+    validity.is_valid(state)
+  }
 
   content_type = state.type_of(key) else panic("a record that's being published exists")
   for field in content_type.fields { state.set_aside.remove((key.0, field.name, key.1)) }

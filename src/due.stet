@@ -2,8 +2,9 @@
 //
 // It calls none of the code that it judges. All that they share is `Passage.is_stale`, which the
 // claims in passage.stet pin down.
-import ./content { RecordKey }
+import ./content { Content, Edition, Place, RecordKey }
 import ./names { Name, Tag }
+import ./publication
 import ./resolution { Audience, Resolved, Slot }
 import ./state { State }
 import ./validity
@@ -85,16 +86,25 @@ spec fn has_any_of_group(slots: [Slot], group: Name, tag: Tag, audience: Audienc
   any slot in slots { slot.field.group == group and may_show(slot, tag, audience) }
 }
 
-pub spec fn exists(state: State, key: RecordKey) -> Bool {
-  state.records.row(key) is not none and state.types.row(key.0) is not none
+pub spec fn exists(state: State, edition: Edition, key: RecordKey) -> Bool {
+  state.records.row(key) is not none
+    and state.types.row(key.0) is not none
+    and (edition is :drafts or publication.has_copy(state, key))
+}
+
+spec fn row_in(state: State, edition: Edition, place: Place) -> Frozen<Content>? {
+  match edition {
+    :published => publication.copy_at(state, place)
+    :drafts => state.contents.row(place)
+  }
 }
 
 // Each field of a record's type, with what's stored for it.
-pub spec fn slots_of(state: State, key: RecordKey) -> [Slot] {
+pub spec fn slots_of(state: State, edition: Edition, key: RecordKey) -> [Slot] {
   content_type = state.types.row(key.0) else return []
   content_type.fields.map(field => Slot {
     field,
-    content: state.contents.row((key.0, field.name, key.1)),
+    content: row_in(state, edition, (key.0, field.name, key.1)),
   })
 }
 
@@ -115,9 +125,11 @@ pub spec fn requires(slots: [Slot], audience: Audience, other: RecordKey) -> Boo
 // Whether the market could have all of these records, with no need for any other.
 pub spec fn can_all_be_served(state: State, audience: Audience, records: Set<RecordKey>) -> Bool {
   every key in records {
-    exists(state, key) and is_complete(slots_of(state, key), audience) and every other: RecordKey {
-      if requires(slots_of(state, key), audience, other) { records.has(other) }
-    }
+    exists(state, audience.edition, key)
+      and is_complete(slots_of(state, audience.edition, key), audience)
+      and every other: RecordKey {
+        if requires(slots_of(state, audience.edition, key), audience, other) { records.has(other) }
+      }
   }
 }
 
@@ -148,8 +160,9 @@ pub spec fn keeping(served: Resolved?, is_kept: fn(RecordKey) -> Bool) -> Resolv
 // its kind, a group is in one locale, and a barred field is the market's own.
 pub proof fn definitions_are_honored(state: State, audience: Audience, key: RecordKey) {
   require validity.is_valid(state)
-  claim every slot in slots_of(state, key) {
-    if resolved(slots_of(state, key), slot, audience) is some(Resolved { value, origin, .. }) {
+  claim every slot in slots_of(state, audience.edition, key) {
+    if resolved(slots_of(state, audience.edition, key), slot, audience)
+        is some(Resolved { value, origin, .. }) {
       validity.kind_of(value) == slot.field.kind and match slot.field.varies_by {
         :nothing => origin is :fixed
         :country => origin is :country or (slot.field.may_fall_back and origin is :default)
@@ -158,11 +171,11 @@ pub proof fn definitions_are_honored(state: State, audience: Audience, key: Reco
     }
   }
 
-  claim every slot in slots_of(state, key) {
+  claim every slot in slots_of(state, audience.edition, key) {
     if slot.field.group is some(group)
-        and resolved(slots_of(state, key), slot, audience) is some(served) {
+        and resolved(slots_of(state, audience.edition, key), slot, audience) is some(served) {
       served.origin is :locale(tag)
-        and locale_of_group(slots_of(state, key), group, audience) == tag
+        and locale_of_group(slots_of(state, audience.edition, key), group, audience) == tag
     }
   }
 }
@@ -171,10 +184,38 @@ pub proof fn definitions_are_honored(state: State, audience: Audience, key: Reco
 // leads to a record that it would be refused.
 pub proof fn delivered_records_are_usable(state: State, audience: Audience, key: RecordKey) {
   require is_available(state, audience, key)
-  claim every slot in slots_of(state, key) {
-    served = delivered(state, audience, slots_of(state, key), slot)
+  claim every slot in slots_of(state, audience.edition, key) {
+    served = delivered(state, audience, slots_of(state, audience.edition, key), slot)
     (served is not none or not slot.field.is_required) and every other: RecordKey {
       if refers_to(served, other) { is_available(state, audience, other) }
+    }
+  }
+}
+
+// While a draft is edited, players go on getting the same records, with the same values.
+pub proof fn draft_edits_are_unseen(
+  before: State,
+  after: State,
+  audience: Audience,
+  key: RecordKey,
+) {
+  require publication.looks_the_same(before, after), audience.edition is :published
+  claim is_available(after, audience, key) == is_available(before, audience, key)
+  claim identical(slots_of(after, :published, key), slots_of(before, :published, key))
+  claim every slot in slots_of(before, :published, key) {
+    delivered(after, audience, slots_of(after, :published, key), slot)
+      == delivered(before, audience, slots_of(before, :published, key), slot)
+  }
+
+  prove every other: RecordKey {
+    is_available(after, audience, other) == is_available(before, audience, other)
+  }
+
+  prove every slot in slots_of(before, :published, key) {
+    if resolved(slots_of(before, :published, key), slot, audience)
+        is some(Resolved { value: :references(keys), .. }) {
+      keys.filter(other => is_available(after, audience, other))
+        == keys.filter(other => is_available(before, audience, other))
     }
   }
 }

@@ -8,6 +8,7 @@ import ./content { Content, Place, RecordKey, Regional, wording_in }
 import ./drafts
 import ./names { Country, Name, Tag }
 import ./passage { Ancestor, Passage, Refusal }
+import ./publication
 import ./schema { ContentType, Field }
 import ./staleness
 import ./state { Rights, State }
@@ -185,6 +186,11 @@ fn edit_fields<T>(
     validity.is_valid(state)
       and authorship.is_fair_edit((old state).rights_of(editor), old state, state)
       and staleness.is_tracked(old state, state)
+      and publication.is_edit_of(key, old state, state)
+  }
+
+  claim every other: RecordKey {
+    (state.records.row(other) is none) == ((old state).records.row(other) is none)
   }
 
   content_type = state.type_of(key) else fail error.not_found()
@@ -202,6 +208,7 @@ fn edit_fields<T>(
       validity.is_valid(state)
         and authorship.is_fair_edit(rights, old state, state)
         and staleness.is_tracked(old state, state)
+        and publication.is_edit_of(key, old state, state)
     }
 
     field = content_type.field(name) else fail error.with_field(

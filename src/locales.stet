@@ -2,8 +2,10 @@
 import error
 import json { Json }
 import server/http { Anyone, Request, Response, SignedIn }
+import server/store
 import server/verbs { Verbs }
 import ./access
+import ./content { Content, Place }
 import ./names { Country, Name, Tag }
 import ./state { database, Locale, Market, State }
 import ./validity
@@ -89,20 +91,32 @@ fn use_of(state: State, tag: Tag) -> Literal? {
   claim if result is none { validity.is_unused(state, tag) }
 
   if state.locales.all().any(row => row.value().fallbacks.has(tag)) { return "a fallback chain" }
+  prove every other: Tag {
+    if state.locales.row(other) is some(locale) { not locale.fallbacks.has(tag) }
+  }
+
   if state.markets.all().any(row => row.value().locale == tag) { return "a market" }
+  prove every name: Name { state.markets.row(name)?.locale != tag }
   if state.staff.all().any(row => row.value().translates.has(tag)) { return "a translator" }
+  prove every id: Text {
+    if state.staff.row(id) is some(rights) { not rights.translates.has(tag) }
+  }
+
   if state.types.all().any(row => row.value().source_locale == tag) { return "a content type" }
-  for row in state.contents.all() {
-    if row.value() is :translatable(passage) and passage.names(tag) { return "a translation" }
-  }
-
-  for row in state.set_aside.all() {
-    if row.value() is :translatable(passage) and passage.names(tag) {
-      return "a published translation"
-    }
-  }
-
+  prove every name: Name { state.types.row(name)?.source_locale != tag }
+  if has_text_naming(state.contents, tag) { return "a translation" }
+  if has_text_naming(state.set_aside, tag) { return "a published translation" }
   none
+}
+
+fn has_text_naming(rows: store.Table<Place, Frozen<Content>>, tag: Tag) -> Bool {
+  claim result or every place: Place { validity.is_free_of(rows.row(place), tag) }
+
+  for row in rows.all() {
+    if row.value() is :translatable(passage) and passage.names(tag) { return true }
+  }
+
+  false
 }
 
 data MarketBody is Json { locale: Tag, country: Country }

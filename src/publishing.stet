@@ -7,8 +7,11 @@ import ./access
 import ./catalog
 import ./content { RecordKey }
 import ./drafts
+import ./publication
+import ./names { Name }
 import ./losses { Losses }
 import ./state { database, State }
+import ./validity
 
 const max_named_records = 1_000
 
@@ -63,8 +66,33 @@ fn add_action(edit plan: Plan, record: Str, action: Action) {
   plan[key] = action
 }
 
+spec fn is_acceptable(plan: Plan, state: State) -> Bool {
+  every key, action in plan {
+    state.records.row(key) is some(record)
+      and publication.has_drafts(state, key)
+      and (action is :withdraw or action == :publish(record.version))
+  }
+}
+
+// Whether the published copies are now just as the plan asks, and every draft is as it was.
+spec fn is_carried_out(plan: Plan, before: State, after: State) -> Bool {
+  identical(after, State { ..before, records: after.records, set_aside: after.set_aside })
+    and every key: RecordKey {
+      after.records.row(key)?.version == before.records.row(key)?.version and match plan.get(key) {
+        none => publication.keeps_copy(before, after, key)
+        some(:withdraw) => not publication.has_copy(after, key)
+        some(:publish(_)) => publication.has_copy(after, key) and every field: Name {
+          place = (key.0, field, key.1)
+          identical(publication.copy_at(after, place), before.contents.row(place))
+        }
+      }
+    }
+}
+
 // Each refusal is tried on every record before the next one is.
 fn check_records(state: State, plan: Plan) {
+  claim succeeds == is_acceptable(plan, state)
+
   for key, _ in plan {
     if not state.records.has(key) { fail about(key, error.not_found()) }
   }
@@ -87,6 +115,13 @@ fn about(key: RecordKey, take refusal: error.Error) -> error.Error {
 }
 
 fn carry_out(edit state: State, plan: Plan, allow_losses: Bool) {
+  claim if fails { identical(state, old state) }
+  claim if succeeds {
+    is_acceptable(plan, old state) and is_carried_out(plan, old state, state)
+  }
+
+  claim if validity.is_valid(old state) { validity.is_valid(state) }
+
   check_records(state, plan)
   var after = copy state
   apply(edit after, plan)
@@ -99,6 +134,10 @@ fn carry_out(edit state: State, plan: Plan, allow_losses: Bool) {
 }
 
 fn apply(edit state: State, plan: Plan) {
+  proved require is_acceptable(plan, state)
+  claim is_carried_out(plan, old state, state)
+  claim if validity.is_valid(old state) { validity.is_valid(state) }
+
   for key, action in plan {
     drafts.set_stage(edit state, key, if action is :withdraw { :unpublished } else { :published })
   }

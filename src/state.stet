@@ -4,6 +4,7 @@ import server/store
 import ./authorship
 import ./content { Content, Place, RecordKey, thawed }
 import ./names { Country, Name, Tag }
+import ./publication
 import ./schema { ContentType }
 import ./staleness
 import ./validity
@@ -171,6 +172,11 @@ pub State is saved_state.Stored {
       }
 
       proved require if validity.is_valid(before) { staleness.is_tracked(before, after) }
+      proved require if validity.is_valid(before) { publication.counts_versions(before, after) }
+      proved require if validity.is_valid(before) { publication.hides_drafts(before, after) }
+      proved require if validity.is_valid(before) {
+        publication.is_left_to_producers(rights, before, after)
+      }
     }
   }
 }

@@ -96,6 +96,12 @@ fn check_keeps_content(state: State, name: Name, current: ContentType, new: Cont
 
 // Without drafts a record has one copy, so its two have to be the same by then.
 fn check_none_pending(state: State, name: Name) {
+  claim if succeeds {
+    every id: Name {
+      if state.records.row((name, id)) is some(record) { record.stage is :published }
+    }
+  }
+
   if state.records.all().under(name).any(row => row.value().is_pending()) {
     fail error.conflict("that type has drafts that aren't published", code: "has_pending")
   }

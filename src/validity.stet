@@ -10,6 +10,7 @@ pub spec fn is_valid(state: State) -> Bool {
     and records_have_types(state)
     and types_are_sound(state)
     and contents_fit(state)
+    and set_aside_fits(state)
 }
 
 pub proof fn new_state_is_valid() { claim is_valid(State {}) }
@@ -29,20 +30,30 @@ pub spec fn is_unused(state: State, tag: Tag) -> Bool {
     if state.staff.row(id) is some(rights) { not rights.translates.has(tag) }
   }
 
-  in_no_text = every place: Place {
-    if state.contents.row(place) is some(:translatable(passage)) {
-      every other, wording in passage.wordings {
-        other != tag and wording.lineage.last()?.locale != tag
-      }
-    }
-  }
+  in_no_text = every place: Place { is_free_of(state.contents.row(place), tag) }
 
-  in_no_chain and in_no_market and in_no_type and in_no_rights and in_no_text
+  in_no_copy = every place: Place { is_free_of(state.set_aside.row(place), tag) }
+  in_no_chain and in_no_market and in_no_type and in_no_rights and in_no_text and in_no_copy
 }
 
+pub spec fn is_free_of(row: Frozen<Content>?, tag: Tag) -> Bool {
+  if row is some(:translatable(passage)) {
+    every other, wording in passage.wordings {
+      other != tag and wording.lineage.last()?.locale != tag
+    }
+  } else {
+    true
+  }
+}
+
+// Only a record whose type has drafts can be pending.
 spec fn records_have_types(state: State) -> Bool {
   every key: RecordKey {
-    if state.records.row(key) is not none { state.types.row(key.0) is not none }
+    if state.records.row(key) is some(record) {
+      state.types.row(key.0) is some(content_type)
+        and (content_type.has_drafts or record.stage is :published)
+        and record.version <= state.last_version
+    }
   }
 }
 
@@ -69,6 +80,19 @@ spec fn contents_fit(state: State) -> Bool {
   every place: Place {
     if state.contents.row(place) is some(content) {
       state.records.row((place.0, place.2)) is not none
+        and state.types.row(place.0) is some(content_type)
+        and any field in content_type.fields {
+          field.name == place.1 and fits(content.value, field, content_type.source_locale)
+        }
+    }
+  }
+}
+
+// So does each published copy that's set aside, and its record is one that has been edited.
+spec fn set_aside_fits(state: State) -> Bool {
+  every place: Place {
+    if state.set_aside.row(place) is some(content) {
+      state.records.row((place.0, place.2))?.stage == :edited
         and state.types.row(place.0) is some(content_type)
         and any field in content_type.fields {
           field.name == place.1 and fits(content.value, field, content_type.source_locale)

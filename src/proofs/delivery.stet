@@ -17,7 +17,7 @@ spec fn is_trimmed_right(
 ) -> Bool {
   every at, slot in reading.slots {
     trimmed(reading, at, available_extras)
-      == due.delivered(state, audience, due.slots_of(state, key), slot)
+      == due.delivered(state, audience, due.slots_of(state, audience.edition, key), slot)
   }
 }
 
