@@ -92,7 +92,7 @@ pub fn references_in(resolved: Resolved?) -> [RecordKey] {
   if resolved is some(Resolved { value: :references(keys), .. }) { keys } else { [] }
 }
 
-spec fn are_needs_of(needs: Needs, state: State, audience: Audience, key: RecordKey) -> Bool {
+pub spec fn are_needs_of(needs: Needs, state: State, audience: Audience, key: RecordKey) -> Bool {
   slots = due.slots_of(state, audience.edition, key)
   needs.is_complete
       == (due.exists(state, audience.edition, key) and due.is_complete(slots, audience))

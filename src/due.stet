@@ -139,6 +139,22 @@ pub spec fn is_available(state: State, audience: Audience, key: RecordKey) -> Bo
   }
 }
 
+pub spec fn players_of(state: State, market: Name) -> Audience? {
+  saved = try state.markets.row(market)
+  chain = try state.locales.row(saved.locale)
+  Audience {
+    locale: saved.locale,
+    fallbacks: chain.fallbacks,
+    country: saved.country,
+    edition: :published,
+  }
+}
+
+// Whether that market's clients get this record.
+pub spec fn gets(state: State, market: Name, key: RecordKey) -> Bool {
+  players_of(state, market) is some(audience) and is_available(state, audience, key)
+}
+
 pub spec fn refers_to(served: Resolved?, other: RecordKey) -> Bool {
   served is some(Resolved { value: :references(keys), .. }) and keys.has(other)
 }

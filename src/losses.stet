@@ -2,9 +2,13 @@
 //
 // Other writers wait for this, and asking catalog.stet about each market would read every record
 // twice for each. So this reads a record once for all markets, and follows references by number.
+part proofs/losses
+
 import ./catalog
 import ./content { RecordKey }
+import ./due
 import ./names { Name }
+import ./publication
 import ./resolution { Audience }
 import ./state { State }
 
@@ -13,78 +17,175 @@ const max_listed = 100
 pub data Loss { market: Name, record: RecordKey }
 
 // `listed` has the first few, by market, type and id.
-pub data Losses { count: Int = 0, listed: List<Loss> = [] }
+pub data Losses { count: Size = 0, listed: List<Loss> = [] }
+
+pub spec fn is_loss(before: State, after: State, market: Name, key: RecordKey) -> Bool {
+  due.gets(before, market, key)
+    and not due.gets(after, market, key)
+    and publication.has_copy(after, key)
+}
+
+pub spec fn differ_only_in(named: Set<RecordKey>, before: State, after: State) -> Bool {
+  publication.keeps_definitions(before, after) and every key: RecordKey {
+    (after.records.row(key) is none) == (before.records.row(key) is none)
+      and (named.has(key) or publication.keeps_copy(before, after, key))
+  }
+}
+
+// Every record, published or not. Its number is its position in `keys`.
+data Numbering { keys: List<RecordKey>, numbers: Map<RecordKey, Size> }
+  where keys.size < 1 << 32  // as many as a Map or a Set can hold
 
 // The numbers of the records that one requires in one market, or none if the market can't have it
 // whatever the others are.
 type Links = Frozen<List<Size>>?
 
-// The two states differ only in the published copies of the `named` records.
-pub fn find(before: State, after: State, named: [RecordKey]) -> Losses {
-  var markets = List<Name>(), audiences = List<Audience>()
-  for market in before.markets.all().keys() {
-    audience = catalog.audience_of(before, market, :published)
-    if named.any(key => needs_more(before, after, audience, key)) {
-      markets.push(market)
-      audiences.push(audience)
+pub fn find(before: State, after: State, named: Set<RecordKey>) -> Losses {
+  proved require differ_only_in(named, before, after)
+  claim if succeeds {
+    result.listed.size == min(result.count, max_listed)
+      and every loss in result.listed { is_loss(before, after, loss.market, loss.record) }
+  }
+
+  claim if succeeds and result.count == 0 {
+    every market: Name {
+      every key: RecordKey { not is_loss(before, after, market, key) }
     }
   }
 
   // Most publishes end here, having read only the records that they name.
+  markets = markets_at_risk(before, after, named)
   if markets.is_empty() { return Losses {} }
 
-  keys = before.records.all().keys()
-  numbers = number_each(keys)
-  var links = keys.map(key => links_by_market(before, audiences, numbers, key))
-  was_withheld = List.filled_by(markets.size, at => find_withheld(links, at))
-  for key in named {
-    links[numbers[key]] = links_by_market(after, audiences, numbers, key)
-  }
+  audiences = markets.map(market => catalog.audience_of(before, market, :published))
+  all = number_records(before)
+  var links = all.keys.map(key => links_by_market(before, audiences, all, key))
+  was_withheld = withheld_by_market(links, audiences, proof_only(all), proof_only(before))
+  relink(edit links, proof_only(before), after, audiences, all, named)
+  is_withheld = withheld_by_market(links, audiences, proof_only(all), proof_only(after))
 
-  is_published = keys.map(key => after.is_published(key))
+  is_published = all.keys.map(key => after.is_published(key))
   var losses = Losses {}
   for at, market in markets {
-    is_withheld = find_withheld(links, at)
-    for number, key in keys {
-      if is_published[number] and is_withheld[number] and not was_withheld[at][number] {
-        losses.count += 1
-        if losses.listed.size < max_listed { losses.listed.push(Loss { market, record: key }) }
+    invariant losses.listed.size == min(losses.count, max_listed)
+    invariant every loss in losses.listed { is_loss(before, after, loss.market, loss.record) }
+    invariant if losses.count == 0 {
+      every earlier in markets[..at] {
+        every key in all.keys { not is_loss(before, after, earlier, key) }
       }
     }
+
+    is_lost = List.filled_by(all.keys.size, number => {
+      is_published[number] and is_withheld[at][number] and not was_withheld[at][number]
+    })
+
+    prove due.players_of(before, market) == audiences[at]
+      and due.players_of(after, market) == audiences[at]
+    prove every number, key in all.keys { is_lost[number] == is_loss(before, after, market, key) }
+    losses.add(market, all.keys, is_lost)
   }
 
   losses
 }
 
+fn Losses.add(edit self, market: Name, keys: [RecordKey], is_lost: [Bool]) {
+  require is_lost.size == keys.size
+  proved require @listed.size == min(@count, max_listed)
+  claim @listed.size == min(@count, max_listed)
+  claim if @count == 0 { old @count == 0 and not is_lost.has(true) }
+  claim every loss in @listed {
+    (old @listed).has(loss)
+      or (loss.market == market and any at, key in keys { key == loss.record and is_lost[at] })
+  }
+
+  for at, key in keys {
+    if not is_lost[at] { continue }
+    @count += 1
+    if @listed.size < max_listed { @listed.push(Loss { market, record: key }) }
+  }
+}
+
+fn markets_at_risk(before: State, after: State, named: Set<RecordKey>) -> List<Name> {
+  proved require differ_only_in(named, before, after)
+  claim if succeeds {
+    every market: Name {
+      result.has(market) or every key: RecordKey { not is_loss(before, after, market, key) }
+    }
+  }
+
+  markets = before.markets.all().keys()
+  var at_risk = List<Name>()
+  for done, market in markets {
+    invariant every earlier in markets[..done] {
+      at_risk.has(earlier) or every key: RecordKey { not is_loss(before, after, earlier, key) }
+    }
+
+    if is_at_risk(before, after, named, market) { at_risk.push(market) }
+  }
+
+  at_risk
+}
+
 // A market can only lose something if a record that had its fields there no longer has them, or
 // requires a record that it didn't.
-fn needs_more(before: State, after: State, audience: Audience, key: RecordKey) -> Bool {
-  (was, now) = (catalog.needs_of(before, audience, key), catalog.needs_of(after, audience, key))
-  required = Set.of(was.requires)
-  was.is_complete and not (now.is_complete and now.requires.all(other => required.has(other)))
+fn is_at_risk(before: State, after: State, named: Set<RecordKey>, market: Name) -> Bool {
+  proved require differ_only_in(named, before, after)
+  claim if succeeds and not result {
+    every key: RecordKey { not is_loss(before, after, market, key) }
+  }
+
+  audience = catalog.audience_of(before, market, :published)
+  for key in named {
+    invariant every other in named {
+      _rest.has(other) or needs_no_more(before, after, audience, other)
+    }
+
+    was = catalog.needs_of(before, audience, key)
+    if not was.is_complete { continue }
+
+    (now, required) = (catalog.needs_of(after, audience, key), Set.of(was.requires))
+    if not now.is_complete or now.requires.any(other => not required.has(other)) { return true }
+  }
+
+  proof others_are_unchanged(named, before, after)
+  proof nothing_is_lost(before, after, audience)
+  false
 }
 
-fn number_each(keys: [RecordKey]) -> Map<RecordKey, Size> {
-  var numbers = Map<RecordKey, Size>()
-  for number, key in keys { numbers[key] = number }
-  numbers
+fn number_records(state: State) -> Numbering {
+  claim result.is_of(state)
+
+  var all = Numbering { keys: state.records.all().keys(), numbers: Map() }
+  for number, key in all.keys { all.numbers[key] = number }
+  all
 }
 
+// Returns a record's links in each of these markets.
 fn links_by_market(
   state: State,
   audiences: [Audience],
-  numbers: Map<RecordKey, Size>,
+  all: Numbering,
   key: RecordKey,
 ) -> List<Links> {
+  proved require all.is_of(state), every audience in audiences { audience.edition is :published }
+  claim result.size == audiences.size
+  claim every at, audience in audiences { are_links_of(result[at], all, state, audience, key) }
+
   slots = catalog.read_slots(state, :published, key) else return List.filled(audiences.size, none)
 
   // Most records require the same others everywhere, so their markets share one list.
   var by_market = List<Links>(), required = List<RecordKey>(), links: Links = Frozen.of([])
-  for audience in audiences {
+  for done, audience in audiences {
+    invariant by_market.size == done and all.leads_to(links, required)
+    invariant every at, earlier in by_market {
+      are_links_of(earlier, all, state, audiences[at], key)
+    }
+
     needs = catalog.needs_in(slots, resolution.resolve(slots, audience))
+    prove catalog.are_needs_of(needs, state, audience, key)
     if needs.requires != required {
       required = needs.requires
-      links = links_to(numbers, required)
+      links = all.links_to(required)
     }
 
     by_market.push(if needs.is_complete { links } else { none })
@@ -93,27 +194,139 @@ fn links_by_market(
   by_market
 }
 
-fn links_to(numbers: Map<RecordKey, Size>, keys: [RecordKey]) -> Links {
+// Returns none if one of these records doesn't exist.
+fn Numbering.links_to(self, required: [RecordKey]) -> Links {
+  claim @leads_to(result, required)
+
   var found = List<Size>()
-  for key in keys { found.push(try numbers.get(key)) }
+  for key in required { found.push(try @numbers.get(key)) }
   Frozen.of(found)
 }
 
+// Brings the links up to date with a publish of the `named` records.
+fn relink(
+  edit links: List<List<Links>>,
+  before: ProofOnly<State>,
+  after: State,
+  audiences: [Audience],
+  all: Numbering,
+  named: Set<RecordKey>,
+) {
+  proved require differ_only_in(named, before, after), all.is_of(before)
+  proved require every at, audience in audiences {
+    audience.edition is :published and describes(links, at, all, before, audience)
+  }
+
+  proved require links.size == all.keys.size
+  claim every at, audience in audiences { describes(links, at, all, after, audience) }
+
+  proof others_are_unchanged(named, before, after)
+  for number, key in all.keys {
+    invariant links.size == all.keys.size
+    invariant every i in 0..links.size {
+      every at, audience in audiences {
+        at < links[i].size
+          and if i < number {
+            are_links_of(links[i][at], all, after, audience, all.keys[i])
+          } else {
+            are_links_of(links[i][at], all, before, audience, all.keys[i])
+          }
+      }
+    }
+
+    if named.has(key) { links[number] = links_by_market(after, audiences, all, key) }
+  }
+}
+
+fn withheld_by_market(
+  links: [List<Links>],
+  audiences: [Audience],
+  all: ProofOnly<Numbering>,
+  state: ProofOnly<State>,
+) -> List<List<Bool>> {
+  proved require every at, audience in audiences { describes(links, at, all, state, audience) }
+  claim result.size == audiences.size
+  claim every at, is_withheld in result {
+    is_withheld.size == all.keys.size and every number, key in all.keys {
+      is_withheld[number] == not due.is_available(state, audiences[at], key)
+    }
+  }
+
+  var by_market = List<List<Bool>>()
+  for at, audience in audiences {
+    by_market.push(withheld_in(links, at, all, state, proof_only(audience)))
+  }
+
+  by_market
+}
+
 // Returns whether each record is withheld from the market that has this position.
-fn find_withheld(links: [List<Links>], market: Size) -> List<Bool> {
+fn withheld_in(
+  links: [List<Links>],
+  market: Size,
+  all: ProofOnly<Numbering>,
+  state: ProofOnly<State>,
+  audience: ProofOnly<Audience>,
+) -> List<Bool> {
+  proved require describes(links, market, all, state, audience)
+  claim result.size == links.size
+  claim every number, key in all.keys {
+    result[number] == not due.is_available(state, audience, key)
+  }
+
   var is_withheld = List.filled(links.size, false), pending = List<Size>()
-  var dependents = List.filled(links.size, List<Size>())
+  dependents = dependents_in(links, market)
   for number, by_market in links {
-    if by_market[market] is some(required) {
-      for other in required.value { dependents[other].push(number) }
-    } else {
+    invariant is_withheld.size == links.size
+    invariant every i in 0..links.size {
+      is_withheld[i] == (i < number and links[i][market] is none)
+    }
+
+    invariant every i in 0..links.size { is_withheld[i] == pending.has(i) }
+    invariant every i in pending { i < links.size }
+
+    if by_market[market] is none {
       is_withheld[number] = true
       pending.push(number)
     }
   }
 
   while pending.pop() is some(lost) {
-    for dependent in dependents[lost] {
+    invariant is_withheld.size == links.size
+    invariant every i in pending { i < links.size and is_withheld[i] }
+    invariant every i in 0..links.size {
+      if is_withheld[i] {
+        not due.is_available(state, audience, all.keys[i])
+      } else {
+        links[i][market] is not none
+      }
+    }
+
+    invariant every i in 0..links.size {
+      if is_withheld[i] and not pending.has(i) {
+        every other in dependents[i] { is_withheld[other] }
+      }
+    }
+
+    for at, dependent in dependents[lost] {
+      invariant is_withheld.size == links.size and is_withheld[lost]
+      invariant every i in pending { i < links.size and is_withheld[i] }
+      invariant every i in 0..links.size {
+        if is_withheld[i] {
+          not due.is_available(state, audience, all.keys[i])
+        } else {
+          links[i][market] is not none
+        }
+      }
+
+      invariant every i in 0..links.size {
+        if i != lost and is_withheld[i] and not pending.has(i) {
+          every other in dependents[i] { is_withheld[other] }
+        }
+      }
+
+      invariant every other in dependents[lost][..at] { is_withheld[other] }
+
       if not is_withheld[dependent] {
         is_withheld[dependent] = true
         pending.push(dependent)
@@ -121,5 +334,43 @@ fn find_withheld(links: [List<Links>], market: Size) -> List<Bool> {
     }
   }
 
+  proof the_rest_are_available(is_withheld, links, market, all, state, audience)
   is_withheld
+}
+
+// Returns, for each record, those that require it.
+fn dependents_in(links: [List<Links>], market: Size) -> List<List<Size>> {
+  claim result.size == links.size
+  claim every required, listed in result {
+    every dependent: Size {
+      listed.has(dependent) == has_link(links, market, dependent, required)
+    }
+  }
+
+  var dependents = List.filled(links.size, List<Size>())
+  for number, by_market in links {
+    invariant dependents.size == links.size
+    invariant every required, listed in dependents {
+      every dependent: Size {
+        listed.has(dependent)
+          == (dependent < number and has_link(links, market, dependent, required))
+      }
+    }
+
+    others = by_market[market] else continue
+    for done, other in others.value {
+      invariant dependents.size == links.size
+      invariant every required, listed in dependents {
+        every dependent: Size {
+          listed.has(dependent)
+            == ((dependent < number and has_link(links, market, dependent, required))
+              or (dependent == number and others.value[..done].has(required)))
+        }
+      }
+
+      dependents[other].push(number)
+    }
+  }
+
+  dependents
 }

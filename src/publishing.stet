@@ -7,6 +7,7 @@ import ./access
 import ./catalog
 import ./content { RecordKey }
 import ./drafts
+import ./due
 import ./publication
 import ./names { Name }
 import ./losses { Losses }
@@ -46,6 +47,12 @@ fn publish(caller: SignedIn<Text>, request: Request, order: Order) -> Response {
 }
 
 fn Order.to_plan(self) -> Plan {
+  claim if succeeds {
+    result.size == @publish.size + @withdraw.size
+      and (every draft in @publish { asks(result, draft.record, :publish(draft.version)) })
+      and every record in @withdraw { asks(result, record, :withdraw) }
+  }
+
   if not (1 <= @publish.size + @withdraw.size <= max_named_records) {
     fail error.bad_request("name 1 to {max_named_records} records", code: "bad_count")
   }
@@ -56,7 +63,17 @@ fn Order.to_plan(self) -> Plan {
   plan
 }
 
+spec fn asks(plan: Plan, record: Str, action: Action) -> Bool {
+  content.parse_key(record) is some(key) and plan.get(key) == action
+}
+
 fn add_action(edit plan: Plan, record: Str, action: Action) {
+  claim if succeeds {
+    plan.size == old plan.size + 1 and asks(plan, record, action)
+  }
+
+  claim every key, earlier in old plan { plan.get(key) == earlier }
+
   key = content.parse_key(record)
     else fail error.bad_request("a record's name looks like item/sword", code: "bad_name")
   if plan.has(key) {
@@ -122,11 +139,22 @@ fn carry_out(edit state: State, plan: Plan, allow_losses: Bool) {
 
   claim if validity.is_valid(old state) { validity.is_valid(state) }
 
+  // Unless that's allowed, no market loses a record that wasn't withdrawn.
+  claim if succeeds and not allow_losses {
+    every market: Name {
+      every key: RecordKey {
+        if due.gets(old state, market, key) {
+          due.gets(state, market, key) or plan.get(key) == :withdraw
+        }
+      }
+    }
+  }
+
   check_records(state, plan)
   var after = copy state
   apply(edit after, plan)
   if not allow_losses {
-    found = losses.find(state, after, plan.keys())
+    found = losses.find(state, after, Set.of(plan.keys()))
     if found.count > 0 { fail found }
   }
 
