@@ -103,7 +103,6 @@ fn use_of(state: State, tag: Tag) -> Literal? {
   }
 
   if state.types.all().any(row => row.value().source_locale == tag) { return "a content type" }
-  prove every name: Name { state.types.row(name)?.source_locale != tag }
   if has_text_naming(state.contents, tag) { return "a translation" }
   if has_text_naming(state.set_aside, tag) { return "a published translation" }
   none

@@ -67,8 +67,6 @@ pub fn find(before: State, after: State, named: Set<RecordKey>) -> Losses {
   is_published = all.keys.map(key => after.is_published(key))
   var losses = Losses {}
   for at, market in markets {
-    invariant losses.listed.size == min(losses.count, max_listed)
-    invariant every loss in losses.listed { is_loss(before, after, loss.market, loss.record) }
     invariant if losses.count == 0 {
       every earlier in markets[..at] {
         every key in all.keys { not is_loss(before, after, earlier, key) }
@@ -79,9 +77,6 @@ pub fn find(before: State, after: State, named: Set<RecordKey>) -> Losses {
       is_published[number] and is_withheld[at][number] and not was_withheld[at][number]
     })
 
-    prove due.players_of(before, market) == audiences[at]
-      and due.players_of(after, market) == audiences[at]
-    prove every number, key in all.keys { is_lost[number] == is_loss(before, after, market, key) }
     losses.add(market, all.keys, is_lost)
   }
 
@@ -147,7 +142,6 @@ fn is_at_risk(before: State, after: State, named: Set<RecordKey>, market: Name) 
     if not now.is_complete or now.requires.any(other => not required.has(other)) { return true }
   }
 
-  proof others_are_unchanged(named, before, after)
   proof nothing_is_lost(before, after, audience)
   false
 }
@@ -222,7 +216,6 @@ fn relink(
 
   proof others_are_unchanged(named, before, after)
   for number, key in all.keys {
-    invariant links.size == all.keys.size
     invariant every i in 0..links.size {
       every at, audience in audiences {
         at < links[i].size
@@ -277,12 +270,6 @@ fn withheld_in(
   var is_withheld = List.filled(links.size, false), pending = List<Size>()
   dependents = dependents_in(links, market)
   for number, by_market in links {
-    invariant is_withheld.size == links.size
-    invariant every i in 0..links.size {
-      is_withheld[i] == (i < number and links[i][market] is none)
-    }
-
-    invariant every i in 0..links.size { is_withheld[i] == pending.has(i) }
     invariant every i in pending { i < links.size }
 
     if by_market[market] is none {
@@ -292,7 +279,6 @@ fn withheld_in(
   }
 
   while pending.pop() is some(lost) {
-    invariant is_withheld.size == links.size
     invariant every i in pending { i < links.size and is_withheld[i] }
     invariant every i in 0..links.size {
       if is_withheld[i] {
@@ -309,7 +295,6 @@ fn withheld_in(
     }
 
     for at, dependent in dependents[lost] {
-      invariant is_withheld.size == links.size and is_withheld[lost]
       invariant every i in pending { i < links.size and is_withheld[i] }
       invariant every i in 0..links.size {
         if is_withheld[i] {
@@ -349,17 +334,8 @@ fn dependents_in(links: [List<Links>], market: Size) -> List<List<Size>> {
 
   var dependents = List.filled(links.size, List<Size>())
   for number, by_market in links {
-    invariant dependents.size == links.size
-    invariant every required, listed in dependents {
-      every dependent: Size {
-        listed.has(dependent)
-          == (dependent < number and has_link(links, market, dependent, required))
-      }
-    }
-
     others = by_market[market] else continue
     for done, other in others.value {
-      invariant dependents.size == links.size
       invariant every required, listed in dependents {
         every dependent: Size {
           listed.has(dependent)

@@ -8,9 +8,9 @@ import ./catalog
 import ./content { RecordKey }
 import ./drafts
 import ./due
-import ./publication
-import ./names { Name }
 import ./losses { Losses }
+import ./names { Name }
+import ./publication
 import ./state { database, State }
 import ./validity
 

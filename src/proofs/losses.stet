@@ -99,6 +99,7 @@ fn keys_except(all: Numbering, is_withheld: [Bool]) -> Set<RecordKey> {
 
   var keys = Set<RecordKey>()
   for number, key in all.keys {
+    // So the set never fills up.
     invariant keys.size <= number
 
     if not is_withheld[number] { keys.add(key) }
