@@ -11,6 +11,9 @@ and each says what the program does today.
 - **Should a definition that leaves out `has_drafts` keep the type's setting?** It turns drafts off,
   since a definition replaces the whole of the last one. That's refused while a record is pending,
   but otherwise the type's next edit goes straight to players.
+- **May other writes wait for a publish?** They do, so that nothing changes between its search for
+  losses and its save. In a full studio a withdrawal holds them up for seconds, and README.md has
+  the figures. Avoiding that would take keeping what each market gets between requests.
 
 ## Rules that must always hold
 

@@ -2,8 +2,9 @@
 
 An HTTP service for one studio's game content. Producers define content types, locales and markets,
 writers edit source text, and translators translate it. Game clients get each record resolved for
-their market, and producers get a report of what each market still lacks. NOTES.md has the rules,
-and what was decided where SPEC.md is silent.
+their market, and producers get a report of what each market still lacks. A type can keep its edits
+as drafts until a producer publishes them. NOTES.md has the rules, and what was decided where SPEC.md
+is silent.
 
 ## Running it
 
@@ -17,6 +18,9 @@ out, start it with a new name.
 Anywhere but on this machine, put it behind a proxy with TLS that adds `X-Forwarded-For`. Set `HOSTS`
 to its names, and `STET_BEHIND_PROXY=https`. Without that, all callers count as one, so a stranger's
 wrong passwords keep the staff from logging in.
+
+Data from before drafts opens as it is. Take a backup first, since a build from before drafts won't
+start on data that this one has edited.
 
 ## A first record
 
@@ -51,6 +55,38 @@ api GET /content/france/item/sword    # all in English, since the French blurb i
 api GET /markets/france/readiness     # says so
 ```
 
+## Drafts and publishing
+
+Give a type `"has_drafts": true`, and its records are published as they stand. From then on, staff
+edit a draft of each, and players go on getting the published copy.
+
+```sh
+api PUT /types/item "$(api GET /types/item | jq '.has_drafts = true')"
+api PATCH /records/item/sword '{"fields": {"name": "Saber"}}'
+api GET /content/france/item/sword    # still a Sword
+api GET /preview/france/item/sword    # a Saber
+api GET /drafts                       # item/sword, with its version
+api POST /publish "$(api GET /drafts | jq '{publish: [.records[] | {record, version}]}')"
+```
+
+A publish is `{publish: [{record, version}], withdraw: [record], allow_losses}`, and each key is
+optional. It all happens, with 204, or none of it does. These are its refusals, in order. One that's
+about a single record names it in `field`.
+
+| Refusal | Why |
+|-|-|
+| 400 | The lists don't name 1 to 1,000 records between them, or name one twice |
+| 404 | There's no such record |
+| 409 `no_drafts` | The record's type has no drafts |
+| 409 `draft_changed` | That isn't the draft's current version |
+| 409 `would_withhold` | A market would lose a record that isn't being withdrawn, and `allow_losses` isn't true. It gives `loss_count`, and the first 100 `losses` as `{market, record}` |
+
+A publish that withdraws a record, leaves one short of a field or makes it require another has to
+read every record to look for losses, and other writes wait for it. With 30 markets and 100,000
+records of four fields that takes 2 to 3 s, or 5 to 9 s if each requires 25 others. After 25 s it gets
+422 and changes nothing, which a studio with some 10 million required references would reach.
+`allow_losses` skips the search.
+
 ## Fields
 
 | Option | Default | Meaning |
@@ -70,25 +106,28 @@ previous page's `next`. A write may carry an `Idempotency-Key`, so that it's saf
 
 | Route | Who | What |
 |-|-|-|
-| `GET /content/:market/:type`, `…/:id` | anyone | Resolved records, with an `ETag`. A withheld one is left out, or gets 404 |
+| `GET /content/:market/:type`, `…/:id` | anyone | Resolved records, with an `ETag`. A withheld or unpublished one is left out, or gets 404 |
 | `GET /markets`, `GET /healthz` | anyone | |
 | `POST /login` | anyone | `{name, password}` gives a `token` |
 | `GET /me`, `POST /logout`, `POST /me/password` | staff | The last takes `{old_password, new_password}` |
 | `GET /locales`, `GET /types`, `GET /types/:type` | staff | |
-| `GET /records/:type`, `…/:id` | staff | The ids, or one record in every locale and country |
+| `GET /records/:type`, `…/:id` | staff | The ids, or one record in every locale and country. With drafts it's the draft, and has a `version` |
+| `GET /drafts` | staff | The pending records, each as `{record, version, is_published}` |
+| `GET /preview/:market/:type`, `…/:id` | staff | What `/content` would give if every draft were published |
 | `GET /locales/:locale/work` | staff | What's untranslated or stale |
 | `PATCH /records/:type/:id/translations/:locale` | its translators | `{fields: {NAME: {text, from, from_revision}}}`. `from` is the locale that was read, by default the source |
 | `POST /records/:type` | writers, producers | `{id, fields}`, with fields as below |
 | `PATCH /records/:type/:id` | writers, producers | `{fields: {NAME: VALUE}}` sets source text (writers only), plain values and regional defaults |
 | `PATCH /records/:type/:id/countries/:country` | writers, producers | `{fields: {NAME: VALUE}}` |
-| `DELETE /records/:type/:id` | producers | |
+| `DELETE /records/:type/:id` | producers | Deletes the published copy too |
+| `POST /publish` | producers | See above |
 | `PUT`, `DELETE /locales/:locale` | producers | `{fallbacks}` |
 | `PUT`, `DELETE /markets/:market` | producers | `{locale, country}` |
-| `PUT`, `DELETE /types/:type` | producers | `{source_locale, fields}` |
+| `PUT`, `DELETE /types/:type` | producers | `{source_locale, fields, has_drafts}` |
 | `DELETE /types/:type/fields/:field` | producers | Also deletes the field's content from every record |
 | `GET`, `POST /staff` | producers | `{name, password, rights}` |
 | `PUT`, `DELETE /staff/:id` | producers | The rights: `{is_producer, is_writer, translates}` |
-| `GET /markets/:market/readiness` | producers | The report. It also takes `only_withheld=true` |
+| `GET /markets/:market/readiness` | producers | The report. It also takes `only_withheld=true`, and `drafts=true` to report as if every draft were published |
 
 A PATCH saves all of its fields or none, and a null clears one.
 
@@ -99,7 +138,8 @@ stale or left out) or `withheld`, and `is_ready` means that none is withheld. It
 
 ## What's proved and what's tested
 
-Proved of what a game client is handed (src/due.stet says what a market is due):
+Proved of what a game client is handed from the published copies, and a preview from the drafts
+(src/due.stet says what a market is due):
 
 - A group's fields all come from one locale, and a barred field is never borrowed. No value comes
   from outside the market's chain or from another country. Stale text is served only for a field
@@ -119,38 +159,55 @@ Proved of what every route saves, including routes that are added later (src/sta
 
 - The data stays valid. Content belongs to a record and a field that exist, and fits the field's
   kind, what it varies by and its source locale. Every record's type exists, and so does every locale
-  that a chain, market, type, translator or translation names (src/validity.stet).
+  that a chain, market, type, translator or translation names. That goes for both copies of a
+  record, and none is pending unless its type has drafts (src/validity.stet).
 - Changing source text makes all of its translations stale. Changing or removing any text makes
   those that descend from it stale, and no others. A stale translation stays so until it's saved
-  again (src/staleness.stet).
+  again (src/staleness.stet). With drafts, this and the next are about the draft.
 - Only writers change source text, and translators change only their own locales, except that a
   producer who deletes a record or a field deletes its text (src/authorship.stet).
 - Only producers change locales, markets, types or people's rights, or delete a record. Only they
   and writers add a record or set its other values. No producer gives up their own right. The
   operator can also add a producer as the server starts.
+- Making or editing a draft changes no published copy, so every market goes on getting the same
+  records with the same values. With drafts, only a producer changes a published copy. A draft that
+  changes, other than by a field's deletion, gets a version that no record has had
+  (src/publication.stet, src/due.stet).
+
+Proved of a publish (src/publishing.stet, src/losses.stet):
+
+- It succeeds only if each version that it names is current. Those drafts are then the published
+  copies, the withdrawn records have none, and no draft or other record has changed. One that's
+  refused changes nothing.
+- Without `allow_losses`, each market still gets every record that it got, except those withdrawn.
+- Each loss that the search lists is a real one, and it finds none only if there are none.
 
 Proved of an edit to source text or a translation: the text that's saved is the one that was sent. A
 translation is accepted only if it's of the current revision of a text that isn't stale, from which it
 then descends (src/editing.stet, src/passage.stet).
 
 The proofs trust the library's store, and that signing in finds the right person. The rules on who
-may do what are also checked on every change. Validity and staleness aren't, and nothing looks at
-data that an earlier build saved. Such a build let a locale be deleted while a translation gave it as
-its `from`, and adding that locale again makes the data valid. It also accepted text that's all
-invisible, which is served until someone replaces it.
+may do what are also checked on every change. The others aren't, and nothing looks at data that an
+earlier build saved. Such a build let a locale be deleted while a translation gave it as its `from`,
+and adding that locale again makes the data valid. It also accepted text that's all invisible, which
+is served until someone replaces it.
 
 Only tested:
 
 - That valid edits are accepted and reach the right record and country, that prices and other
   untranslated values are saved as they were sent, that a request reads the market that it names,
-  that pages skip no record, the JSON that's sent, the readiness report and the work list. Besides
-  examples, these are compared with a plain model over random edits, definitions and deletions
-  (src/model.tests).
+  that pages skip no record, the JSON that's sent, the readiness report and the work list. Also that
+  a valid publish is accepted, the order of its refusals, the count and order of its losses, that
+  saving the same thing again keeps a version, the list of drafts, and that `/content` reads the
+  published copies and `/preview` the drafts. Besides examples, these are compared with a plain model
+  over random edits, definitions, deletions and publishes (src/model.tests).
 - That blank text is refused (src/values.tests).
-- That each kind of change to content, definitions or staff is saved whole, and once acknowledged
-  survives crashes, power losses and disk faults (src/faults.tests, src/main.tests).
+- That each kind of change to content, definitions or staff, and a publish, is saved whole, and once
+  acknowledged survives crashes, power losses and disk faults (src/faults.tests, src/main.tests).
 - Requests that race each other (src/races.tests, src/main.tests), and signing in.
-- That the public can't tell a withheld record from one that doesn't exist, apart from how long a
-  reply takes, and whether a busy server turns the request away (src/delivery.tests).
-- The limits on locales, records and a record's size, on the built server with millions of
-  references (test/largest.stet), and the memory that following those takes (src/catalog.tests).
+- That the public can't tell a withheld or unpublished record from one that doesn't exist, nor that
+  a draft was edited, even by an `ETag`. That's apart from how long a reply takes, and whether a busy
+  server turns the request away (src/delivery.tests).
+- The limits on locales, records, a record's size and a publish, on the built server with 30 markets
+  and millions of references (test/largest.stet), and the memory that following those takes for a
+  read (src/catalog.tests).
