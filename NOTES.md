@@ -2,25 +2,23 @@
 
 ## Open questions about the spec
 
-The owner has settled the earlier ones, which are now among the rules below. These came with drafts,
-and each says what the program does today.
+The owner has settled the earlier ones, which are now among the rules below. This one came with
+discards, and says what the program does today.
 
-- **Should deleting a record or changing a definition be checked for losses too?** Only a publish
-  is. Deleting a published record withholds those that require it, at once and without warning, so
-  withdraw it first to see what that would cost.
-- **Should a definition that leaves out `has_drafts` keep the type's setting?** It turns drafts off,
-  since a definition replaces the whole of the last one. That's refused while a record is pending,
-  but otherwise the type's next edit goes straight to players.
-- **May other writes wait for a publish?** They do, so that nothing changes between its search for
-  losses and its save. In a full studio a withdrawal holds them up for seconds, and README.md has
-  the figures. Avoiding that would take keeping what each market gets between requests.
+- **May a discard throw away words that its caller couldn't have edited?** It may not. Discards are
+  for writers and producers, but no exception was made to rule 6, and what's discarded can't be got
+  back. So one that would change the source text needs a writer, and one that would add, change or
+  remove a translation needs that locale's translator, or it gets 403. The cost is that once others
+  have reworded a draft, either they put their words back first, or a producer gives one person all
+  of those rights.
 
 ## Rules that must always hold
 
 1. Players never see a group's fields in a mix of languages.
 2. A field that's barred from fallback shows the market's own value, or nothing.
 3. Once source text changes, every translation descended from it is stale, through any number of
-   other translations, until its own translator saves it again.
+   other translations, until its own translator saves it again, or a discard brings back a published
+   copy in which it's fresh.
 4. Players never see a stale translation, unless a producer allowed that for the field.
 5. A market never gets a record that lacks something it requires, however indirectly, and no record
    is withheld for any other reason.
@@ -35,6 +33,8 @@ and each says what the program does today.
 11. A publish puts out exactly the versions that it names, all or none. A draft that changes gets a
     version that its id has never had, even before a deletion.
 12. Unless a publish has `allow_losses`, no market loses a record that it didn't withdraw.
+13. After a discard, the draft holds exactly what's published.
+14. A discard changes no reply to the public, its ETag included.
 
 Each of these holds for published copies as it does for drafts. Staleness is judged within each
 copy, so editing a draft makes no published translation stale.
@@ -59,6 +59,7 @@ Drafts
   edit by hand leaves it pending, but saving what's already there changes no version, and nor does
   deleting a field.
 - Versions only go up, and may skip numbers. A record shows one only while its type has drafts.
+- A definition that leaves out `has_drafts` keeps the type's setting, which for a new type is false.
 - Turning `has_drafts` on publishes each record as it stands. Turning it off gets 409 `has_pending`
   while any is pending, unless the definition gets `has_content` first.
 - A definition's refusals count what either copy holds, and deleting a record or a field acts on both.
@@ -67,6 +68,12 @@ Drafts
   isn't of the form `type/id` gets 400.
 - A loss is a market and a record that it gets now and wouldn't get afterward, other than a withdrawn
   one. Falling back to another language isn't one, and nor is dropping an optional reference.
+- Only a publish is checked for losses, and other writes may wait for it. Deleting a record or
+  changing a definition isn't.
+- A discard gives the draft the published copy's values, texts, revisions and staleness, under a new
+  version that counts as published. If the record isn't pending, it keeps even its version.
+- A discard's 403 for someone else's words comes after its 409s. Only the words count, so any writer
+  or producer may discard text that was typed back, or a translation that was only confirmed.
 
 Fallback
 
@@ -86,8 +93,8 @@ Fallback
 Translations
 
 - Changing a translation also makes those made from it stale.
-- Saving the same source text again changes nothing. Changing it and then changing it back leaves
-  the translations stale.
+- Saving the same source text again changes nothing. Changing it and then changing it back by hand
+  leaves the translations stale.
 - A translator confirms a stale translation by saving it with the new `from_revision`. Those made
   from it stay stale until their own translators do the same.
 - A translation gets 409 if its original is missing, has changed since it was read, is stale, or
