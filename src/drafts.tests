@@ -1,7 +1,7 @@
 import server/scenarios { anonymous }
 import ./studio {
   Studio, add_record, add_sword, id_of, item_type, refusal, set_fields, translate_field, version_of,
-  with_drafts, with_published_sword, with_studio,
+  with_drafts, with_published_sword, with_studio, without_drafts,
 }
 
 const sword = "item/sword"
@@ -54,15 +54,32 @@ test "only an edit that changes a draft gives it a new version" with scenarios {
 test "drafts can be turned off until one is pending, and edits meanwhile count" with scenarios {
   with_published_sword((Studio { pat, wes, .. }) => {
     first = version_of(wes, sword)
-    expect pat.put("/types/item", item_type).json_at("has_drafts") == "false"
+    expect pat.put("/types/item", without_drafts(item_type)).json_at("has_drafts") == "false"
     expect set_fields(wes, sword, `{"power":8}`).status() == 204
     expect not wes.get("/records/{sword}").body.contains("version")
 
     expect pat.put("/types/item", with_drafts(item_type)).json_at("has_drafts") == "true"
     expect version_of(wes, sword) != first
     expect set_fields(wes, sword, `{"power":9}`).status() == 204
-    expect refusal(pat.put("/types/item", item_type)) == "409 has_pending"
+    expect refusal(pat.put("/types/item", without_drafts(item_type))) == "409 has_pending"
     expect anonymous().get("/content/us/{sword}").int_at("fields.power") == 8
+  })
+}
+
+test "a definition that leaves out has_drafts keeps the type's setting" with scenarios {
+  with_published_sword((Studio { pat, wes, .. }) => {
+    expect pat.put("/types/item", item_type).json_at("has_drafts") == "true"
+    expect set_fields(wes, sword, `{"power":8}`).status() == 204
+    expect pat.put("/types/item", item_type).json_at("has_drafts") == "true"
+    expect anonymous().get("/content/us/{sword}").int_at("fields.power") == 7
+
+    // A null is no way to leave it out, though it is for a field's group.
+    expect pat.put("/types/item", with_drafts(item_type).replace("true", "null")).status() == 400
+    expect pat.put("/types/item", item_type.replace(`"card"`, "null")).status() == 200
+
+    expect pat.delete("/records/{sword}").status() == 204
+    expect pat.delete("/types/item").status() == 204
+    expect pat.put("/types/item", item_type).json_at("has_drafts") == "false"
   })
 }
 

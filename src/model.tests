@@ -371,13 +371,21 @@ fn Trial.define_type(edit self, type_name: Str) {
     new.source_locale = current.source_locale
   }
 
-  reply = @ada.put("/types/{type_name}", json.encode(new))
+  var sent = json.object().put("source_locale", new.source_locale).put("fields", new.fields)
+  if @one_in(4) {
+    new.has_drafts = @model.types.get(type_name)?.has_drafts else false
+  } else {
+    sent = sent.put("has_drafts", new.has_drafts)
+  }
+
+  reply = @ada.put("/types/{type_name}", sent.finish())
   if not (@model.may_define(type_name, new) and @public().may_define(type_name, new)) {
     expect studio.refusal(reply) == "409 has_content"
   } else if not new.has_drafts and @pending.any(key => type_in(key) == type_name) {
     expect studio.refusal(reply) == "409 has_pending"
   } else {
     expect reply.status() == if @model.types.has(type_name) { 200 } else { 201 }
+    expect reply.body == json.encode(new)
     @model.types[type_name] = new
   }
 }

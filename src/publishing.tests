@@ -193,7 +193,7 @@ fn switch_and_delete(team: Studio) {
   expect team.pat.put("/types/quest", with_drafts(quest_type)).status() == 200
   expect served_in("usa").has(hunt) and served_in("france").has(hunt)
   expect pending(team) == ["offer/spring true", "offer/summer true"]
-  expect team.pat.put("/types/quest", quest_type).status() == 200
+  expect team.pat.put("/types/quest", studio.without_drafts(quest_type)).status() == 200
 
   last_version = studio.version_of(team.pat, summer)
   expect team.pat.delete("/records/{summer}").status() == 204

@@ -89,7 +89,7 @@ test "two publishes that are each harmless can't cause a loss between them" with
 test "drafts aren't turned off from under an edit" with scenarios {
   with_published_sword((Studio { pat, wes, .. }) => {
     (defined, written) = race(
-      () => pat.put("/types/item", item_type),
+      () => pat.put("/types/item", studio.without_drafts(item_type)),
       () => set_fields(wes, "item/sword", `{"power":8}`),
     )
 

@@ -132,6 +132,10 @@ pub fn with_drafts(definition: Str) -> Text {
   definition.replace(`"fields"`, `"has_drafts":true,"fields"`)
 }
 
+pub fn without_drafts(definition: Str) -> Text {
+  definition.replace(`"fields"`, `"has_drafts":false,"fields"`)
+}
+
 // Items have drafts, and the sword is published in English.
 pub fn with_published_sword(scene: fn(Studio)) {
   with_studio(studio => {

@@ -5,8 +5,8 @@ import server/http { Request, Response, SignedIn }
 import server/verbs { Verbs }
 import ./access
 import ./locales
-import ./names { Name }
-import ./schema { ContentType, Field }
+import ./names { Name, Tag }
+import ./schema { ContentType, Field, Fields }
 import ./state { database, State }
 import ./validity
 
@@ -35,10 +35,20 @@ fn show(_: SignedIn<Text>, type_name: Name) -> ContentType {
   error.found(database.state().types.get(type_name))
 }
 
-fn put(caller: SignedIn<Text>, request: Request, type_name: Str, new: ContentType) -> Response {
+// Leaving out `has_drafts` keeps the type's setting.
+data Definition { source_locale: Tag, fields: Fields, has_drafts: Bool? = none }
+Definition is Json { null_is_none = false }
+
+fn put(caller: SignedIn<Text>, request: Request, type_name: Str, sent: Definition) -> Response {
   database.write(request, caller, (state, tx) => {
     access.require_producer(state, tx.user_id)
     name = names.read_name(type_name)
+    new = ContentType {
+      source_locale: sent.source_locale,
+      fields: sent.fields,
+      has_drafts: sent.has_drafts else state.has_drafts(name),
+    }
+
     locales.require_known(state, new.source_locale, "source_locale")
     check_fields(new)
     if state.types.get(name) is some(current) {
