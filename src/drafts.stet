@@ -53,6 +53,23 @@ fn set_aside(edit state: State, key: RecordKey, content_type: ContentType) {
   }
 }
 
+// Makes an edited record's draft the same as its published copy, under a new version.
+pub fn restore(edit state: State, key: RecordKey, content_type: ContentType) {
+  for field in content_type.fields {
+    place = (key.0, field.name, key.1)
+    if state.set_aside.get(place) is some(content) {
+      state.contents.put(place, content)
+    } else {
+      state.contents.remove(place)
+    }
+
+    state.set_aside.remove(place)
+  }
+
+  state.last_version += 1
+  state.records.put(key, Record { version: state.last_version, stage: :published })
+}
+
 // Drops a record's published copy, and with `:published` makes its draft the new one.
 pub fn set_stage(edit state: State, key: RecordKey, stage: Stage) {
   require stage is not :edited

@@ -139,6 +139,8 @@ fn set_up_team(name: Str) -> Customer {
   withdrawal = json.object().put("withdraw", [tool]).put("allow_losses", true).finish()
   expect producer.post("/publish", withdrawal).status() == 204
   expect studio.publish_current(producer, [tool]).status() == 204
+  expect set_fields(writer, tool, `{"power":3}`).status() == 204
+  expect studio.discard_current(writer, tool).status() == 204
   expect set_fields(writer, tool, `{"power":2}`).status() == 204
 
   own = "/login /logout /me/password"

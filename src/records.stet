@@ -5,6 +5,7 @@ import server/http { Created, Request, Response, SignedIn }
 import server/verbs { Verbs }
 import ./access
 import ./content { Content }
+import ./discarding
 import ./drafts
 import ./editing
 import ./names { Country, Name, Tag }
@@ -21,6 +22,7 @@ pub fn add_routes(edit router: http.Router<Text>) {
   router.write("PATCH /records/:type_name/:id", update)
   router.write("PATCH /records/:type_name/:id/countries/:country", update_country)
   router.write("PATCH /records/:type_name/:id/translations/:locale", translate)
+  router.write("POST /records/:type_name/:id/discard", discard)
   router.write("DELETE /records/:type_name/:id", delete)
 
   // This may read every record's row, so it has to be allowed to finish on a busy server.
@@ -119,6 +121,21 @@ fn translate(
 ) -> Response {
   database.write(request, caller, (state, tx) => {
     editing.set_translations(edit state, tx.user_id, (type_name, id), locale, sent.fields)
+    http.empty(204)
+  })
+}
+
+data DraftVersion is Json { version: Int }
+
+fn discard(
+  caller: SignedIn<Text>,
+  request: Request,
+  type_name: Name,
+  id: Name,
+  sent: DraftVersion,
+) -> Response {
+  database.write(request, caller, (state, tx) => {
+    discarding.discard(edit state, tx.user_id, (type_name, id), sent.version)
     http.empty(204)
   })
 }

@@ -147,6 +147,10 @@ pub State is saved_state.Stored {
         and not (after.records.has((type_name, id)) and after.has_field(type_name, field))
       (is_deleted and rights.is_producer)
         or (rights.covers_difference(was, now) and rights.covers_difference(now, was))
+        // A discard also brings back the revisions of other people's texts, but not their words.
+        or ((rights.is_producer or rights.is_writer)
+          and is_restored(before, after, (type_name, field, id))
+          and rights.barred_locale(was, now) is none)
     })
 
     tx.guard_rule("people edit only the content that they have the right to", edited_by_right)
@@ -195,6 +199,13 @@ fn keeps_published_at(before: State, after: State, place: Place) -> Bool {
   not before.has_drafts(place.0) or after.published_at(place) == before.published_at(place)
 }
 
+// Whether a change put this field's published copy back, and left its record no longer pending.
+fn is_restored(before: State, after: State, place: Place) -> Bool {
+  before.records.get((place.0, place.2))?.stage == :edited
+    and after.records.get((place.0, place.2))?.stage == :published
+    and after.contents.get(place) == before.set_aside.get(place)
+}
+
 // Whether these rights cover each part of `one` that `other` doesn't have.
 fn Rights.covers_difference(self, one: Frozen<Content>?, other: Frozen<Content>?) -> Bool {
   claim result == authorship.covers(self, thawed(one), thawed(other))
@@ -204,7 +215,29 @@ fn Rights.covers_difference(self, one: Frozen<Content>?, other: Frozen<Content>?
     some(:fixed(_) | :regional(_)) => @is_producer or @is_writer
     some(:translatable(passage)) => passage.wordings.all((locale, wording) => {
       is_kept = other is some(:translatable(kept)) and kept.wordings.get(locale) == wording
-      is_kept or if locale == passage.source_locale { @is_writer } else { @translates.has(locale) }
+      is_kept or @may_write_in(locale, passage.source_locale)
     })
   }
+}
+
+fn Rights.may_write_in(self, locale: Tag, source_locale: Tag) -> Bool {
+  if locale == source_locale { @is_writer } else { @translates.has(locale) }
+}
+
+// Returns a locale that these rights don't cover, in which the two have different words.
+pub fn Rights.barred_locale(self, one: Frozen<Content>?, other: Frozen<Content>?) -> Tag? {
+  @barred_among(one, other) else @barred_among(other, one)
+}
+
+// Looks only at the locales that `one` has.
+fn Rights.barred_among(self, one: Frozen<Content>?, other: Frozen<Content>?) -> Tag? {
+  some(:translatable(passage)) = one else return none
+  for locale, wording in passage.wordings {
+    is_kept = other is some(:translatable(kept))
+      and kept.wordings.get(locale) is some(same)
+      and same.text == wording.text
+    if not is_kept and not @may_write_in(locale, passage.source_locale) { return locale }
+  }
+
+  none
 }

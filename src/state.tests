@@ -23,11 +23,16 @@ fn studio() -> State {
   state
 }
 
-fn set_name(edit state: State, source: Str, translated: [Tag]) {
+fn set_name(edit state: State, source: Str, translated: [Tag], revision: Int = 1) {
   var name = Passage("en")
-  name.write_source(source, 1)
+  name.write_source(source, revision)
   for at, locale in translated {
-    name.translate(locale, "translated", Ancestor { locale: "en", revision: 1 }, at + 2) catch _ {
+    name.translate(
+      locale,
+      "translated",
+      Ancestor { locale: "en", revision },
+      revision + at + 1,
+    ) catch _ {
       panic("the sample was refused")
     }
   }
@@ -109,4 +114,29 @@ test "with drafts, only a producer changes what's published" {
 
   set_name(edit edited, "Blade", ["fr"])
   expect allowed_in(edited, state => state.records.put(sword, Record {})) == ["pat"]
+}
+
+test "a discard may bring back the revisions of other people's texts, but not their words" {
+  sword: RecordKey = ("item", "sword")
+  var edited = studio()
+  expect edited.types.update("item", item => item.has_drafts = true)
+  item = edited.type_of(sword) else panic("the sword exists")
+  drafts.prepare_edit(edit edited, sword, item)
+
+  set_name(edit edited, "Blade", ["fr"])
+  expect allowed_in(edited, state => drafts.restore(edit state, sword, item)) == ["wes"]
+  set_name(edit edited, "Sword", [])
+  expect allowed_in(edited, state => drafts.restore(edit state, sword, item)) == ["tia"]
+  set_name(edit edited, "Blade", [])
+  expect allowed_in(edited, state => drafts.restore(edit state, sword, item)).is_empty()
+
+  set_name(edit edited, "Sword", ["fr"], revision: 5)
+  expect allowed_in(edited, state => drafts.restore(edit state, sword, item)) == ["pat", "wes"]
+
+  // It has to be a whole discard, and of the revisions that are published.
+  expect allowed_in(edited, state => set_name(edit state, "Sword", ["fr"])).is_empty()
+  expect allowed_in(edited, state => {
+    drafts.restore(edit state, sword, item)
+    set_name(edit state, "Sword", ["fr"], revision: 9)
+  }).is_empty()
 }

@@ -163,3 +163,11 @@ pub fn send_publish(producer: TestClient, drafts: [Draft], withdraw: [Text] = []
 pub fn publish_current(producer: TestClient, keys: [Str]) -> Reply {
   send_publish(producer, keys.map(key => draft_of(producer, key)))
 }
+
+pub fn send_discard(editor: TestClient, key: Str, version: Int) -> Reply {
+  editor.post("/records/{key}/discard", json.object().put("version", version).finish())
+}
+
+pub fn discard_current(editor: TestClient, key: Str) -> Reply {
+  send_discard(editor, key, version_of(editor, key))
+}
