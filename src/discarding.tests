@@ -1,7 +1,8 @@
-import server/scenarios { anonymous }
+import json
+import server/scenarios { Reply, anonymous, kill, start }
 import ./studio {
   Studio, add_record, discard_current, hire, publish_current, refusal, revision_of, send_discard,
-  set_fields, translate_field, version_of, with_published_sword,
+  set_fields, translate_field, version_of, with_published_sword, set_in_country, with_server,
 }
 
 const sword = "item/sword"
@@ -99,5 +100,149 @@ test "a discarded revision is never used again" with scenarios {
     expect discard_current(wes, sword).status() == 204
     expect set_fields(wes, sword, `{"name":"Club"}`).status() == 204
     expect refusal(set_fields(tia, "{sword}/translations/fr", sent)) == "409 original_changed"
+  })
+}
+
+// The rest of this file discards one offer's drafts, on one server.
+
+const offer_type = `
+  {"source_locale":"en","fields":[
+    {"name":"terms","kind":"text","varies_by":"language","may_fall_back":false},
+    {"name":"price","kind":"integer","varies_by":"country"}
+  ]}
+  `
+
+const quest_type = `{"source_locale":"en","fields":[]}`
+
+const spring = "offer/spring"
+const summer = "offer/summer"
+
+fn fetch(market: Str) -> Reply { anonymous().get("/content/{market}/{spring}") }
+
+fn etags() -> List<Text> {
+  ["france", "usa"].map(market => Text(fetch(market).header("etag")))
+}
+
+fn listed(team: Studio, path: Str) -> List<Text> {
+  page = team.wes.get(path)
+  List.filled_by(page.int_at("records.size"), at => page.text_at("records.{at}.record"))
+}
+
+fn terms_of(team: Studio, key: Str, locale: Str) -> Text {
+  draft = team.wes.get("/records/{key}")
+  is_stale = draft.json_at("fields.terms.locales.{locale}.is_stale") == "true"
+  draft.text_at("fields.terms.locales.{locale}.text") + if is_stale { " (stale)" } else { "" }
+}
+
+fn set_terms(team: Studio, terms: Str) {
+  expect set_fields(team.wes, spring, json.object().put("terms", terms).finish()).status() == 204
+}
+
+fn publish_spring(team: Studio) {
+  expect add_record(team.wes, "quest/hunt", "\{}").status() == 201
+  expect add_record(team.wes, spring, `{"terms":"Ends Monday","price":499}`).status() == 201
+  expect translate_field(team.tia, spring, "terms", "fr", "Finit lundi").status() == 204
+  expect publish_current(team.pat, [spring]).status() == 204
+}
+
+fn discard_friday(team: Studio) {
+  (monday, first_etags) = (revision_of(team.wes, spring, "terms", "en"), etags())
+  set_terms(team, "Ends Friday")
+  (friday, draft) =
+    (revision_of(team.wes, spring, "terms", "en"), studio.draft_of(team.wes, spring))
+  expect team.tia.get("/locales/fr/work").json_at("records.0.fields.terms.translation.is_stale")
+    == "true"
+
+  expect discard_current(team.wes, spring).status() == 204
+  expect terms_of(team, spring, "en") == "Ends Monday"
+  expect revision_of(team.wes, spring, "terms", "en") == monday
+  expect terms_of(team, spring, "fr") == "Finit lundi"
+  expect version_of(team.wes, spring) > draft.version
+  expect listed(team, "/drafts").is_empty() and listed(team, "/locales/fr/work").is_empty()
+  expect fetch("france").status() == 200 and fetch("usa").status() == 200
+  expect etags() == first_etags
+
+  late = studio.translation("terms", "Finit vendredi", "en", friday)
+  expect refusal(set_fields(team.tia, "{spring}/translations/fr", late)) == "409 original_changed"
+  expect refusal(studio.send_publish(team.pat, [draft])) == "409 draft_changed"
+}
+
+fn discard_prices(team: Studio) {
+  expect set_fields(team.pat, spring, `{"price":599}`).status() == 204
+  between = version_of(team.pat, spring)
+  expect set_in_country(team.pat, spring, "FR", `{"price":399}`).status() == 204
+  expect refusal(send_discard(team.pat, spring, between)) == "409 draft_changed"
+  expect team.pat.get("/records/{spring}").json_at("fields.price")
+    == `{"default":599,"countries":{"FR":399}}`
+
+  expect discard_current(team.pat, spring).status() == 204
+  draft = team.pat.get("/records/{spring}")
+  expect draft.json_at("fields.price") == `{"default":499,"countries":{}}`
+  expect discard_current(team.pat, spring).status() == 204
+  expect team.pat.get("/records/{spring}").body == draft.body
+}
+
+fn discard_to_a_stale_copy(team: Studio) {
+  set_terms(team, "Ends Sunday")
+  order =
+    json.object().put("publish", [studio.draft_of(team.pat, spring)]).put("allow_losses", true)
+  expect team.pat.post("/publish", order.finish()).status() == 204
+  expect set_fields(team.wes, spring, `{"terms":null}`).status() == 204
+
+  expect discard_current(team.wes, spring).status() == 204
+  expect terms_of(team, spring, "en") == "Ends Sunday"
+  expect terms_of(team, spring, "fr") == "Finit lundi (stale)"
+  expect listed(team, "/locales/fr/work") == [spring] and fetch("france").status() == 404
+}
+
+fn send_bad_discards(team: Studio) {
+  expect send_discard(anonymous(), spring, version_of(team.wes, spring)).status() == 401
+  expect discard_current(team.tia, spring).status() == 403
+  expect team.wes.post("/records/{spring}/discard", "\{}").status() == 400
+  expect send_discard(team.wes, "offer/none", 1).status() == 404
+  expect refusal(send_discard(team.wes, "quest/hunt", 1)) == "409 no_drafts"
+
+  expect add_record(team.wes, summer, `{"terms":"Ends in June"}`).status() == 201
+  expect refusal(discard_current(team.wes, summer)) == "409 not_published"
+  expect terms_of(team, summer, "en") == "Ends in June"
+}
+
+fn discard_and_restart(team: Studio) {
+  set_terms(team, "Ends soon")
+  expect discard_current(team.wes, spring).status() == 204
+  version = version_of(team.wes, spring)
+  kill()
+  start([])
+  expect terms_of(team, spring, "en") == "Ends Sunday" and version_of(team.wes, spring) == version
+  expect listed(team, "/drafts") == [summer]
+
+  set_terms(team, "Ends Tuesday")
+  expect listed(team, "/drafts") == [spring, summer]
+  expect fetch("usa").text_at("fields.terms") == "Ends Sunday"
+}
+
+fn define_again(team: Studio) {
+  expect team.pat.put("/types/offer", offer_type).status() == 200
+  expect team.pat.get("/types/offer").json_at("has_drafts") == "true"
+  expect listed(team, "/drafts") == [spring, summer]
+  expect refusal(team.pat.put("/types/offer", studio.without_drafts(offer_type)))
+    == "409 has_pending"
+
+  for (name, status) in [("quest", 200), ("event", 201)] {
+    expect team.pat.put("/types/{name}", quest_type).status() == status
+    expect team.pat.get("/types/{name}").json_at("has_drafts") == "false"
+  }
+}
+
+test "an offer's drafts are discarded, and its type keeps having them" with scenarios {
+  with_server(() => {
+    team = studio.set_up_two_markets(studio.with_drafts(offer_type), quest_type)
+    publish_spring(team)
+    discard_friday(team)
+    discard_prices(team)
+    discard_to_a_stale_copy(team)
+    send_bad_discards(team)
+    discard_and_restart(team)
+    define_again(team)
   })
 }

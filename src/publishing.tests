@@ -1,7 +1,7 @@
 import server/scenarios { Reply, anonymous, kill, start }
 import ./studio {
-  Studio, add_record, draft_of, hire, log_in, publish_current, refusal, send_publish, set_fields,
-  translate_field, with_drafts, with_published_sword, with_server,
+  Studio, add_record, draft_of, publish_current, refusal, send_publish, set_fields, translate_field,
+  with_drafts, with_published_sword, with_server,
 }
 
 fn fetch(path: Str) -> Reply { anonymous().get("/content/{path}") }
@@ -208,24 +208,7 @@ fn switch_and_delete(team: Studio) {
 
 test "an offer is drafted, published, corrected and replaced" with scenarios {
   with_server(() => {
-    pat = log_in("pat")
-    for (path, body) in [
-      ("/locales/en", `{"fallbacks":[]}`),
-      ("/locales/fr", `{"fallbacks":["en"]}`),
-      ("/markets/france", `{"locale":"fr","country":"FR"}`),
-      ("/markets/usa", `{"locale":"en","country":"US"}`),
-      ("/types/offer", offer_type),
-      ("/types/quest", quest_type),
-    ] {
-      expect pat.put(path, body).status() == 201
-    }
-
-    team = Studio {
-      pat,
-      wes: hire(pat, "wes", `{"is_writer":true}`),
-      tia: hire(pat, "tia", `{"translates":["fr"]}`),
-    }
-
+    team = studio.set_up_two_markets(offer_type, quest_type)
     write_first_draft(team)
     translate_and_publish(team)
     fix_typo(team)

@@ -87,6 +87,27 @@ pub fn set_up_studio() -> Studio {
 
 pub fn with_studio(scene: fn(Studio)) { with_server(() => scene(set_up_studio())) }
 
+// A smaller studio, with just france and usa, and these definitions of its two types.
+pub fn set_up_two_markets(offer: Str, quest: Str) -> Studio {
+  pat = log_in("pat")
+  for (path, body) in [
+    ("/locales/en", `{"fallbacks":[]}`),
+    ("/locales/fr", `{"fallbacks":["en"]}`),
+    ("/markets/france", `{"locale":"fr","country":"FR"}`),
+    ("/markets/usa", `{"locale":"en","country":"US"}`),
+    ("/types/offer", offer),
+    ("/types/quest", quest),
+  ] {
+    expect pat.put(path, body).status() == 201
+  }
+
+  Studio {
+    pat,
+    wes: hire(pat, "wes", `{"is_writer":true}`),
+    tia: hire(pat, "tia", `{"translates":["fr"]}`),
+  }
+}
+
 // `key` is a type and an id, as in "item/sword".
 pub fn add_record(editor: TestClient, key: Str, fields: Str) -> Reply {
   (type_name, id) = key.cut('/')
