@@ -320,9 +320,13 @@ fn Model.work(self, tag: Str) -> List<Work> {
   })
 }
 
+// Someone who may discard drafts, with some of the rights to their texts.
+data Editor { client: TestClient, is_writer: Bool, translates: List<Text> }
+
 // Makes each random edit to both the server and the model. Ada has every right.
 type Trial {
   ada: TestClient,
+  editors: List<Editor>,
   rng: Rng,
   model: Model = Model {},   // the definitions and the drafts
   copies: Model = Model {},  // the published copies, and nothing else
@@ -569,6 +573,44 @@ fn Trial.publish(edit self, order: Order) {
   @pending.extend(order.withdraw)
 }
 
+// Whether a discard would change any words that this editor couldn't have edited.
+fn Trial.rewords_others(self, key: Str, editor: Editor) -> Bool {
+  @model.rules(key).any(rule => tags.any(tag => {
+    may_edit = if tag == @model.source(key) { editor.is_writer } else { editor.translates.has(tag) }
+    not may_edit
+      and @model.line(key, rule.name, tag)?.text != @copies.line(key, rule.name, tag)?.text
+  }))
+}
+
+// This prefers a pending record, and now and then names an earlier version.
+fn Trial.discard(edit self, any_key: Str) {
+  pending = @pending.keys()
+  key = if pending.is_empty() or @one_in(4) {
+    Text(any_key)
+  } else {
+    pending[@rng.below(pending.size)]
+  }
+
+  shown: List<Int> = @versions.get(key) else [0]
+  version = shown[if @one_in(8) { @rng.below(shown.size) } else { shown.size - 1 }]
+  editor = @editors[@rng.below(@editors.size)]
+  reply = studio.send_discard(editor.client, key, version)
+  if not @model.has_drafts(key) {
+    expect studio.refusal(reply) == "409 no_drafts"
+  } else if not @is_current(Draft { record: key, version }) {
+    expect studio.refusal(reply) == "409 draft_changed"
+  } else if not @copies.records.has(key) {
+    expect studio.refusal(reply) == "409 not_published"
+  } else if @rewords_others(key, editor) {
+    expect reply.status() == 403
+  } else {
+    expect reply.status() == 204
+    @model.copy_record(@copies, key)
+    if @pending.has(key) { @edited.add(key) }
+    _ = @pending.swap_remove(key)
+  }
+}
+
 // Starts from records that are mostly translated, since random edits alone would seldom get there.
 fn Trial.fill(edit self) {
   for type_name in type_names { @define_type(type_name) }
@@ -600,7 +642,7 @@ fn Trial.step(edit self) {
     return @note_edit(key, was)
   }
 
-  match @rng.below(28) {
+  match @rng.below(32) {
     0..=2 => return @define_type(type_in(key))
     3 => return @delete_field(type_in(key), shapes[@rng.below(shapes.size)].0)
     4 => return @define_chain(@pick(tags))
@@ -609,6 +651,7 @@ fn Trial.step(edit self) {
     7..=9 => @write(key, rules)
     10..=12 => @write_in(key, rules, @pick(countries))
     13..=19 => @translate(key, rules, @pick(tags), originals: tags)
+    20..=23 => return @discard(key)
     else => return @publish(@draw_order())
   }
 
@@ -709,9 +752,17 @@ test "the server agrees with a plain model" (seed: u32) with scenarios {
     pat = log_in("pat")
     add_locales_and_markets(pat)
     every_right = `{"is_producer":true,"is_writer":true,"translates":["en","fr","fr-CA","de"]}`
-    var trial = Trial { ada: hire(pat, "ada", every_right), rng: random.new(seed) }
+    ada = hire(pat, "ada", every_right)
+    wes = hire(pat, "wes", `{"is_writer":true,"translates":["fr"]}`)
+    editors: List<Editor> = [
+      Editor { client: ada, is_writer: true, translates: tags.map(tag => Text(tag)) },
+      Editor { client: wes, is_writer: true, translates: ["fr"] },
+      Editor { client: pat, is_writer: false, translates: [] },
+    ]
+
+    var trial = Trial { ada, editors, rng: random.new(seed) }
     trial.fill()
-    for _ in 0..42 {
+    for _ in 0..48 {
       trial.step()
       trial.compare()
     }
