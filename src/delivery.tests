@@ -149,9 +149,10 @@ test "the public can't tell that a withheld record exists" with scenarios {
   })
 }
 
-test "the public can't tell that a draft was edited, or that an unpublished one exists"
+test "the public can't tell that a draft was edited or discarded, or that an unpublished one exists"
     with scenarios {
   set_time_limit(120s)
+  ends_in_discard = each(false, true)
   two_worlds.run(with_server, worlds => {
     pat = studio.log_in("pat")
     quest = `{"source_locale":"en","has_drafts":true,`
@@ -164,6 +165,10 @@ test "the public can't tell that a draft was edited, or that an unpublished one 
 
     _ = worlds.secretly(owner: pat, outsiders: [anonymous()], () => {
       expect set_fields(pat, "quest/a", `{"bonus":["quest/a"]}`).status() == 204
+      if ends_in_discard {
+        expect studio.discard_current(pat, "quest/a").status() == 204
+      }
+
       add_record(pat, "quest/finale", "\{}")
     })
 

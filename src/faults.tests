@@ -23,6 +23,7 @@ type Change =
   | edit_published
   | publish_and_withdraw
   | delete_both_copies
+  | discard
 
 // What a change has to know, which it can't ask for while the server is failing.
 data Scene { studio: Studio, tia_id: Text, revision: Int, drafts: List<Draft> }
@@ -55,6 +56,7 @@ fn set_up(studio: Studio) -> Scene {
 // It has the same key each time, so it's safe to send again.
 fn Scene.send(self, change: Change) -> Reply {
   pat = @studio.pat.with_header("idempotency-key", "the-change")
+  wes = @studio.wes.with_header("idempotency-key", "the-change")
   tia = @studio.tia.with_header("idempotency-key", "the-change")
   match change {
     :translate => {
@@ -77,6 +79,7 @@ fn Scene.send(self, change: Change) -> Reply {
     :edit_published => set_fields(pat, "tool/pick", `{"power":3}`)
     :publish_and_withdraw => studio.send_publish(pat, @drafts, withdraw: ["tool/pick"])
     :delete_both_copies => pat.delete("/records/tool/saw")
+    :discard => studio.send_discard(wes, @drafts[0].record, @drafts[0].version)
   }
 }
 
@@ -84,7 +87,7 @@ fn Scene.everything(self) -> List<Text> {
   paths = [
     "/locales", "/markets", "/types", "/types/item", "/records/item/sword", "/records/item/axe",
     "/records/offer/gems", "/content/quebec/item", "/content/us/offer", "/content/us/tool",
-    "/preview/us/tool", "/drafts",
+    "/preview/us/tool", "/drafts", "/records/tool/saw",
   ]
 
   // People's ids differ from one server to the next.

@@ -3,7 +3,7 @@ import tasks
 import server/scenarios { Reply, anonymous }
 import ./studio {
   Studio, add_record, add_sword, draft_of, item_type, publish_current, revision_of, send_publish,
-  set_fields, translation, with_published_sword, with_studio,
+  send_discard, set_fields, translation, with_published_sword, with_studio,
 }
 
 // Returns both statuses. Either request may be sent first.
@@ -95,5 +95,38 @@ test "drafts aren't turned off from under an edit" with scenarios {
 
     power = anonymous().get("/content/us/item/sword").int_at("fields.power")
     expect (defined, written, power) is (200, 204, 8) | (409, 204, 7)
+  })
+}
+
+test "an edit that races a discard is never thrown away unseen" with scenarios {
+  with_published_sword((Studio { pat, wes, .. }) => {
+    expect set_fields(wes, "item/sword", `{"name":"Saber"}`).status() == 204
+    seen = studio.version_of(wes, "item/sword")
+    (written, discarded) = race(
+      () => set_fields(pat, "item/sword", `{"power":8}`),
+      () => send_discard(wes, "item/sword", seen),
+    )
+
+    draft = wes.get("/preview/us/item/sword")
+    name = draft.text_at("fields.name")
+    expect (written, discarded, name[..]) is (204, 204, "Sword") | (204, 409, "Saber")
+    expect draft.int_at("fields.power") == 8
+    expect anonymous().get("/content/us/item/sword").int_at("fields.power") == 7
+  })
+}
+
+test "a draft isn't both published and discarded" with scenarios {
+  with_published_sword((Studio { pat, wes, .. }) => {
+    expect set_fields(wes, "item/sword", `{"name":"Saber"}`).status() == 204
+    seen = draft_of(pat, "item/sword")
+    (published, discarded) =
+      race(() => send_publish(pat, [seen]), () => send_discard(wes, seen.record, seen.version))
+
+    // A discard that comes second finds nothing pending.
+    served = anonymous().get("/content/us/item/sword")
+    name = served.text_at("fields.name")
+    expect (published, discarded, name[..]) is (204, 204, "Saber") | (409, 204, "Sword")
+    expect wes.get("/preview/us/item/sword").body == served.body
+    expect wes.get("/drafts").int_at("records.size") == 0
   })
 }
