@@ -117,6 +117,11 @@ fn try_largest_record(api: web.Client) {
   send(api, "PATCH", "/records/book/saga", `{"fields":` + every_field(text.replace("a", "b")) + "}")
   saga = fetch(api, "/content/far/book/saga")
   check(saga.at("locales").at("f99").text() == tag(101), "the chain is followed")
+
+  // A discard puts all of it back.
+  version = fetch(api, "/records/book/saga").at("version").int()
+  send(api, "POST", "/records/book/saga/discard", json.object().put("version", version).finish())
+  check(fetch(api, "/preview/far/book/saga") == saga, "the draft is what's published")
 }
 
 data Draft is Json { record: Text, version: Int }
