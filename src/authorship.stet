@@ -1,22 +1,35 @@
 // Who may change which content. Only claims use this.
 import ./content { Content, Place, wording_in }
 import ./names { Tag }
+import ./publication
 import ./state { Rights, State }
 
 // Nobody finds their text changed by someone else. Only a writer touches the source text, and only
-// a locale's translators touch its text, unless a producer deletes the record or the field.
+// a locale's translators touch its text, unless a producer deletes the record or the field. A
+// discard may give someone else's text its published revision, if the words are the same.
 pub spec fn spares_others_text(rights: Rights, before: State, after: State) -> Bool {
   every place: Place {
     every tag: Tag {
       wording_in(after.held_at(place), tag) == wording_in(before.held_at(place), tag)
         or (rights.is_producer and not has_place(after, place))
-        or if after.types.row(place.0)?.source_locale == tag {
-          rights.is_writer
-        } else {
-          rights.translates.has(tag)
-        }
+        or may_write(rights, after, place, tag)
+        or ((rights.is_producer or rights.is_writer)
+          and publication.is_restored(before, after, place)
+          and has_same_words(before.held_at(place), after.held_at(place), tag))
     }
   }
+}
+
+pub spec fn may_write(rights: Rights, state: State, place: Place, tag: Tag) -> Bool {
+  if state.types.row(place.0)?.source_locale == tag {
+    rights.is_writer
+  } else {
+    rights.translates.has(tag)
+  }
+}
+
+pub spec fn has_same_words(one: Content?, other: Content?, tag: Tag) -> Bool {
+  wording_in(one, tag)?.text == wording_in(other, tag)?.text
 }
 
 pub spec fn has_place(state: State, place: Place) -> Bool {
@@ -45,5 +58,14 @@ pub spec fn covers(rights: Rights, one: Content?, other: Content?) -> Bool {
       wording_in(other, tag) == wording
         or if tag == passage.source_locale { rights.is_writer } else { rights.translates.has(tag) }
     }
+  }
+}
+
+// The same, counting only a text's words and not its revision.
+pub spec fn covers_words(rights: Rights, one: Content?, other: Content?) -> Bool {
+  some(:translatable(passage)) = one else return true
+  every tag, _ in passage.wordings {
+    has_same_words(one, other, tag)
+      or if tag == passage.source_locale { rights.is_writer } else { rights.translates.has(tag) }
   }
 }

@@ -55,6 +55,25 @@ fn set_aside(edit state: State, key: RecordKey, content_type: ContentType) {
 
 // Makes an edited record's draft the same as its published copy, under a new version.
 pub fn restore(edit state: State, key: RecordKey, content_type: ContentType) {
+  proved require state.types.row(key.0) == content_type
+  proved require state.records.row(key)?.stage == :edited
+  claim state.last_version == old state.last_version + 1
+  claim state.records.differs_only_at(old state.records, key)
+  claim state.records.row(key) == Record { version: state.last_version, stage: :published }
+  claim every place: Place {
+    if (place.0, place.2) == key and content_type.fields.any(field => field.name == place.1) {
+      identical(state.contents.row(place), (old state).set_aside.row(place))
+        and state.set_aside.row(place) is none
+    } else {
+      identical(state.contents.row(place), (old state).contents.row(place))
+        and identical(state.set_aside.row(place), (old state).set_aside.row(place))
+    }
+  }
+
+  claim if validity.is_valid(old state) {
+    validity.is_valid(state) and publication.looks_the_same(old state, state)
+  }
+
   for field in content_type.fields {
     place = (key.0, field.name, key.1)
     if state.set_aside.get(place) is some(content) {
@@ -62,10 +81,9 @@ pub fn restore(edit state: State, key: RecordKey, content_type: ContentType) {
     } else {
       state.contents.remove(place)
     }
-
-    state.set_aside.remove(place)
   }
 
+  for field in content_type.fields { state.set_aside.remove((key.0, field.name, key.1)) }
   state.last_version += 1
   state.records.put(key, Record { version: state.last_version, stage: :published })
 }

@@ -73,6 +73,13 @@ pub spec fn is_left_to_producers(rights: Rights, before: State, after: State) ->
   }
 }
 
+// Whether a discard put this field's published copy back in its draft.
+pub spec fn is_restored(before: State, after: State, place: Place) -> Bool {
+  before.records.row((place.0, place.2))?.stage == :edited
+    and after.records.row((place.0, place.2))?.stage == :published
+    and identical(after.contents.row(place), copy_at(before, place))
+}
+
 // What an edit of one record's fields may do to versions and to published copies.
 pub spec fn is_edit_of(key: RecordKey, before: State, after: State) -> Bool {
   counts_versions(before, after) and every other: RecordKey {

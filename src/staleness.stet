@@ -1,13 +1,16 @@
 // What a change may do to which translations are stale. Only claims use this.
 import ./content { Content, Place, wording_in }
 import ./names { Tag }
+import ./publication
 import ./state { State }
 
-// A translation of words that the writer has since replaced never passes for fresh.
+// A translation of words that the writer has since replaced never passes for fresh. A discard
+// replaces the translations too, with those that were published beside the words it brings back.
 pub proof fn source_edits_are_noticed(before: State, after: State) {
-  require is_tracked(before, after)
+  require is_tracked_or_restored(before, after)
   claim every place: Place {
     if after.held_at(place) is some(:translatable(passage))
+        and not publication.is_restored(before, after, place)
         and passage.wordings.get(passage.source_locale)?.text
           != wording_in(before.held_at(place), passage.source_locale)?.text {
       every tag, _ in passage.wordings { passage.is_stale(tag) == (tag != passage.source_locale) }
@@ -19,6 +22,14 @@ pub spec fn is_tracked(before: State, after: State) -> Bool {
   every place: Place {
     identical(before.contents.row(place), after.contents.row(place))
       or is_tracked_in(before.held_at(place), after.held_at(place))
+  }
+}
+
+// A discard is the one exception, since its texts are just as stale as the published ones.
+pub spec fn is_tracked_or_restored(before: State, after: State) -> Bool {
+  is_tracked(before, after) or every place: Place {
+    identical(before.contents.row(place), after.contents.row(place))
+      or publication.is_restored(before, after, place)
   }
 }
 

@@ -175,7 +175,10 @@ pub State is saved_state.Stored {
         authorship.spares_others_text(rights, before, after)
       }
 
-      proved require if validity.is_valid(before) { staleness.is_tracked(before, after) }
+      proved require if validity.is_valid(before) {
+        staleness.is_tracked_or_restored(before, after)
+      }
+
       proved require if validity.is_valid(before) { publication.counts_versions(before, after) }
       proved require if validity.is_valid(before) { publication.hides_drafts(before, after) }
       proved require if validity.is_valid(before) {
@@ -231,6 +234,8 @@ pub fn Rights.barred_locale(self, one: Frozen<Content>?, other: Frozen<Content>?
 
 // Looks only at the locales that `one` has.
 fn Rights.barred_among(self, one: Frozen<Content>?, other: Frozen<Content>?) -> Tag? {
+  claim (result is none) == authorship.covers_words(self, thawed(one), thawed(other))
+
   some(:translatable(passage)) = one else return none
   for locale, wording in passage.wordings {
     is_kept = other is some(:translatable(kept))
