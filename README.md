@@ -3,8 +3,8 @@
 An HTTP service for one studio's game content. Producers define content types, locales and markets,
 writers edit source text, and translators translate it. Game clients get each record resolved for
 their market, and producers get a report of what each market still lacks. A type can keep its edits
-as drafts until a producer publishes them. NOTES.md has the rules, and what was decided where SPEC.md
-is silent.
+as drafts until a producer publishes them or they're discarded. NOTES.md has the rules, and what was
+decided where SPEC.md is silent.
 
 ## Running it
 
@@ -58,7 +58,8 @@ api GET /markets/france/readiness     # says so
 ## Drafts and publishing
 
 Give a type `"has_drafts": true`, and its records are published as they stand. From then on, staff
-edit a draft of each, and players go on getting the published copy.
+edit a draft of each, and players go on getting the published copy. A later definition that leaves
+out `has_drafts` keeps the setting.
 
 ```sh
 api PUT /types/item "$(api GET /types/item | jq '.has_drafts = true')"
@@ -86,6 +87,27 @@ read every record to look for losses, and other writes wait for it. With 30 mark
 records of four fields that takes 2 to 3 s, or 5 to 9 s if each requires 25 others. After 25 s it gets
 422 and changes nothing, which a studio with some 10 million required references would reach.
 `allow_losses` skips the search.
+
+## Discarding a draft
+
+A discard makes a draft the same as its published copy again, down to which translations are stale.
+Typing the old text back doesn't do that. The record gets a new version, and is no longer pending.
+
+```sh
+api PATCH /records/item/sword '{"fields": {"name": "Club"}}'
+api POST /records/item/sword/discard "$(api GET /records/item/sword | jq '{version}')"
+api GET /preview/france/item/sword    # a Saber again
+```
+
+It gives 204, and changes nothing if the record isn't pending. After the usual 400, 401, 403 and 404,
+these are its refusals, in order. The last names a `field`.
+
+| Refusal | Why |
+|-|-|
+| 409 `no_drafts` | The record's type has no drafts |
+| 409 `draft_changed` | That isn't the draft's current version |
+| 409 `not_published` | There's no published copy |
+| 403 `not_a_writer` or `not_your_locale` | It would change the words of source text, or of a translation, that the caller has no right to edit |
 
 ## Fields
 
@@ -119,6 +141,7 @@ previous page's `next`. A write may carry an `Idempotency-Key`, so that it's saf
 | `POST /records/:type` | writers, producers | `{id, fields}`, with fields as below |
 | `PATCH /records/:type/:id` | writers, producers | `{fields: {NAME: VALUE}}` sets source text (writers only), plain values and regional defaults |
 | `PATCH /records/:type/:id/countries/:country` | writers, producers | `{fields: {NAME: VALUE}}` |
+| `POST /records/:type/:id/discard` | writers, producers | `{version}`. See above |
 | `DELETE /records/:type/:id` | producers | Deletes the published copy too |
 | `POST /publish` | producers | See above |
 | `PUT`, `DELETE /locales/:locale` | producers | `{fallbacks}` |
@@ -163,15 +186,17 @@ Proved of what every route saves, including routes that are added later (src/sta
   record, and none is pending unless its type has drafts (src/validity.stet).
 - Changing source text makes all of its translations stale. Changing or removing any text makes
   those that descend from it stale, and no others. A stale translation stays so until it's saved
-  again (src/staleness.stet). With drafts, this and the next are about the draft.
+  again (src/staleness.stet). The exception is a discard, whose texts are just as stale as the
+  published ones. With drafts, this and the next are about the draft.
 - Only writers change source text, and translators change only their own locales, except that a
-  producer who deletes a record or a field deletes its text (src/authorship.stet).
+  producer who deletes a record or a field deletes its text. A discard by a writer or a producer may
+  give anyone's text its published revision, if the words are the same (src/authorship.stet).
 - Only producers change locales, markets, types or people's rights, or delete a record. Only they
   and writers add a record or set its other values. No producer gives up their own right. The
   operator can also add a producer as the server starts.
-- Making or editing a draft changes no published copy, so every market goes on getting the same
-  records with the same values. With drafts, only a producer changes a published copy. A draft that
-  changes, other than by a field's deletion, gets a version that no record has had
+- Making, editing or discarding a draft changes no published copy, so every market goes on getting
+  the same records with the same values. With drafts, only a producer changes a published copy. A
+  draft that changes, other than by a field's deletion, gets a version that no record has had
   (src/publication.stet, src/due.stet).
 
 Proved of a publish (src/publishing.stet, src/losses.stet):
@@ -181,6 +206,15 @@ Proved of a publish (src/publishing.stet, src/losses.stet):
   refused changes nothing.
 - Without `allow_losses`, each market still gets every record that it got, except those withdrawn.
 - Each loss that the search lists is a real one, and it finds none only if there are none.
+
+Proved of a discard (src/discarding.stet):
+
+- It's accepted exactly when a writer or a producer names the current version of a draft that has a
+  published copy, and may edit each text whose words would change.
+- The draft then holds exactly what's published, and isn't pending. No published copy, definition or
+  other draft has changed.
+- A pending record gets a version that no record has had. A discard of any other changes nothing, and
+  nor does one that's refused.
 
 Proved of an edit to source text or a translation: the text that's saved is the one that was sent. A
 translation is accepted only if it's of the current revision of a text that isn't stale, from which it
@@ -197,17 +231,19 @@ Only tested:
 - That valid edits are accepted and reach the right record and country, that prices and other
   untranslated values are saved as they were sent, that a request reads the market that it names,
   that pages skip no record, the JSON that's sent, the readiness report and the work list. Also that
-  a valid publish is accepted, the order of its refusals, the count and order of its losses, that
-  saving the same thing again keeps a version, the list of drafts, and that `/content` reads the
-  published copies and `/preview` the drafts. Besides examples, these are compared with a plain model
-  over random edits, definitions, deletions and publishes (src/model.tests).
+  a valid publish is accepted, the count and order of its losses, which refusal a publish or a discard
+  gets, that saving the same thing again keeps a version, that a definition without `has_drafts` keeps
+  the setting, the list of drafts, and that `/content` reads the published copies and `/preview` the
+  drafts. Besides examples, these are compared with a plain model over random edits, definitions,
+  deletions, publishes and discards (src/model.tests).
 - That blank text is refused (src/values.tests).
-- That each kind of change to content, definitions or staff, and a publish, is saved whole, and once
-  acknowledged survives crashes, power losses and disk faults (src/faults.tests, src/main.tests).
+- That each kind of change to content, definitions or staff, and a publish or a discard, is saved
+  whole, and once acknowledged survives crashes, power losses and disk faults (src/faults.tests,
+  src/main.tests).
 - Requests that race each other (src/races.tests, src/main.tests), and signing in.
 - That the public can't tell a withheld or unpublished record from one that doesn't exist, nor that
-  a draft was edited, even by an `ETag`. That's apart from how long a reply takes, and whether a busy
-  server turns the request away (src/delivery.tests).
+  a draft was edited or discarded, even by an `ETag`. That's apart from how long a reply takes, and
+  whether a busy server turns the request away (src/delivery.tests).
 - The limits on locales, records, a record's size and a publish, on the built server with 30 markets
-  and millions of references (test/largest.stet), and the memory that following those takes for a
-  read (src/catalog.tests).
+  and millions of references, and a discard of a 10 MB record (test/largest.stet). Also the memory
+  that following those references takes for a read (src/catalog.tests).
