@@ -161,8 +161,7 @@ stale or left out) or `withheld`, and `is_ready` means that none is withheld. It
 
 ## What's proved and what's tested
 
-Proved of what a game client is handed from the published copies, and a preview from the drafts
-(src/due.stet says what a market is due):
+Proved of the records that game clients get, and of the staff's previews (src/due.stet has the rules):
 
 - A group's fields all come from one locale, and a barred field is never borrowed. No value comes
   from outside the market's chain or from another country. Stale text is served only for a field
@@ -171,12 +170,12 @@ Proved of what a game client is handed from the published copies, and a preview 
   first that has all of it, or else the first that has some of it, including all that it requires.
 - A request for one record succeeds exactly when it, and everything that it requires however
   indirectly, has all of its required fields in that market. A page holds only such records.
-- A record has exactly the fields and values that the market is due, and each of its references
+- A record has exactly the fields and values that these rules give it, and each of its references
   leads to a record that the market can have.
 
-These proofs run from the stored rows to the record that's given to the JSON encoder
-(src/resolution.stet, src/catalog.stet, src/delivery.stet). They take the rows to be valid, as below,
-and the request to have enough time and memory. One that doesn't gets an error, such as 429 or 504.
+These proofs cover the way from the saved data to the finished record, before it's written as JSON
+(src/resolution.stet, src/catalog.stet, src/delivery.stet). They assume that the data is valid, as
+below. A request that runs short of time or memory gets an error, such as 429 or 504.
 
 Proved of what every route saves, including routes that are added later (src/state.stet):
 
@@ -186,11 +185,11 @@ Proved of what every route saves, including routes that are added later (src/sta
   record, and none is pending unless its type has drafts (src/validity.stet).
 - Changing source text makes all of its translations stale. Changing or removing any text makes
   those that descend from it stale, and no others. A stale translation stays so until it's saved
-  again (src/staleness.stet). The exception is a discard, whose texts are just as stale as the
-  published ones. With drafts, this and the next are about the draft.
-- Only writers change source text, and translators change only their own locales, except that a
-  producer who deletes a record or a field deletes its text. A discard by a writer or a producer may
-  give anyone's text its published revision, if the words are the same (src/authorship.stet).
+  again. The exception is a discard, whose texts are just as stale as the published ones
+  (src/staleness.stet).
+- Only writers change source text, and translators change only their own locales. There are two
+  exceptions. A producer who deletes a record or a field deletes its text. A discard may put anyone's
+  text back at its published revision, if the words are the same (src/authorship.stet).
 - Only producers change locales, markets, types or people's rights, or delete a record. Only they
   and writers add a record or set its other values. No producer gives up their own right. The
   operator can also add a producer as the server starts.
@@ -198,6 +197,8 @@ Proved of what every route saves, including routes that are added later (src/sta
   the same records with the same values. With drafts, only a producer changes a published copy. A
   draft that changes, other than by a field's deletion, gets a version that no record has had
   (src/publication.stet, src/due.stet).
+
+Where a type has drafts, the rules above on staleness and on who changes text are about the draft.
 
 Proved of a publish (src/publishing.stet, src/losses.stet):
 
@@ -213,29 +214,36 @@ Proved of a discard (src/discarding.stet):
   published copy, and may edit each text whose words would change.
 - The draft then holds exactly what's published, and isn't pending. No published copy, definition or
   other draft has changed.
-- A pending record gets a version that no record has had. A discard of any other changes nothing, and
-  nor does one that's refused.
+- If the record was pending, it gets a version that no record has had. If it wasn't, or the discard
+  is refused, nothing changes.
 
-Proved of an edit to source text or a translation: the text that's saved is the one that was sent. A
-translation is accepted only if it's of the current revision of a text that isn't stale, from which it
-then descends (src/editing.stet, src/passage.stet).
+Proved of a translation: it's accepted only if its original is at the revision that the translator
+read, and isn't stale (src/editing.stet, src/passage.stet).
 
-The proofs trust the library's store, and that signing in finds the right person. The rules on who
-may do what are also checked on every change. The others aren't, and nothing looks at data that an
-earlier build saved. Such a build let a locale be deleted while a translation gave it as its `from`,
-and adding that locale again makes the data valid. It also accepted text that's all invisible, which
-is served until someone replaces it.
+An edit saves the text that was sent, and a translation remembers the original that it names. It's
+proved that the new text is put together that way. That it's then stored is only tested.
+
+The proofs trust the library's store, and that signing in finds the right person and their rights.
+The rules on who may do what are also checked on every change, and the others aren't.
+
+Nothing checks data that an earlier build saved, which can have two flaws. A translation's `from` may
+name a locale that was deleted, and adding that locale again mends it. A text may be all invisible,
+and is served until someone replaces it.
 
 Only tested:
 
-- That valid edits are accepted and reach the right record and country, that prices and other
-  untranslated values are saved as they were sent, that a request reads the market that it names,
-  that pages skip no record, the JSON that's sent, the readiness report and the work list. Also that
-  a valid publish is accepted, the count and order of its losses, which refusal a publish or a discard
-  gets, that saving the same thing again keeps a version, that a definition without `has_drafts` keeps
-  the setting, the list of drafts, and that `/content` reads the published copies and `/preview` the
-  drafts. Besides examples, these are compared with a plain model over random edits, definitions,
-  deletions, publishes and discards (src/model.tests).
+- That a valid change is accepted, and saved as it was sent, in the record, locale and country that it
+  names. That goes for texts, prices and other values, and also for types, fallback chains, markets
+  and people's rights. The proofs above go by whatever was saved.
+- That deleting a record or a field leaves all other content alone, in both copies.
+- That only staff can read drafts, that `/content` reads the published copies and `/preview` the
+  drafts, and that a request reads the market that it names.
+- The readiness report, the work list, the list of drafts, the JSON that's sent, and that pages skip
+  no record.
+- That a valid publish is accepted, the count and order of its losses, and which refusal a publish or
+  a discard gets.
+- That saving the same thing again keeps a version, and that a definition without `has_drafts` keeps
+  the setting.
 - That blank text is refused (src/values.tests).
 - That each kind of change to content, definitions or staff, and a publish or a discard, is saved
   whole, and once acknowledged survives crashes, power losses and disk faults (src/faults.tests,
@@ -247,3 +255,6 @@ Only tested:
 - The limits on locales, records, a record's size and a publish, on the built server with 30 markets
   and millions of references, and a discard of a 10 MB record (test/largest.stet). Also the memory
   that following those references takes for a read (src/catalog.tests).
+
+The server is also compared with a plain model, over random edits, definitions, deletions, publishes
+and discards (src/model.tests).
