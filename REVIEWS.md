@@ -41,3 +41,50 @@
    of its saved changes, as by an unfinished copy, the server started and an acknowledged record got
    404. Its log spoke only of one incomplete byte. That's how the store starts after a crash, so it
    isn't counted as a bug, but README.md says to take a backup without saying how (`stet doc BACKUPS`).
+
+## 2027-01-08, at 2a07d1c (the same code, where the first review didn't look)
+
+**One bug found.** All of this ran against the built server, and went right except as listed below:
+
+- README.md's commands as they're written, and conditional, ranged and `HEAD` requests.
+- Odd names and passwords, 263 staff, 50 logins at once, and a new producer added at startup. Ended
+  sessions and a deletion's `Idempotency-Key` across a kill.
+- Full memory, a file that can't grow, and a data folder behind a link. Also 180,000 edits, publishes
+  and discards of 80 KB records, by 8 callers at once, with 40 kills. Nothing acknowledged was lost.
+- Each paged list to its end at 100,000 records, thousands of slow reads, and strangers who keep the
+  server busy.
+- 1,000 markets, 1,000 types, a record whose JSON takes 60 MB, and deleting a field from both copies
+  of 100,000 records.
+
+### Bugs
+
+1. **An idle server sometimes gives a player 500 for content that's available.**
+   - Input: a type `q` with two texts that vary by language and a required `needs` of references, and
+     the records `000000` to `099999`, each of which needs the one before. The market's locale falls
+     back to the source. One client reads `GET /content/:market/q` page by page, and nobody else calls.
+   - Right answer: 200 for every page. Each record is available, NOTES.md gives a request 30 s, and
+     even the last page takes only 0.4 s.
+   - What it did: 2 pages of 1,000 got 500 `over_cpu`, "this needs more CPU time than a request's
+     limit of 250 ms". An earlier run, on another fresh server, failed at `after=071899`. The reply
+     has `x-should-retry: false`, though the same request nearly always works the next time.
+   - To see it sooner: it strikes reads that take just about 250 ms, while slower ones succeed. So move
+     `after` or the id up or down to keep replies near that time, which here was at 70,000 to 83,000.
+     That gave 500 for 11 pages of 1,133, and for 7 single records of 1,162. With 30,000 records of ten
+     texts, each needing the 25 before, it was 5 pages of 1,540. With no references, some 2,700 lists
+     and reports of about that length all succeeded.
+
+### For the owner to decide
+
+1. **Reading all of a large report takes minutes.** Nothing is cached, as NOTES.md says, and each page
+   counts every record again. With 100,000 records that all have gaps, one market's report took 61 s
+   with three fields and 159 s with eleven, at `limit=1000`. At the default limit, the second took
+   1.4 s a page, which comes to 24 minutes. The whole work list for those records took 3 s. Listing
+   the chain of records in the bug above slows down in the same way, to 167 s at the default limit.
+2. **Strangers can keep a producer from getting a report.** This is the gap that NOTES.md leaves to the
+   proxy, and some six requests a second were enough. With 64 callers listing a type whose 100,000
+   records were withheld, a report that takes 1.4 s got 504. With 8 callers it took 4 s. Small reads
+   and edits weren't held up.
+3. **With 1,000 markets, even a harmless publish can run out of time.** Publishing one reworded text in
+   each of 1,000 records took 9 s with five fields each, and got 422 `over_cpu` with twenty. Every
+   field could fall back, so nothing could be lost. README.md warns only of publishes that might lose
+   something.
