@@ -1,13 +1,9 @@
 // Runs the built server at the largest sizes that it allows, on real sockets and files.
-//
-// It runs in an empty folder, with the program's path in PROGRAM, a free port in PORT, and its
-// address in URL.
-import error
 import exec
 import json { Json }
-import settings
 import tasks
 import web
+import ./built { check, fetch, send, start }
 
 const max_locales = 200
 const max_records = 100_000
@@ -18,36 +14,9 @@ const prerequisites = 25
 const markets = 30
 const max_named_records = 1_000
 
-// Starts the server, and waits until it says that it's ready.
-fn start() -> exec.Child {
-  program = settings.program("PROGRAM") else panic("PROGRAM isn't set")
-  options = exec.Start {
-    output: :pipe,
-    overrides: exec.any_environment(),
-    env: [
-      exec.Variable { name: "PRODUCER_NAME", value: "pat" },
-      exec.Variable { name: "PRODUCER_PASSWORD", value: "pat password" },
-    ],
-  }
-
-  :started(server) = exec.start(program, options) else panic("the server didn't start")
-  if Exec.stream(server, :output)?.next() is none { panic("the server didn't start") }
-  server
-}
-
-fn send(api: web.Client, method: Str, path: Url, body: Str) {
-  _ = api.request(path, web.Request { method, body: :bytes("application/json", body) })
-}
-
 fn is_over_quota(api: web.Client, method: Str, path: Url, body: Str) -> Bool {
   api.send(path, web.Request { method, body: :bytes("application/json", body) }) is :response(reply)
     and reply.body.contains("over_quota")
-}
-
-fn fetch(api: web.Client, path: Url) -> json.Tree { api.get_json<json.Tree>(path) }
-
-fn check(holds: Bool, what: Literal) {
-  if not holds { fail error.other("it isn't true that {what}") }
 }
 
 fn tag(number: Int) -> Text { "xx-{number.zero_pad(3)}" }
@@ -181,12 +150,7 @@ fn try_largest_publish(api: web.Client, quests: Int) {
   }
 
   define_quests(api, has_drafts: true)
-  body = `{"withdraw":["quest/0"]}`
-  :response(reply) = api.send("/publish", web.Request {
-    method: "POST",
-    body: :bytes("application/json", body),
-  }) else fail error.other("the withdrawal got no reply")
-
+  reply = built.withdraw(api, "quest/0")
   check(
     json.parse(reply.body).at("loss_count").int() == markets * (quests - 1),
     "every other quest would be lost everywhere",
@@ -210,11 +174,8 @@ fn try_largest_publish(api: web.Client, quests: Int) {
 }
 
 fn main() {
-  url = settings.url("URL") else panic("URL isn't set")
-  var api = web.Client { site: web.site(url), timeout: 60s }, server = start()
-  login = api.post_json<json.Tree>("/login", `{"name":"pat","password":"pat password"}`)
-  api.auth = web.bearer_from_secret(login.at("token").text(), url)
-
+  var server = start()
+  api = built.log_in()
   quests = max_records - 1
   add_locales(api)
   try_largest_record(api)
