@@ -6,7 +6,10 @@ import error
 import exec
 import json
 import settings
+import tasks
 import web
+
+pub const writers = 50
 
 // Starts the server, and waits until it says that it's ready.
 pub fn start() -> exec.Child {
@@ -52,4 +55,48 @@ pub fn withdraw(api: web.Client, key: Text) -> web.Response {
 
 pub fn check(holds: Bool, what: Literal) {
   if not holds { fail error.other("it isn't true that {what}") }
+}
+
+// Adds en and 29 locales that fall back to it, each with a market of the same name, and makes the
+// producer a writer too.
+pub fn add_thirty_markets(api: web.Client) {
+  others = List.filled_by(26, number => "xx-{number.zero_pad(3)}")
+  for tag in ["en", "de", "es", "fr"].map(it => Text(it)) + others {
+    fallbacks = if tag == "en" { `{"fallbacks":[]}` } else { `{"fallbacks":["en"]}` }
+    send(api, "PUT", "/locales/{tag}", fallbacks)
+    market = json.object().put("locale", tag).put("country", "US")
+    send(api, "PUT", "/markets/{tag}", market.finish())
+  }
+
+  id = fetch(api, "/me").at("id").text()
+  send(api, "PUT", "/staff/{id}", `{"is_producer":true,"is_writer":true}`)
+}
+
+// Adds a type with these texts, and the records 000000 and on, with "Text" in each. In a chain,
+// each record also needs the one before.
+pub fn add_records(api: web.Client, type_name: Str, texts: [Text], count: Int, is_chain: Bool) {
+  send(api, "PUT", "/types/{type_name}", definition(texts, has_needs: is_chain))
+  _ = tasks.map_index(
+    writers,
+    first => for number in first..count by writers {
+      var fields = json.object()
+      for name in texts { fields = fields.put(name, "Text") }
+      if is_chain {
+        needs = List.filled_by(min(number, 1), _ => "{type_name}/{(number - 1).zero_pad(6)}")
+        fields = fields.put("needs", needs)
+      }
+
+      record = json.object().put("id", number.zero_pad(6)).object("fields", fields)
+      send(api, "POST", "/records/{type_name}", record.finish())
+    },
+  )
+}
+
+pub fn definition(texts: [Text], has_needs: Bool, has_drafts: Bool = false) -> Text {
+  var fields = texts.map(name => {
+    json.object().put("name", name).put("kind", "text").put("varies_by", "language").finish()
+  })
+
+  if has_needs { fields.push(`{"name":"needs","kind":"references"}`) }
+  "\{\"source_locale\":\"en\",\"has_drafts\":{has_drafts},\"fields\":[{fields.join(",")}]}"
 }

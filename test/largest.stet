@@ -3,13 +3,12 @@ import exec
 import json { Json }
 import tasks
 import web
-import ./built { check, fetch, send, start }
+import ./built { check, fetch, send, start, writers }
 
 const max_locales = 200
 const max_records = 100_000
 const max_fields = 100
 const longest_text = 20_000
-const writers = 50
 const prerequisites = 25
 const markets = 30
 const max_named_records = 1_000
