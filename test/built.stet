@@ -10,12 +10,14 @@ import tasks
 import web
 
 pub const writers = 50
+pub const log_file: Path = "server.log"
 
 // Starts the server, and waits until it says that it's ready.
 pub fn start() -> exec.Child {
   program = settings.program("PROGRAM") else panic("PROGRAM isn't set")
   options = exec.Start {
     output: :pipe,
+    error: :file(log_file, :append),
     overrides: exec.any_environment(),
     env: [
       exec.Variable { name: "PRODUCER_NAME", value: "pat" },
