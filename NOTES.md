@@ -35,6 +35,7 @@ discards, and says what the program does today.
 12. Unless a publish has `allow_losses`, no market loses a record that it didn't withdraw.
 13. After a discard, the draft holds exactly what's published.
 14. A discard changes no reply to the public, its ETag included.
+15. A player's read that needs less than its 30 s never fails for time on an idle server.
 
 Each of these holds for published copies as it does for drafts. Staleness is judged within each
 copy, so editing a draft makes no published translation stale.

@@ -252,9 +252,12 @@ Only tested:
 - That the public can't tell a withheld or unpublished record from one that doesn't exist, nor that
   a draft was edited or discarded, even by an `ETag`. That's apart from how long a reply takes, and
   whether a busy server turns the request away (src/delivery.tests).
+- That a long read doesn't fail for time on an idle server, or hold up short reads and edits
+  (test/long_reads.stet, slow/idle_reads.stet).
 - The limits on locales, records, a record's size and a publish, on the built server with 30 markets
   and millions of references, and a discard of a 10 MB record (test/largest.stet). Also the memory
   that following those references takes for a read (src/catalog.tests).
 
 The server is also compared with a plain model, over random edits, definitions, deletions, publishes
-and discards (src/model.tests).
+and discards (src/model.tests). The scripts in slow/ take minutes each, so the gate leaves them out.
+Run them with `stet build && slow/run.sh`.

@@ -12,6 +12,6 @@ trap 'rm -rf "$folder"' EXIT
 for script in "$@"; do
   stet build "$script" -o "$folder/script"
   (cd "$folder" && ./script)
-  rm -rf "$folder/data"
+  rm -rf "$folder/data" "$folder/server.log"
   echo "$script passed"
 done

@@ -11,7 +11,7 @@ import ./due
 import ./names { Name }
 import ./records { Paging }
 import ./resolution { Audience, Resolved, Slot }
-import ./state { database, State }
+import ./state { database, long_read_cpu, State }
 import ./validity
 import ./values
 
@@ -19,8 +19,8 @@ import ./values
 const max_page_bytes = 4_000_000
 
 pub fn add_routes(edit router: http.Router<Text>) {
-  // A record may require thousands of others. Such a read goes on, but gives way to the staff's.
-  router.with(http.Options { slow: :cut, memory: catalog.request_memory }, group => {
+  // A record may require thousands of others.
+  router.with(http.Options { cpu: long_read_cpu, memory: catalog.request_memory }, group => {
     group.read("GET /content/:market/:type_name", list)
     group.read("GET /content/:market/:type_name/:id", show)
     group.read("GET /preview/:market/:type_name", list_preview)

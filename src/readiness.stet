@@ -10,7 +10,7 @@ import ./names { Name }
 import ./records { PageSize }
 import ./resolution { Audience, Resolved, Slot }
 import ./schema { Field }
-import ./state { database, State }
+import ./state { database, long_read_cpu, State }
 
 // A page of gaps ends early once it names this many fields and references.
 const max_page_names = 20_000
@@ -18,7 +18,7 @@ const max_page_names = 20_000
 pub fn add_routes(edit router: http.Router<Text>) {
   // This reads every record, so it has to be allowed to finish on a busy server.
   router.with(
-    http.Options { slow: :finish, memory: catalog.request_memory },
+    http.Options { cpu: long_read_cpu, slow: :finish, memory: catalog.request_memory },
     group => group.read("GET /markets/:market/readiness", show),
   )
 }

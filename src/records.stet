@@ -10,7 +10,7 @@ import ./drafts
 import ./editing
 import ./names { Country, Name, Tag }
 import ./passage { Passage }
-import ./state { database }
+import ./state { database, long_read_cpu }
 import ./values
 
 const max_records = 100_000
@@ -26,7 +26,10 @@ pub fn add_routes(edit router: http.Router<Text>) {
   router.write("DELETE /records/:type_name/:id", delete)
 
   // This may read every record's row, so it has to be allowed to finish on a busy server.
-  router.with(http.Options { slow: :finish }, group => group.read("GET /drafts", list_pending))
+  router.with(
+    http.Options { cpu: long_read_cpu, slow: :finish },
+    group => group.read("GET /drafts", list_pending),
+  )
 }
 
 pub type PageSize = Int where 1 <= it <= 1_000

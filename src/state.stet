@@ -55,6 +55,11 @@ pub State is store.Tables
 
 pub const database = saved_state.Database<State>.new()
 
+// The CPU limit of a route whose `database.read` may cover every record. It's out of reach in a
+// request's 30 s, because a read that ends just as it reaches its limit gets 500, even with `slow`.
+// Other requests are served during such a read, whatever its limit.
+pub const long_read_cpu = 60s
+
 // The library's role for an account that the operator adds as the server starts. It only lets that
 // account become a producer, and everything else goes by `Rights`.
 pub const operator_role = 1

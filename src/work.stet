@@ -6,12 +6,12 @@ import server/verbs { Verbs }
 import ./content { RecordKey }
 import ./names { Tag }
 import ./records { Paging, WordingView }
-import ./state { database, State }
+import ./state { database, long_read_cpu, State }
 
 pub fn add_routes(edit router: http.Router<Text>) {
   // This may read every record, so it has to be allowed to finish on a busy server.
   router.with(
-    http.Options { slow: :finish },
+    http.Options { cpu: long_read_cpu, slow: :finish },
     group => group.read("GET /locales/:locale/work", list),
   )
 }
