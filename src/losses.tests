@@ -1,4 +1,9 @@
+import tasks
 import server/scenarios { Reply, anonymous }
+import ./content { Content, Regional }
+import ./passage { Passage }
+import ./schema { ContentType, Field, VariesBy }
+import ./state { Locale, Market, Record }
 import ./studio {
   Studio, add_record, publish_current, quest_type, refusal, send_publish, set_fields,
   set_in_country, translate_field, with_drafts, with_published_sword,
@@ -77,4 +82,99 @@ test "a refusal counts every loss, and lists the first 100" with scenarios {
     expect reply.int_at("loss_count") == 120 and losses.size == 100
     expect losses.is_sorted() and losses[99] == "us quest/29"
   })
+}
+
+// The rest of this file calls `find` on a studio of many markets and much text.
+
+const market_count = 1_000
+const bystander_count = 2_000
+
+fn define(edit state: State, type_name: Name, text_count: Int, needs: Field) {
+  texts = List.filled_by(text_count, at => {
+    Field { name: Name("text-{at}"), kind: :text, varies_by: :language }
+  })
+
+  content_type = ContentType { source_locale: "en", fields: texts + [needs], has_drafts: true }
+  state.types.put(type_name, content_type)
+}
+
+// Publishes a record that has all of its texts, and refers to `others`.
+fn put_record(edit state: State, key: RecordKey, others: [RecordKey]) {
+  var passage = Passage("en")
+  passage.write_source("Text", 1)
+  text = Frozen.of(Content.translatable(passage))
+
+  state.records.put(key, Record {})
+  for field in (state.types.get(key.0) else panic("its type was defined")).fields {
+    state.contents.put((key.0, field.name, key.1), match field.varies_by {
+      :language => text
+      :country => Frozen.of(Content.regional(Regional { default: :references(others) }))
+      :nothing => Frozen.of(Content.fixed(:references(others)))
+    })
+  }
+}
+
+const first: RecordKey = ("quest", "first")
+const second: RecordKey = ("quest", "second")
+const common: RecordKey = ("quest", "common")
+
+// How the items stand to the quests. None of them requires the first quest or the second.
+type Bystanders = apart | in_a_chain | with_optional_reference | sharing_a_need
+
+// The second quest needs the first, which needs a common one.
+fn large_studio(bystanders: Bystanders, varies_by: VariesBy) -> State {
+  var state = State {}
+  state.locales.put("en", Locale { fallbacks: [] })
+  for number in 0..market_count {
+    state.markets.put(Name("{number}"), Market { locale: "en", country: "US" })
+  }
+
+  needs = Field { name: "needs", kind: :references, varies_by }
+  define(edit state, "quest", 1, needs)
+  define(edit state, "item", 99, Field {
+    ..needs,
+    is_required: bystanders is not :with_optional_reference,
+  })
+
+  items: List<RecordKey> = List.filled_by(bystander_count, number => ("item", Name("{number}")))
+  for at, item in items {
+    put_record(edit state, item, match bystanders {
+      :apart => []
+      :in_a_chain => items[..at].last_items(1)
+      :with_optional_reference => [first]
+      :sharing_a_need => [common]
+    })
+  }
+
+  put_record(edit state, common, [])
+  put_record(edit state, first, [common])
+  put_record(edit state, second, [first])
+  state
+}
+
+// Each way that a publish of the first quest can put a market at risk.
+table Risk      | losses_per_market: Int {
+  withdrawn     | 1
+  incomplete    | 2
+  needs_missing | 2
+  needs_an_item | 0
+}
+
+// Resolving every item for every market would take hundreds of times as long as this allows.
+test "the search for losses spends no time on the texts of records that can't matter" {
+  set_time_limit(120s)
+  before = large_studio(each(Bystanders.all), each(VariesBy.nothing, VariesBy.country))
+  for risk in Risk.all {
+    var after = copy before
+    match risk {
+      :withdrawn => after.records.put(first, Record { stage: :unpublished })
+      :incomplete => after.contents.remove(("quest", "text-0", "first"))
+      :needs_missing => put_record(edit after, first, [("item", "missing")])
+      :needs_an_item => put_record(edit after, first, [("item", "1")])
+    }
+
+    limits = tasks.Limits { cpu: :total(5s) }
+    found = tasks.isolated(limits, () => find(before, after, Set.of([first])))
+    expect found.count == risk.losses_per_market * market_count
+  }
 }
