@@ -32,7 +32,8 @@ discards, and says what the program does today.
 10. No edit to a draft changes any reply to the public, its ETag included.
 11. A publish puts out exactly the versions that it names, all or none. A draft that changes gets a
     version that its id has never had, even before a deletion.
-12. Unless a publish has `allow_losses`, no market loses a record that it didn't withdraw.
+12. Unless a publish has `allow_losses`, no market loses a record that it didn't withdraw, and a
+    refusal counts exactly the real losses.
 13. After a discard, the draft holds exactly what's published.
 14. A discard changes no reply to the public, its ETag included.
 15. A player's read that needs less than its 30 s never fails for time on an idle server.

@@ -82,11 +82,21 @@ about a single record names it in `field`.
 | 409 `draft_changed` | That isn't the draft's current version |
 | 409 `would_withhold` | A market would lose a record that isn't being withdrawn, and `allow_losses` isn't true. It gives `loss_count`, and the first 100 `losses` as `{market, record}` |
 
-A publish that withdraws a record, leaves one short of a field or makes it require another has to
-read every record to look for losses, and other writes wait for it. With 30 markets and 100,000
-records of four fields that takes 2 to 3 s, or 5 to 9 s if each requires 25 others. After 25 s it gets
-422 and changes nothing, which a studio with some 10 million required references would reach.
-`allow_losses` skips the search.
+Other writes wait while a publish looks for losses. After 25 s it gets 422 `over_cpu` and changes
+nothing. `allow_losses` skips the search. These are the sizes that reach that limit:
+
+- Every publish checks the records that it names in each market, and gets through about 10 million
+  fields, counting each once for each market. So a harmless publish of 1,000 reworded records of 40
+  texts, in 1,000 markets, gets 422. Send it in parts, as 100 of those take 4 s.
+- One that withdraws a record, leaves one short of a field or makes it require another also scans
+  every required reference, in any country, at some 5 million a second. It then checks the records
+  that it publishes, those that require a named one however indirectly, and all that these require.
+  Other records' texts cost nothing, so withdrawing one of 100,000 records of 100 texts takes well
+  under a second, if little requires it.
+- That check gets through about 150 million fields, again counting each once for each market, and a
+  required reference counts as about half a field. With 30 markets, that's some 50,000 records of 100
+  texts, or 10 million references. It takes 2 s if all of 100,000 records of three fields are
+  affected, or 9 s if each of those requires 25 others.
 
 ## Discarding a draft
 
@@ -200,13 +210,14 @@ Proved of what every route saves, including routes that are added later (src/sta
 
 Where a type has drafts, the rules above on staleness and on who changes text are about the draft.
 
-Proved of a publish (src/publishing.stet, src/losses.stet):
+Proved of a publish (src/publishing.stet, src/losses.stet, src/exposure.stet):
 
 - It succeeds only if each version that it names is current. Those drafts are then the published
   copies, the withdrawn records have none, and no draft or other record has changed. One that's
   refused changes nothing.
 - Without `allow_losses`, each market still gets every record that it got, except those withdrawn.
-- Each loss that the search lists is a real one, and it finds none only if there are none.
+- Each loss that the search lists is a real one, and if it counts 100 or fewer, it lists them all.
+  That none is missed, here and above, assumes that the data is valid.
 
 Proved of a discard (src/discarding.stet):
 
@@ -254,6 +265,8 @@ Only tested:
   whether a busy server turns the request away (src/delivery.tests).
 - That a long read doesn't fail for time on an idle server, or hold up short reads and edits
   (test/long_reads.stet, slow/idle_reads.stet).
+- That the search for losses spends no time on unrelated texts (src/losses.tests,
+  slow/large_withdrawal.stet).
 - The limits on locales, records, a record's size and a publish, on the built server with 30 markets
   and millions of references, and a discard of a 10 MB record (test/largest.stet). Also the memory
   that following those references takes for a read (src/catalog.tests).

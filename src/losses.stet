@@ -1,16 +1,19 @@
 // Finds what markets would lose by a publish.
 //
 // Other writers wait for this, and asking catalog.stet about each market would read every record
-// twice for each. So this reads a record once for all markets, and follows references by number.
+// twice for each. So this reads only the records that could matter, reads each once for all
+// markets, and follows references by number.
 part proofs/losses
 
 import ./catalog
 import ./content { RecordKey }
 import ./due
+import ./exposure
 import ./names { Name }
 import ./publication
 import ./resolution { Audience }
 import ./state { State }
+import ./validity
 
 const max_listed = 100
 
@@ -32,7 +35,7 @@ pub spec fn differ_only_in(named: Set<RecordKey>, before: State, after: State) -
   }
 }
 
-// Every record, published or not. Its number is its position in `keys`.
+// The records that the search reads. One's number is its position in `keys`.
 data Numbering { keys: List<RecordKey>, numbers: Map<RecordKey, Size> }
   where keys.size < 1 << 32  // as many as a Map or a Set can hold
 
@@ -47,9 +50,12 @@ pub fn find(before: State, after: State, named: Set<RecordKey>) -> Losses {
       and every loss in result.listed { is_loss(before, after, loss.market, loss.record) }
   }
 
-  claim if succeeds and result.count == 0 {
+  // No loss is missed, unless the list is full.
+  claim if succeeds and validity.is_valid(before) and result.count <= max_listed {
     every market: Name {
-      every key: RecordKey { not is_loss(before, after, market, key) }
+      every key: RecordKey {
+        if is_loss(before, after, market, key) { result.listed.has(Loss { market, record: key }) }
+      }
     }
   }
 
@@ -58,7 +64,7 @@ pub fn find(before: State, after: State, named: Set<RecordKey>) -> Losses {
   if markets.is_empty() { return Losses {} }
 
   audiences = markets.map(market => catalog.audience_of(before, market, :published))
-  all = number_records(before)
+  all = number_records(before, records_to_read(before, after, named))
   var links = all.keys.map(key => links_by_market(before, audiences, all, key))
   was_withheld = withheld_by_market(links, audiences, proof_only(all), proof_only(before))
   relink(edit links, proof_only(before), after, audiences, all, named)
@@ -67,9 +73,13 @@ pub fn find(before: State, after: State, named: Set<RecordKey>) -> Losses {
   is_published = all.keys.map(key => after.is_published(key))
   var losses = Losses {}
   for at, market in markets {
-    invariant if losses.count == 0 {
+    invariant if losses.count <= max_listed {
       every earlier in markets[..at] {
-        every key in all.keys { not is_loss(before, after, earlier, key) }
+        every key in all.keys {
+          if is_loss(before, after, earlier, key) {
+            losses.listed.has(Loss { market: earlier, record: key })
+          }
+        }
       }
     }
 
@@ -87,7 +97,11 @@ fn Losses.add(edit self, market: Name, keys: [RecordKey], is_lost: [Bool]) {
   require is_lost.size == keys.size
   proved require @listed.size == min(@count, max_listed)
   claim @listed.size == min(@count, max_listed)
-  claim if @count == 0 { old @count == 0 and not is_lost.has(true) }
+  claim @count >= old @count and every loss in old @listed { @listed.has(loss) }
+  claim if @count <= max_listed {
+    every at, key in keys { not is_lost[at] or @listed.has(Loss { market, record: key }) }
+  }
+
   claim every loss in @listed {
     (old @listed).has(loss)
       or (loss.market == market and any at, key in keys { key == loss.record and is_lost[at] })
@@ -146,10 +160,34 @@ fn is_at_risk(before: State, after: State, named: Set<RecordKey>, market: Name) 
   false
 }
 
-fn number_records(state: State) -> Numbering {
-  claim result.is_of(state)
+// Returns the records that a market might lose, and all that decide whether it gets those.
+fn records_to_read(before: State, after: State, named: Set<RecordKey>) -> Set<RecordKey> {
+  proved require differ_only_in(named, before, after)
+  claim if validity.is_valid(before) {
+    every market: Name {
+      every key: RecordKey { result.has(key) or not is_loss(before, after, market, key) }
+    }
+  }
 
-  var all = Numbering { keys: state.records.all().keys(), numbers: Map() }
+  requirements = exposure.requirements(before, after, named)
+  exposed = requirements.reversed().reached_from(named.keys())
+  prove if validity.is_valid(before) {
+    every market: Name {
+      every key: RecordKey { exposed.has(key) or not is_loss(before, after, market, key) }
+    }
+  } by {
+    only_exposed_are_lost(exposed, named, before, after)
+  }
+
+  requirements.reached_from(exposed.keys().filter(key => after.is_published(key)))
+}
+
+fn number_records(state: State, chosen: Set<RecordKey>) -> Numbering {
+  claim result.is_sound()
+  claim every key in chosen { state.records.row(key) is none or result.keys.has(key) }
+
+  keys = state.records.all().keys().filter(key => chosen.has(key))
+  var all = Numbering { keys, numbers: Map() }
   for number, key in all.keys { all.numbers[key] = number }
   all
 }
@@ -161,7 +199,7 @@ fn links_by_market(
   all: Numbering,
   key: RecordKey,
 ) -> List<Links> {
-  proved require all.is_of(state), every audience in audiences { audience.edition is :published }
+  proved require all.is_sound(), every audience in audiences { audience.edition is :published }
   claim result.size == audiences.size
   claim every at, audience in audiences { are_links_of(result[at], all, state, audience, key) }
 
@@ -170,7 +208,7 @@ fn links_by_market(
   // Most records require the same others everywhere, so their markets share one list.
   var by_market = List<Links>(), required = List<RecordKey>(), links: Links = Frozen.of([])
   for done, audience in audiences {
-    invariant by_market.size == done and all.leads_to(links, required)
+    invariant by_market.size == done and all.leads_to(links, required, state)
     invariant every at, earlier in by_market {
       are_links_of(earlier, all, state, audiences[at], key)
     }
@@ -179,7 +217,7 @@ fn links_by_market(
     prove catalog.are_needs_of(needs, state, audience, key)
     if needs.requires != required {
       required = needs.requires
-      links = all.links_to(required)
+      links = all.links_to(required, state)
     }
 
     by_market.push(if needs.is_complete { links } else { none })
@@ -189,11 +227,19 @@ fn links_by_market(
 }
 
 // Returns none if one of these records doesn't exist.
-fn Numbering.links_to(self, required: [RecordKey]) -> Links {
-  claim @leads_to(result, required)
+fn Numbering.links_to(self, required: [RecordKey], state: State) -> Links {
+  claim @leads_to(result, required, state)
 
   var found = List<Size>()
-  for key in required { found.push(try @numbers.get(key)) }
+  for key in required {
+    number = @numbers.get(key) else {
+      if state.records.has(key) { panic("whatever a numbered record requires is numbered too") }
+      return none
+    }
+
+    found.push(number)
+  }
+
   Frozen.of(found)
 }
 
@@ -206,7 +252,7 @@ fn relink(
   all: Numbering,
   named: Set<RecordKey>,
 ) {
-  proved require differ_only_in(named, before, after), all.is_of(before)
+  proved require differ_only_in(named, before, after), all.is_sound()
   proved require every at, audience in audiences {
     audience.edition is :published and describes(links, at, all, before, audience)
   }

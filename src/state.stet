@@ -88,7 +88,7 @@ pub fn State.is_published(self, key: RecordKey) -> Bool {
   @records.get(key) is some(record) and record.stage is not :unpublished
 }
 
-fn State.published_at(self, place: Place) -> Frozen<Content>? {
+pub fn State.published_at(self, place: Place) -> Frozen<Content>? {
   match try @records.get((place.0, place.2))?.stage {
     :published => @contents.get(place)
     :edited => @set_aside.get(place)

@@ -1,14 +1,13 @@
 // Steps toward the claims in losses.stet.
 part of losses
 
-spec fn Numbering.is_of(self, state: State) -> Bool {
-  (every key, number in @numbers { number < @keys.size and @keys[number] == key })
-    and every key: RecordKey { state.records.row(key) is none or @numbers.has(key) }
+spec fn Numbering.is_sound(self) -> Bool {
+  every key, number in @numbers { number < @keys.size and @keys[number] == key }
 }
 
-spec fn Numbering.leads_to(self, links: Links, required: [RecordKey]) -> Bool {
+spec fn Numbering.leads_to(self, links: Links, required: [RecordKey], state: State) -> Bool {
   match links {
-    none => any key in required { not @numbers.has(key) }
+    none => any key in required { state.records.row(key) is none }
     some(found) => found.size == required.size
       and every at, key in required { @numbers.get(key) == found[at] }
   }
@@ -136,4 +135,80 @@ proof fn others_are_unchanged(named: Set<RecordKey>, before: State, after: State
       or (due.exists(after, :published, key) == due.exists(before, :published, key)
         and identical(due.slots_of(after, :published, key), due.slots_of(before, :published, key)))
   }
+}
+
+// Whether each record outside `exposed` is neither named, nor may require one that's inside.
+spec fn covers_dependents(exposed: Set<RecordKey>, named: Set<RecordKey>, state: State) -> Bool {
+  every key: RecordKey {
+    if state.records.row(key) is not none and not exposed.has(key) {
+      not named.has(key) and every other: RecordKey {
+        if state.records.row(other) is not none and exposure.may_require(state, key, other) {
+          not exposed.has(other)
+        }
+      }
+    }
+  }
+}
+
+proof fn only_exposed_are_lost(
+  exposed: Set<RecordKey>,
+  named: Set<RecordKey>,
+  before: State,
+  after: State,
+) {
+  require differ_only_in(named, before, after), covers_dependents(exposed, named, before)
+  claim every market: Name {
+    every key: RecordKey { exposed.has(key) or not is_loss(before, after, market, key) }
+  }
+
+  prove every audience: Audience {
+    every records: Set<RecordKey> {
+      if audience.edition is :published and due.can_all_be_served(before, audience, records) {
+        every key in records { exposed.has(key) or due.is_available(after, audience, key) }
+      }
+    }
+  } by {
+    if audience.edition is :published and due.can_all_be_served(before, audience, records) {
+      the_rest_stay_available(records, exposed, named, before, after, audience)
+    }
+  }
+}
+
+proof fn the_rest_stay_available(
+  served: Set<RecordKey>,
+  exposed: Set<RecordKey>,
+  named: Set<RecordKey>,
+  before: State,
+  after: State,
+  audience: Audience,
+) {
+  require differ_only_in(named, before, after), covers_dependents(exposed, named, before)
+  require audience.edition is :published, due.can_all_be_served(before, audience, served)
+  claim every key in served { exposed.has(key) or due.is_available(after, audience, key) }
+
+  others_are_unchanged(named, before, after)
+  spec spared = without(served, exposed)
+  prove every key: RecordKey {
+    spared.has(key) == (served.has(key) and not exposed.has(key))
+  }
+
+  prove due.can_all_be_served(before, audience, spared)
+  prove every key in spared { not named.has(key) }
+  prove due.can_all_be_served(after, audience, spared)
+}
+
+// Only the lemma above calls this. It can't use `Set.difference`, which isn't known to return.
+fn without(all: Set<RecordKey>, left_out: Set<RecordKey>) -> Set<RecordKey> {
+  claim every key: RecordKey { result.has(key) == (all.has(key) and not left_out.has(key)) }
+
+  var kept = Set<RecordKey>()
+  for done in 0..all.size {
+    // So the set never fills up.
+    invariant kept.size <= done
+
+    key = all.key_at(done)
+    if not left_out.has(key) { kept.add(key) }
+  }
+
+  kept
 }
