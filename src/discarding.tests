@@ -1,11 +1,12 @@
 import json
-import server/scenarios { Reply, anonymous, kill, start }
+import server/scenarios { Reply, TestClient, anonymous, kill, start }
 import ./studio {
   Studio, add_record, discard_current, hire, publish_current, refusal, revision_of, send_discard,
   set_fields, translate_field, version_of, with_published_sword, set_in_country, with_server,
 }
 
 const sword = "item/sword"
+const spring = "offer/spring"
 
 test "a discard brings back what was changed or cleared, and drops what was added" with scenarios {
   with_published_sword((Studio { pat, wes, .. }) => {
@@ -103,6 +104,57 @@ test "a discarded revision is never used again" with scenarios {
   })
 }
 
+const titled_offer_type = `
+  {"source_locale":"en","has_drafts":true,"fields":[
+    {"name":"terms","kind":"text","varies_by":"language"},
+    {"name":"title","kind":"text","varies_by":"language"}
+  ]}
+  `
+
+// What stands in the way of this person's discard, which has to change nothing.
+fn obstacle_for(person: TestClient) -> Text {
+  draft = person.get("/records/{spring}").body
+  reply = discard_current(person, spring)
+  expect person.get("/records/{spring}").body == draft
+  "{refusal(reply)} {reply.text_at("field")} {reply.json_at("locales")}"
+}
+
+test "a refused discard lists each locale whose words are in the way" with scenarios {
+  with_server(() => {
+    pat = studio.log_in("pat")
+    studio.add_thirty_markets(pat)
+    expect pat.put("/types/offer", titled_offer_type).status() == 201
+    wes = hire(pat, "wes", `{"is_writer":true}`)
+    tia = hire(pat, "tia", `{"translates":["de","es","fr"]}`)
+    expect add_record(wes, spring, `{"terms":"Ends Monday","title":"Spring"}`).status() == 201
+    expect translate_field(tia, spring, "terms", "fr", "Finit lundi").status() == 204
+    expect translate_field(tia, spring, "terms", "es", "Acaba el lunes").status() == 204
+    expect publish_current(pat, [spring]).status() == 204
+    published = wes.get("/records/{spring}").json_at("fields")
+
+    expect set_fields(wes, spring, `{"terms":"Ends Friday"}`).status() == 204
+    expect translate_field(tia, spring, "terms", "fr", "Finit vendredi").status() == 204
+    expect translate_field(tia, spring, "terms", "es", "Acaba el lunes").status() == 204
+    expect translate_field(tia, spring, "title", "de", "Frühling").status() == 204
+    expect obstacle_for(wes) == `403 not_your_locale terms ["de","fr"]`
+    expect obstacle_for(pat) == `403 not_a_writer terms ["de","en","fr"]`
+    expect obstacle_for(hire(pat, "fay", `{"is_writer":true,"translates":["fr"]}`))
+      == `403 not_your_locale title ["de"]`
+
+    outsider = discard_current(tia, spring)
+    expect refusal(outsider) == "403 not_an_editor" and not outsider.body.contains("locales")
+
+    expect set_fields(tia, "{spring}/translations/es", `{"terms":null}`).status() == 204
+    dirk = hire(pat, "dirk", `{"is_writer":true,"translates":["de","fr"]}`)
+    expect obstacle_for(dirk) == `403 not_your_locale terms ["es"]`
+
+    rights = `{"is_writer":true,"translates":["de","es","fr"]}`
+    expect pat.put("/staff/{studio.id_of(dirk)}", rights).status() == 200
+    expect discard_current(dirk, spring).status() == 204
+    expect wes.get("/records/{spring}").json_at("fields") == published
+  })
+}
+
 // The rest of this file discards one offer's drafts, on one server.
 
 const offer_type = `
@@ -114,7 +166,6 @@ const offer_type = `
 
 const quest_type = `{"source_locale":"en","fields":[]}`
 
-const spring = "offer/spring"
 const summer = "offer/summer"
 
 fn fetch(market: Str) -> Reply { anonymous().get("/content/{market}/{spring}") }

@@ -192,3 +192,14 @@ pub fn send_discard(editor: TestClient, key: Str, version: Int) -> Reply {
 pub fn discard_current(editor: TestClient, key: Str) -> Reply {
   send_discard(editor, key, version_of(editor, key))
 }
+
+// Adds en and 29 locales that fall back to it, each with a market of the same name.
+pub fn add_thirty_markets(pat: TestClient) {
+  others = List.filled_by(26, number => "xx-{number.zero_pad(3)}")
+  for tag in ["en", "de", "es", "fr"].map(it => Text(it)) + others {
+    fallbacks = if tag == "en" { `{"fallbacks":[]}` } else { `{"fallbacks":["en"]}` }
+    expect pat.put("/locales/{tag}", fallbacks).status() == 201
+    market = json.object().put("locale", tag).put("country", "US")
+    expect pat.put("/markets/{tag}", market.finish()).status() == 201
+  }
+}
