@@ -573,13 +573,13 @@ fn Trial.publish(edit self, order: Order) {
   @pending.extend(order.withdraw)
 }
 
-// Whether a discard would change any words that this editor couldn't have edited.
-fn Trial.rewords_others(self, key: Str, editor: Editor) -> Bool {
-  @model.rules(key).any(rule => tags.any(tag => {
+// The locales in which a discard would change words of this field that the editor couldn't edit.
+fn Trial.others_words(self, key: Str, rule: Rule, editor: Editor) -> List<Text> {
+  tags.map(tag => Text(tag)).filter(tag => {
     may_edit = if tag == @model.source(key) { editor.is_writer } else { editor.translates.has(tag) }
     not may_edit
       and @model.line(key, rule.name, tag)?.text != @copies.line(key, rule.name, tag)?.text
-  }))
+  })
 }
 
 // This prefers a pending record, and now and then names an earlier version.
@@ -595,14 +595,17 @@ fn Trial.discard(edit self, any_key: Str) {
   version = shown[if @one_in(8) { @rng.below(shown.size) } else { shown.size - 1 }]
   editor = @editors[@rng.below(@editors.size)]
   reply = studio.send_discard(editor.client, key, version)
+  barred = @model.rules(key).filter(rule => not @others_words(key, rule, editor).is_empty())
   if not @model.has_drafts(key) {
     expect studio.refusal(reply) == "409 no_drafts"
   } else if not @is_current(Draft { record: key, version }) {
     expect studio.refusal(reply) == "409 draft_changed"
   } else if not @copies.records.has(key) {
     expect studio.refusal(reply) == "409 not_published"
-  } else if @rewords_others(key, editor) {
-    expect reply.status() == 403
+  } else if barred.first() is some(first) {
+    locales = Set.of(barred.flat_map(rule => @others_words(key, rule, editor))).keys().sorted()
+    expect reply.status() == 403 and reply.text_at("field") == first.name
+    expect reply.json_at("locales") == json.encode(locales)
   } else {
     expect reply.status() == 204
     @model.copy_record(@copies, key)
