@@ -2,15 +2,7 @@
 
 ## Open questions about the spec
 
-The owner has settled the earlier ones, which are now among the rules below. This one came with
-discards, and says what the program does today.
-
-- **May a discard throw away words that its caller couldn't have edited?** It may not. Discards are
-  for writers and producers, but no exception was made to rule 6, and what's discarded can't be got
-  back. So one that would change the source text needs a writer, and one that would add, change or
-  remove a translation needs that locale's translator, or it gets 403. The cost is that once others
-  have reworded a draft, either they put their words back first, or a producer gives one person all
-  of those rights.
+None. The owner has settled the earlier ones, which are now among the rules below.
 
 ## Rules that must always hold
 
@@ -74,8 +66,9 @@ Drafts
   changing a definition isn't.
 - A discard gives the draft the published copy's values, texts, revisions and staleness, under a new
   version that counts as published. If the record isn't pending, it keeps even its version.
-- A discard's 403 for someone else's words comes after its 409s. Only the words count, so any writer
-  or producer may discard text that was typed back, or a translation that was only confirmed.
+- A discard may not throw away words that its caller couldn't edit, and that 403 comes after its
+  409s. Only the words count, so any writer or producer may discard text that was typed back, or a
+  translation that was only confirmed.
 
 Fallback
 

@@ -110,7 +110,9 @@ api GET /preview/france/item/sword    # a Saber again
 ```
 
 It gives 204, and changes nothing if the record isn't pending. After the usual 400, 401, 403 and 404,
-these are its refusals, in order. The last names a `field`.
+these are its refusals, in order. The last names the first `field` that's in the way. It also gives
+`locales`, which is every locale whose words are in the way, in any field, each once and in byte
+order. That includes the source locale.
 
 | Refusal | Why |
 |-|-|
@@ -227,6 +229,8 @@ Proved of a discard (src/discarding.stet):
   other draft has changed.
 - If the record was pending, it gets a version that no record has had. If it wasn't, or the discard
   is refused, nothing changes.
+- The list of locales in its way has just those whose words it would change and the caller may not
+  edit, each once and in order. That the refusal sends that list is only tested.
 
 Proved of a translation: it's accepted only if its original is at the revision that the translator
 read, and isn't stale (src/editing.stet, src/passage.stet).

@@ -69,3 +69,11 @@ pub spec fn covers_words(rights: Rights, one: Content?, other: Content?) -> Bool
       or if tag == passage.source_locale { rights.is_writer } else { rights.translates.has(tag) }
   }
 }
+
+// Whether `one` has words in this locale that `other` doesn't, and these rights don't cover them.
+pub spec fn is_barred(rights: Rights, one: Content?, other: Content?, tag: Tag) -> Bool {
+  one is some(:translatable(passage))
+    and passage.wordings.has(tag)
+    and not has_same_words(one, other, tag)
+    and not if tag == passage.source_locale { rights.is_writer } else { rights.translates.has(tag) }
+}

@@ -10,6 +10,10 @@ import ./schema { ContentType }
 import ./state { Rights, State }
 import ./validity
 
+// A refusal to discard words that the caller couldn't edit. `field` and `is_source` are about the
+// first that were found, and `locales` covers the whole record.
+pub data OthersWords { field: Name, is_source: Bool, locales: List<Tag> }
+
 pub fn discard(edit state: State, editor: Str, key: RecordKey, version: Int) {
   claim if fails { identical(state, old state) }
   claim if validity.is_valid(old state) {
@@ -86,15 +90,58 @@ fn check_words(state: State, rights: Rights, key: RecordKey, content_type: Conte
   }
 
   for field in content_type.fields {
-    place = (key.0, field.name, key.1)
-    (draft, published) = (state.contents.get(place), state.set_aside.get(place))
-    locale = rights.barred_locale(draft, published) else continue
-    refusal = if locale == content_type.source_locale {
-      error.forbidden("only a writer may discard a change to source text", code: "not_a_writer")
-    } else {
-      error.forbidden("only its translator may discard a translation", code: "not_your_locale")
+    [locale, ..] = barred_in(state, rights, (key.0, field.name, key.1)) else continue
+    fail OthersWords {
+      field: field.name,
+      is_source: locale == content_type.source_locale,
+      locales: locales_in_the_way(state, rights, key, content_type),
+    }
+  }
+}
+
+fn locales_in_the_way(
+  state: State,
+  rights: Rights,
+  key: RecordKey,
+  content_type: ContentType,
+) -> List<Tag> {
+  claim every i in 1..result.size { result[i - 1] < result[i] }
+  claim if validity.is_valid(state) {
+    every tag: Tag {
+      result.has(tag) == any field in content_type.fields {
+        is_in_the_way(state, rights, (key.0, field.name, key.1), tag)
+      }
+    }
+  }
+
+  var locales = Set<Tag>()
+  for done, field in content_type.fields {
+    invariant if validity.is_valid(state) {
+      every tag: Tag {
+        locales.has(tag) == any earlier in content_type.fields[..done] {
+          is_in_the_way(state, rights, (key.0, earlier.name, key.1), tag)
+        }
+      }
     }
 
-    fail error.with_field(refusal, field.name)
+    locales.extend(barred_in(state, rights, (key.0, field.name, key.1)))
   }
+
+  in_order = locales.keys().sorted()
+  prove every tag: Tag { in_order.has(tag) == locales.has(tag) }
+  in_order
+}
+
+fn barred_in(state: State, rights: Rights, place: Place) -> List<Tag> {
+  claim if validity.is_valid(state) {
+    every tag: Tag { result.has(tag) == is_in_the_way(state, rights, place, tag) }
+  }
+
+  rights.barred_locales(state.contents.get(place), state.set_aside.get(place))
+}
+
+// Whether a discard would add, change or remove words here that these rights can't edit.
+spec fn is_in_the_way(state: State, rights: Rights, place: Place, tag: Tag) -> Bool {
+  not authorship.has_same_words(state.held_at(place), thawed(state.set_aside.row(place)), tag)
+    and not authorship.may_write(rights, state, place, tag)
 }

@@ -5,7 +5,7 @@ import server/http { Created, Request, Response, SignedIn }
 import server/verbs { Verbs }
 import ./access
 import ./content { Content }
-import ./discarding
+import ./discarding { OthersWords }
 import ./drafts
 import ./editing
 import ./names { Country, Name, Tag }
@@ -138,9 +138,30 @@ fn discard(
   sent: DraftVersion,
 ) -> Response {
   database.write(request, caller, (state, tx) => {
-    discarding.discard(edit state, tx.user_id, (type_name, id), sent.version)
+    key = (type_name, id)
+    discarding.discard(edit state, tx.user_id, key, sent.version) catch OthersWords(words) {
+      return refuse_discard(words)
+    }
+
     http.empty(204)
   })
+}
+
+data DiscardRefusal is Json { error: Text, message: Text, field: Text, locales: List<Tag> }
+
+fn refuse_discard(words: OthersWords) -> Response {
+  (code, reason) = if words.is_source {
+    ("not_a_writer", "only a writer may discard a change to source text")
+  } else {
+    ("not_your_locale", "only its translator may discard a translation")
+  }
+
+  http.json(403, json.encode(DiscardRefusal {
+    error: code,
+    message: "{words.field}: {reason}",
+    field: words.field,
+    locales: words.locales,
+  }))
 }
 
 fn delete(caller: SignedIn<Text>, request: Request, type_name: Name, id: Name) -> Response {

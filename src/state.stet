@@ -155,7 +155,7 @@ pub State is saved_state.Stored {
         // A discard also brings back the revisions of other people's texts, but not their words.
         or ((rights.is_producer or rights.is_writer)
           and is_restored(before, after, (type_name, field, id))
-          and rights.barred_locale(was, now) is none)
+          and rights.barred_locales(was, now).is_empty())
     })
 
     tx.guard_rule("people edit only the content that they have the right to", edited_by_right)
@@ -232,22 +232,27 @@ fn Rights.may_write_in(self, locale: Tag, source_locale: Tag) -> Bool {
   if locale == source_locale { @is_writer } else { @translates.has(locale) }
 }
 
-// Returns a locale that these rights don't cover, in which the two have different words.
-pub fn Rights.barred_locale(self, one: Frozen<Content>?, other: Frozen<Content>?) -> Tag? {
-  @barred_among(one, other) else @barred_among(other, one)
+// Returns the locales that these rights don't cover, in which the two have different words. One may
+// be listed twice.
+pub fn Rights.barred_locales(self, one: Frozen<Content>?, other: Frozen<Content>?) -> List<Tag> {
+  @barred_among(one, other) + @barred_among(other, one)
 }
 
 // Looks only at the locales that `one` has.
-fn Rights.barred_among(self, one: Frozen<Content>?, other: Frozen<Content>?) -> Tag? {
-  claim (result is none) == authorship.covers_words(self, thawed(one), thawed(other))
+fn Rights.barred_among(self, one: Frozen<Content>?, other: Frozen<Content>?) -> List<Tag> {
+  claim result.is_empty() == authorship.covers_words(self, thawed(one), thawed(other))
+  claim every tag: Tag {
+    result.has(tag) == authorship.is_barred(self, thawed(one), thawed(other), tag)
+  }
 
-  some(:translatable(passage)) = one else return none
+  some(:translatable(passage)) = one else return []
+  var barred = List<Tag>()
   for locale, wording in passage.wordings {
     is_kept = other is some(:translatable(kept))
       and kept.wordings.get(locale) is some(same)
       and same.text == wording.text
-    if not is_kept and not @may_write_in(locale, passage.source_locale) { return locale }
+    if not is_kept and not @may_write_in(locale, passage.source_locale) { barred.push(locale) }
   }
 
-  none
+  barred
 }
