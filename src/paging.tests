@@ -1,0 +1,78 @@
+import server/scenarios { Reply, TestClient, anonymous, kill, start }
+import ./studio { add_record, refusal, with_server }
+
+const named_item = `
+  {"source_locale":"en","has_drafts":true,
+    "fields":[{"name":"name","kind":"text","varies_by":"language"}]}
+  `
+
+// Each paged list, and the path in its reply to a record's id or name.
+table Listing | path: Str                            | items: Str | name: Str {
+  drafts      | "/drafts?"                           | "records"  | ".record"
+  work        | "/locales/fr/work?"                  | "records"  | ".record"
+  ids         | "/records/item?"                     | "ids"      | ""
+  preview     | "/preview/fr/item?"                  | "records"  | ".id"
+  report      | "/markets/fr/readiness?drafts=true&" | "gaps"     | ".record"
+  content     | "/content/fr/item?"                  | "records"  | ".id"
+}
+
+const for_staff: List<Listing> = [:drafts, :work, :ids, :preview, :report]
+
+fn Listing.read(self, client: TestClient, after: Str, limit: Int = 100) -> Reply {
+  client.get("{@path}limit={limit}&after={after.percent_encode()}")
+}
+
+fn Listing.ids_after(self, client: TestClient, after: Str) -> List<Text> {
+  page = @read(client, after)
+  List.filled_by(page.int_at("{@items}.size"), at => {
+    Text(page.text_at("{@items}.{at}{@name}").trim_prefix("item/"))
+  })
+}
+
+fn Listing.refuses(self, client: TestClient, after: Str) -> Bool {
+  reply = @read(client, after)
+  reply.status() == 400
+    and refusal(reply) == "400 bad_request"
+    and reply.text_at("field") == "after"
+}
+
+// The scene gets a producer who's also a writer, in a studio with these unpublished items.
+fn with_items(ids: [Str], scene: fn(TestClient)) {
+  with_server(() => {
+    pat = studio.log_in("pat")
+    studio.add_thirty_markets(pat)
+    expect pat.put("/types/item", named_item).status() == 201
+    ada = studio.hire(pat, "ada", `{"is_producer":true,"is_writer":true}`)
+    for id in ids {
+      expect add_record(ada, "item/{id}", `{"name":"Arms"}`).status() == 201
+    }
+
+    scene(ada)
+  })
+}
+
+test "a list refuses a bad after, and starts at an empty one" with scenarios {
+  with_items(["axe", "bow", "sword"], ada => {
+    for listing in for_staff {
+      expect listing.refuses(ada, "item/BOW")
+      expect listing.ids_after(ada, "") == ["axe", "bow", "sword"]
+    }
+
+    expect Listing.drafts.refuses(ada, "zzz") and Listing.work.refuses(ada, "zzz")
+    expect Listing.content.refuses(anonymous(), "item/BOW")
+    for after in ["bow", "zzz"] {
+      page = Listing.content.read(anonymous(), after)
+      expect page.status() == 200 and page.body == `{"records":[]}`
+    }
+  })
+}
+
+test "a next still works after a restart, once its record is gone" with scenarios {
+  with_items(["axe", "bow", "sword"], ada => {
+    nexts = for_staff.map(listing => Text(listing.read(ada, "", limit: 2).text_at("next")))
+    expect ada.delete("/records/item/bow").status() == 204
+    kill()
+    start([])
+    for at, listing in for_staff { expect listing.ids_after(ada, nexts[at]) == ["sword"] }
+  })
+}
