@@ -76,3 +76,52 @@ test "a next still works after a restart, once its record is gone" with scenario
     for at, listing in for_staff { expect listing.ids_after(ada, nexts[at]) == ["sword"] }
   })
 }
+
+// One id begins another, so a `next` that's cut short could name a real record.
+const similar_ids = ["0", "00", "000", "a-b", "a_b"]
+
+fn nexts_of(listing: Listing, client: TestClient) -> List<Text> {
+  List.filled_by(similar_ids.size - 1, at => Text(listing.read(client, "", at + 1).text_at("next")))
+}
+
+test "every list goes on from its own next, and refuses one with anything foreign in it"
+    with scenarios {
+  listing = each(Listing.all)
+  with_items(similar_ids, ada => {
+    if listing is :content {
+      keys = similar_ids.map(id => "item/{id}")
+      expect studio.send_publish(ada, keys.map(key => studio.draft_of(ada, key))).status() == 204
+    }
+
+    for page, next in nexts_of(listing, ada) {
+      expect listing.ids_after(ada, next) == similar_ids[page + 1..].map(id => Text(id))
+      for at in 0..=next.size {
+        for foreign in [" ", "!", "é", "\u{0}", "//", "a".repeat(65)] {
+          expect listing.refuses(ada, "{next[..at]}{foreign}{next[at..]}")
+        }
+      }
+    }
+  })
+}
+
+// The other lists' `next` is just a record's id or name, so part of one may be in the same form.
+test "drafts, work and ids refuse a next that's cut short anywhere" with scenarios {
+  listing = each(Listing.drafts, Listing.work, Listing.ids)
+  with_items(similar_ids, ada => {
+    for next in nexts_of(listing, ada) {
+      for size in 1..next.size { expect listing.refuses(ada, next[..size]) }
+    }
+  })
+}
+
+test "a type's ids don't go on from another type's next" with scenarios {
+  with_items(similar_ids, ada => {
+    other = each("hat", "quest")
+    expect ada.put("/types/{other}", named_item).status() == 201
+    for id in ["a", "b"] {
+      expect add_record(ada, "{other}/{id}", "\{}").status() == 201
+    }
+
+    expect Listing.ids.refuses(ada, ada.get("/records/{other}?limit=1").text_at("next"))
+  })
+}
