@@ -122,3 +122,7 @@ Names and sizes
   each, as memory allows. A request's body can be 2 MB.
 - A page of large records may be shorter than its `limit`, so go on until there's no `next`. Each
   page is read at its own moment, so a client can see an edit on one page and not on another.
+- Only the form of an `after` counts, so a `next` works after a restart, or once its record is gone.
+  For content and previews it's an id, and for the report a `type/id`, so one that's cut short may
+  just name an earlier place. The drafts, the work list and a type's ids refuse any that's cut short,
+  and the ids refuse another type's.

@@ -136,7 +136,8 @@ order. That includes the source locale.
 
 Staff send `Authorization: Bearer TOKEN`. An error looks like `{"error": CODE, "message": …}`, and
 may name a `field`. Lists of records take `limit` (100, up to 1,000) and `after`, which is the
-previous page's `next`. A write may carry an `Idempotency-Key`, so that it's safe to send again.
+previous page's `next`. An empty `after` means the start, and one that isn't in the form of that
+list's `next` gets 400 `bad_request`, with `field` set to `after`. A write may carry an `Idempotency-Key`, so that it's safe to send again.
 
 | Route | Who | What |
 |-|-|-|
@@ -253,8 +254,8 @@ Only tested:
 - That deleting a record or a field leaves all other content alone, in both copies.
 - That only staff can read drafts, that `/content` reads the published copies and `/preview` the
   drafts, and that a request reads the market that it names.
-- The readiness report, the work list, the list of drafts, the JSON that's sent, and that pages skip
-  no record.
+- The readiness report, the work list, the list of drafts, the JSON that's sent, that pages skip no
+  record, and that a bad `after` is refused (src/paging.tests).
 - That a valid publish is accepted, the count and order of its losses, and which refusal a publish or
   a discard gets.
 - That saving the same thing again keeps a version, and that a definition without `has_drafts` keeps

@@ -7,3 +7,5 @@ limits src/main.stet
   // `including` lets an operator link a subfolder to another disk, which they name in MORE_DATA.
   may edit ($DATA or data) including $MORE_DATA
   nobody may use saved_state.Tx.skip_proof
+  // It starts again on a cursor that it can't read. The list of staff is given no cursor.
+  only src/paging, src/staff may use store.Iter.page

@@ -9,7 +9,7 @@ import ./catalog { Reading }
 import ./content { Edition, RecordKey }
 import ./due
 import ./names { Name }
-import ./records { Paging }
+import ./paging { PageSize, Paging, read_after }
 import ./resolution { Audience, Resolved, Slot }
 import ./state { database, long_read_cpu, State }
 import ./validity
@@ -115,13 +115,20 @@ fn send_page(
   body = database.read(request, state => {
     audience = catalog.audience_of(state, market, edition)
     _ = error.found(state.types.get(type_name))
-    json.encode(page_for(state, audience, type_name, paging))
+    after = read_after(paging.after, text => Name.of(text))
+    json.encode(page_for(state, audience, type_name, after else "", paging.limit))
   })
 
   respond(request, body)
 }
 
-fn page_for(state: State, audience: Audience, type_name: Name, paging: Paging) -> DeliveredPage {
+fn page_for(
+  state: State,
+  audience: Audience,
+  type_name: Name,
+  after: Str,
+  limit: PageSize,
+) -> DeliveredPage {
   claim if validity.is_valid(state) {
     every record in result.records {
       any key: RecordKey {
@@ -133,8 +140,8 @@ fn page_for(state: State, audience: Audience, type_name: Name, paging: Paging) -
   }
 
   // One more than the page holds shows whether there's another page.
-  keys = next_available(state, audience, type_name, paging.after, paging.limit + 1)
-  records = deliver(state, audience, keys.first_items(paging.limit))
+  keys = next_available(state, audience, type_name, after, limit + 1)
+  records = deliver(state, audience, keys.first_items(limit))
   next = if records.size < keys.size { records.last()?.id } else { none }
   DeliveredPage { records, next }
 }

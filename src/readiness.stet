@@ -1,5 +1,4 @@
 // A market's readiness report. It asks the same code that serves game clients, so the two agree.
-import error
 import json { Json }
 import server/http { Request, SignedIn }
 import server/verbs { Verbs }
@@ -7,7 +6,7 @@ import ./access
 import ./catalog
 import ./content { Edition, RecordKey }
 import ./names { Name }
-import ./records { PageSize }
+import ./paging { PageSize, read_after }
 import ./resolution { Audience, Resolved, Slot }
 import ./schema { Field }
 import ./state { database, long_read_cpu, State }
@@ -74,11 +73,7 @@ fn show(caller: SignedIn<Text>, request: Request, market: Name, wanted: Wanted) 
 }
 
 fn report_on(state: State, audience: Audience, wanted: Wanted) -> Report {
-  after = wanted.after.map(
-    text => content.parse_key(text)
-      else fail error.with_field(error.bad_request("must be an earlier page's next"), "after")
-  )
-
+  after = read_after(wanted.after, content.parse_key)
   var report = Report {}, page_names = 0
   for type_name in state.types.all().keys() { report.types[type_name] = Counts {} }
 

@@ -9,6 +9,7 @@ import ./discarding { OthersWords }
 import ./drafts
 import ./editing
 import ./names { Country, Name, Tag }
+import ./paging { Paging, page_of }
 import ./passage { Passage }
 import ./state { database, long_read_cpu }
 import ./values
@@ -32,16 +33,12 @@ pub fn add_routes(edit router: http.Router<Text>) {
   )
 }
 
-pub type PageSize = Int where 1 <= it <= 1_000
-pub data Paging is http.Query { after: Text = "", limit: PageSize = 100 }
-
 data IdPage is Json { ids: List<Text>, next: Text? }
 
 fn list(_: SignedIn<Text>, request: Request, type_name: Name, paging: Paging) -> IdPage {
   database.read(request, state => {
     _ = error.found(state.types.get(type_name))
-    page = state.records.all()
-      .under(type_name).page<Text>(paging.after, paging.limit, ((_, id), _) => id)
+    page = page_of<Text>(state, type_name, paging, ((_, id), _) => id)
     IdPage { ids: page.items, next: page.next }
   })
 }
@@ -51,7 +48,7 @@ data PendingPage is Json { records: List<Pending>, next: Text? }
 
 fn list_pending(_: SignedIn<Text>, request: Request, paging: Paging) -> PendingPage {
   database.read(request, state => {
-    page = state.records.all().page<Pending>(paging.after, paging.limit, (key, record) => {
+    page = page_of<Pending>(state, none, paging, (key, record) => {
       if not record.is_pending() { return none }
       Pending {
         record: content.key_text(key),

@@ -5,7 +5,8 @@ import server/http { Request, SignedIn }
 import server/verbs { Verbs }
 import ./content { RecordKey }
 import ./names { Tag }
-import ./records { Paging, WordingView }
+import ./paging { Paging, page_of }
+import ./records { WordingView }
 import ./state { database, long_read_cpu, State }
 
 pub fn add_routes(edit router: http.Router<Text>) {
@@ -24,8 +25,7 @@ data WorkPage is Json { records: List<RecordWork>, next: Text? }
 fn list(_: SignedIn<Text>, request: Request, locale: Tag, paging: Paging) -> WorkPage {
   database.read(request, state => {
     _ = error.found(state.locales.get(locale))
-    page =
-      state.records.all().page(paging.after, paging.limit, (key, _) => work_on(state, key, locale))
+    page = page_of(state, none, paging, (key, _) => work_on(state, key, locale))
     WorkPage { records: page.items, next: page.next }
   })
 }
