@@ -1,7 +1,8 @@
 import tasks
-import server/scenarios { TestClient }
+import server/scenarios { Reply, TestClient, anonymous }
 import ./studio {
-  Studio, add_sword, hire, id_of, refusal, revision_of, translate_field, translation, with_studio,
+  Studio, add_record, add_sword, hire, id_of, refusal, revision_of, set_in_country, translate_field,
+  translation, with_studio,
 }
 
 const french = "item/sword/translations/fr"
@@ -111,5 +112,46 @@ test "a locale can't be deleted while a translation says that it came from there
 
     expect translate_field(tia, "item/sword", "name", "fr", "Épée").status() == 204
     expect pat.delete("/locales/fr-CA").status() == 204
+  })
+}
+
+const labeled_item = `
+  {"source_locale":"en","fields":[
+    {"name":"name","kind":"text","varies_by":"language"},
+    {"name":"icon","kind":"text","is_required":false},
+    {"name":"legal","kind":"text","varies_by":"country","is_required":false}
+  ]}
+  `
+
+const axe = "item/axe"
+
+fn with_axe(scene: fn(Studio)) {
+  studio.with_server(() => {
+    pat = studio.log_in("pat")
+    studio.add_thirty_markets(pat)
+    expect pat.put("/types/item", labeled_item).status() == 201
+    wes = studio.hire(pat, "wes", `{"is_writer":true}`)
+    expect add_record(wes, axe, `{"name":"Axe"}`).status() == 201
+    scene(Studio { pat, wes, tia: studio.hire(pat, "tia", `{"translates":["fr"]}`) })
+  })
+}
+
+fn bad_field(reply: Reply) -> Text {
+  expect reply.status() == 400 and reply.text_at("error") == "bad_value"
+  reply.text_at("field")
+}
+
+test "a text with a NUL is refused, but line breaks and tabs are allowed" with scenarios {
+  with_axe((Studio { wes, tia, .. }) => {
+    expect bad_field(add_record(wes, "item/bow", `{"name":"\u0000Bow"}`)) == "name"
+    expect bad_field(translate_field(tia, axe, "name", "fr", "Ha\u{0}che")) == "name"
+    expect bad_field(set_in_country(wes, axe, "FR", `{"legal":"18+\u0000"}`)) == "legal"
+    expect bad_field(studio.set_fields(wes, axe, `{"name":"Hatchet","icon":"a\u0000.png"}`))
+      == "icon"
+    expect anonymous().get("/content/fr/{axe}").json_at("fields") == `{"name":"Axe"}`
+    expect wes.get("/records/item/bow").status() == 404
+
+    expect studio.set_fields(wes, axe, `{"name":"Axe\n\tof war"}`).status() == 204
+    expect anonymous().get("/content/fr/{axe}").text_at("fields.name") == "Axe\n\tof war"
   })
 }
