@@ -135,6 +135,7 @@ fn Target.with_translation(self, locale: Tag, sent: Translation?) -> Content {
     match wording_in(result, locale) {
       some(saved) => sent is some(translation)
         and saved.text == translation.text
+        and not saved.text.bytes.has(0)
         and saved.lineage.last() is some(parent)
         and parent.locale == (translation.from else @source_locale)
         and parent.revision == translation.from_revision

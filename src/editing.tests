@@ -155,3 +155,36 @@ test "a text with a NUL is refused, but line breaks and tabs are allowed" with s
     expect anonymous().get("/content/fr/{axe}").text_at("fields.name") == "Axe\n\tof war"
   })
 }
+
+// Each way of sending a text.
+type Way = new_source | new_plain | new_default | source | plain | default | regional | translation
+
+fn Way.send(self, team: Studio, text: Str) -> Reply {
+  field = match self {
+    :new_source | :source | :translation => "name"
+    :new_plain | :plain => "icon"
+    :new_default | :default | :regional => "legal"
+  }
+
+  fields = json.object().put(field, text).finish()
+  match self {
+    :new_source | :new_plain | :new_default => add_record(team.wes, "item/bow", fields)
+    :source | :plain | :default => studio.set_fields(team.wes, axe, fields)
+    :regional => set_in_country(team.wes, axe, "FR", fields)
+    :translation => translate_field(team.tia, axe, field, "fr", text)
+  }
+}
+
+test "no way of sending a text saves one with a NUL, wherever that is" with scenarios {
+  way = each(Way.all)
+  with_axe(team => {
+    before = team.wes.get("/records/{axe}").body
+    for (start, end) in [("", "Épée"), ("Ép", "ée"), ("Épée", ""), ("a\n".repeat(9_999), "")] {
+      _ = bad_field(way.send(team, "{start}\u{0}{end}"))
+    }
+
+    expect team.wes.get("/records/{axe}").body == before
+    expect team.wes.get("/records/item").json_at("ids") == `["axe"]`
+    expect way.send(team, "Épée").status() is 201 | 204
+  })
+}

@@ -20,6 +20,7 @@ fn bad_value(take reason: error.Sentence) -> error.Error {
 pub fn read_value(kind: Kind, sent: Tree) -> Value? {
   claim if succeeds { (result is none) == (sent is :null) }
   claim if succeeds and result is some(value) { validity.kind_of(value) == kind }
+  claim if succeeds and result is some(:text(text)) { not text.bytes.has(0) }
 
   if sent is :null { return none }
 
