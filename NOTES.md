@@ -116,8 +116,9 @@ Names and sizes
 - Names and ids are 1 to 64 of a-z, 0-9, _ and -. Tags and countries have one spelling, as in
   zh-Hant-TW and CA, and aren't checked against any registry.
 - A text has at most 20,000 bytes, and can't be only spaces, control characters and invisible ones,
-  such as a zero-width space. An integer is within ±(2^53 - 1), and a field has at most 1,000
-  references.
+  such as a zero-width space. Nor can it hold U+0000, though line breaks and tabs are allowed. One
+  that's already saved is still served, and can be published or brought back by a discard.
+- An integer is within ±(2^53 - 1), and a field has at most 1,000 references.
 - There can be 200 locales, 1,000 markets, 1,000 types of 100 fields, and 100,000 records of 10 MB
   each, as memory allows. A request's body can be 2 MB.
 - A page of large records may be shorter than its `limit`, so go on until there's no `next`. Each

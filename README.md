@@ -165,7 +165,8 @@ list's `next` gets 400 `bad_request`, with `field` set to `after`. A write may c
 | `PUT`, `DELETE /staff/:id` | producers | The rights: `{is_producer, is_writer, translates}` |
 | `GET /markets/:market/readiness` | producers | The report. It also takes `only_withheld=true`, and `drafts=true` to report as if every draft were published |
 
-A PATCH saves all of its fields or none, and a null clears one.
+A PATCH saves all of its fields or none, and a null clears one. A text that's blank or holds U+0000
+gets 400 `bad_value`.
 
 The report counts each type's records as `complete`, `partial` (served, but with something borrowed,
 stale or left out) or `withheld`, and `is_ready` means that none is withheld. Its `gaps` give a
@@ -237,14 +238,15 @@ Proved of a translation: it's accepted only if its original is at the revision t
 read, and isn't stale (src/editing.stet, src/passage.stet).
 
 An edit saves the text that was sent, and a translation remembers the original that it names. It's
-proved that the new text is put together that way. That it's then stored is only tested.
+proved that the new text is put together that way, and that a text with a NUL is never accepted as a
+value or a translation. That it's then stored is only tested.
 
 The proofs trust the library's store, and that signing in finds the right person and their rights.
 The rules on who may do what are also checked on every change, and the others aren't.
 
 Nothing checks data that an earlier build saved, which can have two flaws. A translation's `from` may
-name a locale that was deleted, and adding that locale again mends it. A text may be all invisible,
-and is served until someone replaces it.
+name a locale that was deleted, and adding that locale again mends it. A text may be all invisible or
+hold a NUL, and is served until someone replaces it.
 
 Only tested:
 

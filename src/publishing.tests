@@ -1,4 +1,10 @@
 import server/scenarios { Reply, anonymous, kill, start }
+import ./content { Content, Edition }
+import ./discarding
+import ./editing
+import ./resolution { Audience }
+import ./schema { ContentType, Field }
+import ./state { Record, Rights }
 import ./studio {
   Studio, add_record, draft_of, publish_current, refusal, send_publish, set_fields, translate_field,
   with_drafts, with_published_sword, with_server,
@@ -218,4 +224,23 @@ test "an offer is drafted, published, corrected and replaced" with scenarios {
     clear_drafts(team)
     switch_and_delete(team)
   })
+}
+
+// No request can save such a text, so this works on the data itself.
+test "a text with a NUL that an earlier build saved is published, served and brought back" {
+  key: RecordKey = ("item", "axe")
+  name = Field { name: "name", kind: :text }
+  var state = State {}
+  state.staff.put("pat", Rights { is_producer: true })
+  state.types.put("item", ContentType { source_locale: "en", fields: [name], has_drafts: true })
+  state.records.put(key, Record { stage: :unpublished })
+  state.contents.put(("item", "name", "axe"), Frozen.of(Content.fixed(:text("\u{0}Axe"))))
+
+  carry_out(edit state, Map.of_pairs([(key, Action.publish(0))]), allow_losses: false)
+  editing.set_fields(edit state, "pat", key, Map.of_pairs([("name", json.Tree.text("Axe"))]))
+  discarding.discard(edit state, "pat", key, state.last_version)
+
+  audience = Audience { locale: "en", fallbacks: [], country: "US", edition: each(Edition.all) }
+  reading = catalog.read_record(state, audience, key) else panic("it's published")
+  expect reading.resolved[0]?.value == :text("\u{0}Axe")
 }

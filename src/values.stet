@@ -39,9 +39,11 @@ pub fn read_value(kind: Kind, sent: Tree) -> Value? {
   }
 }
 
-// A blank text is refused, since it would count as translated and show the player nothing.
+// A blank text is refused, since it would count as translated and show the player nothing. So is
+// one with a NUL, where a game client may take its text to end.
 pub fn read_text(text: Str) -> Text {
   if text.chars.all(is_invisible) { fail bad_value("can't be blank, but null clears it") }
+  if text.bytes.has(0) { fail bad_value("can't contain U+0000") }
   if text.size > max_text_bytes { fail bad_value("can have at most {max_text_bytes} bytes") }
   text
 }

@@ -50,12 +50,13 @@ fn invisible_chars() -> List<Char> {
 }
 
 // Source text, translations and all other text are read by `read_text`.
-test "a text is accepted, just as it was sent, exactly if some of it can be seen" {
+test "a text is accepted, just as it was sent, exactly if some can be seen and none is NUL" {
   // Games draw their buttons with private characters, such as the last of these.
   visible = each("a", "-", "剣", "\u{645}", "\u{1f5e1}", "\u{e000}")
   for char in invisible_chars() {
     expect read_text("{char}") fails _
     expect read_text("{char} \u{200b}{char}") fails _
-    expect read_text("{char}{visible}{char}") == "{char}{visible}{char}"
+    text = "{char}{visible}{char}"
+    if Int(char) == 0 { expect read_text(text) fails _ } else { expect read_text(text) == text }
   }
 }
