@@ -43,7 +43,6 @@ pub fn requirements(before: State, after: State, named: Set<RecordKey>) -> Web {
   keys = before.records.all().keys()
   var numbers = Map<RecordKey, Size>()
   for number, key in keys {
-    invariant every earlier in keys[..number] { numbers.has(earlier) }
     invariant every earlier, at in numbers { at < keys.size and keys[at] == earlier }
 
     numbers[key] = number
@@ -87,21 +86,11 @@ pub fn Web.reversed(self) -> Web {
 
   var edges = List.filled(@edges.size, List<Size>())
   for from, targets in @edges {
-    invariant edges.size == @edges.size
     invariant every i in 0..from {
       every to in @edges[i] { leads(edges, to, i) }
     }
 
-    for done, to in targets {
-      invariant edges.size == @edges.size
-      invariant every i in 0..from {
-        every other in @edges[i] { leads(edges, other, i) }
-      }
-
-      invariant every other in targets[..done] { leads(edges, other, from) }
-
-      edges[to].push(from)
-    }
+    for to in targets { edges[to].push(from) }
   }
 
   Web { numbers: @numbers, edges }

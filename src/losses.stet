@@ -341,7 +341,6 @@ fn withheld_in(
     }
 
     for at, dependent in dependents[lost] {
-      invariant every i in pending { i < links.size and is_withheld[i] }
       invariant every i in 0..links.size {
         if is_withheld[i] {
           not due.is_available(state, audience, all.keys[i])

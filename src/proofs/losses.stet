@@ -186,14 +186,8 @@ proof fn the_rest_stay_available(
   require audience.edition is :published, due.can_all_be_served(before, audience, served)
   claim every key in served { exposed.has(key) or due.is_available(after, audience, key) }
 
-  others_are_unchanged(named, before, after)
   spec spared = without(served, exposed)
-  prove every key: RecordKey {
-    spared.has(key) == (served.has(key) and not exposed.has(key))
-  }
-
   prove due.can_all_be_served(before, audience, spared)
-  prove every key in spared { not named.has(key) }
   prove due.can_all_be_served(after, audience, spared)
 }
 
