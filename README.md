@@ -137,7 +137,8 @@ order. That includes the source locale.
 Staff send `Authorization: Bearer TOKEN`. An error looks like `{"error": CODE, "message": …}`, and
 may name a `field`. Lists of records take `limit` (100, up to 1,000) and `after`, which is the
 previous page's `next`. An empty `after` means the start, and one that isn't in the form of that
-list's `next` gets 400 `bad_request`, with `field` set to `after`. A write may carry an `Idempotency-Key`, so that it's safe to send again.
+list's `next` gets 400 `bad_request`, with `field` set to `after`. A write may carry an
+`Idempotency-Key`, so that it's safe to send again.
 
 | Route | Who | What |
 |-|-|-|
@@ -244,9 +245,9 @@ value or a translation. That it's then stored is only tested.
 The proofs trust the library's store, and that signing in finds the right person and their rights.
 The rules on who may do what are also checked on every change, and the others aren't.
 
-Nothing checks data that an earlier build saved, which can have two flaws. A translation's `from` may
-name a locale that was deleted, and adding that locale again mends it. A text may be all invisible or
-hold a NUL, and is served until someone replaces it.
+Nothing checks data that an earlier build saved, which can have two flaws. A translation's `from`
+may name a locale that was deleted, and adding that locale again mends it. A text may be all
+invisible or hold a NUL, and is served until someone replaces it.
 
 Only tested:
 

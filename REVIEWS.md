@@ -1,5 +1,9 @@
 # Reviews
 
+Each review describes the commit that it names. Since these two, the player's 500 has been fixed, a
+refused discard lists the locales in its way, and the search for losses skips unrelated records.
+README.md has the limits that remain.
+
 ## 2027-01-08, at 2b4222a (after discards)
 
 **No bug found.** All of this ran against the built server:
