@@ -232,8 +232,8 @@ Proved of a discard (src/discarding.stet):
   other draft has changed.
 - If the record was pending, it gets a version that no record has had. If it wasn't, or the discard
   is refused, nothing changes.
-- The list of locales in its way has just those whose words it would change and the caller may not
-  edit, each once and in order. That the refusal sends that list is only tested.
+- In valid data, the list of locales in its way has just those whose words it would change and the
+  caller may not edit, each once and in order. That the refusal sends that list is only tested.
 
 Proved of a translation: it's accepted only if its original is at the revision that the translator
 read, and isn't stale (src/editing.stet, src/passage.stet).
