@@ -8,13 +8,13 @@ import tasks
 import web
 import ./built { check, fetch, send }
 
-const records = 10_000
+const records = 15_000
 
 fn read_each_kind(api: web.Client, player: web.Client, last: Text) {
   _ = fetch(player, "/content/fr/q/{last}")
-  _ = fetch(player, "/content/fr/q?after=009000")
+  _ = fetch(player, "/content/fr/q?after=014000")
   _ = fetch(api, "/preview/fr/q/{last}")
-  _ = fetch(api, "/preview/fr/q?after=009000")
+  _ = fetch(api, "/preview/fr/q?after=014000")
   _ = fetch(api, "/markets/fr/readiness")
   _ = fetch(api, "/locales/en/work")
   check(not io.read_text(built.log_file).contains("CPU limit"), "no read reaches its CPU limit")
