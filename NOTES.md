@@ -1,9 +1,5 @@
 # Notes
 
-## Open questions about the spec
-
-None. The owner has settled the earlier ones, which are now among the rules below.
-
 ## Rules that must always hold
 
 1. Players never see a group's fields in a mix of languages.
@@ -21,14 +17,13 @@ None. The owner has settled the earlier ones, which are now among the rules belo
    doesn't, except for a reference.
 9. No reply to the public tells a withheld or unpublished record from one that doesn't exist. That
    doesn't extend to how long a reply takes, or to a busy server's refusals.
-10. No edit to a draft changes any reply to the public, its ETag included.
+10. Editing or discarding a draft changes no reply to the public, its ETag included.
 11. A publish puts out exactly the versions that it names, all or none. A draft that changes gets a
     version that its id has never had, even before a deletion.
 12. Unless a publish has `allow_losses`, no market loses a record that it didn't withdraw, and a
     refusal counts exactly the real losses.
 13. After a discard, the draft holds exactly what's published.
-14. A discard changes no reply to the public, its ETag included.
-15. A player's read that needs less than its 30 s never fails for time on an idle server.
+14. A player's read that needs less than its 30 s never fails for time on an idle server.
 
 Each of these holds for published copies as it does for drafts. Staleness is judged within each
 copy, so editing a draft makes no published translation stale.
@@ -37,49 +32,38 @@ copy, so editing a draft makes no published translation stale.
 
 Markets
 
-- A server has one studio. A market is one locale in one country, so Canada in English and Canada in
-  French are two markets.
-- Anyone may read the resolved records. One whose type has no drafts is public in a market as soon
-  as it has all that it requires there.
-- A record requires its required fields, and every record that one of those refers to.
+- A market is one locale in one country, so Canada in English and Canada in French are two markets.
+- A record whose type has no drafts is public in a market as soon as it has all that it requires
+  there.
 - Nothing is cached, and a request has 30 s. Anyone can make the server read a whole type, by listing
   it in a market where it's mostly withheld, so a large studio limits the public's rate at its proxy.
 
 Drafts
 
-- With `has_drafts`, a record has a draft and at most one published copy. Edits, the staff's reads
-  and work lists use the draft. To clients, the report and references, only published copies exist.
+- Work lists go by drafts. To the report and to references, as to players, only published copies
+  exist.
 - A record is pending if it's unpublished or its published copy has another version. So undoing an
-  edit by hand leaves it pending, but saving what's already there changes no version, and nor does
-  deleting a field.
+  edit by hand leaves it pending.
 - Versions only go up, and may skip numbers. A record shows one only while its type has drafts.
-- A definition that leaves out `has_drafts` keeps the type's setting, which for a new type is false.
-- Turning `has_drafts` on publishes each record as it stands. Turning it off gets 409 `has_pending`
-  while any is pending, unless the definition gets `has_content` first.
-- A definition's refusals count what either copy holds, and deleting a record or a field acts on both.
+- A new type has no drafts unless it asks for them. Turning `has_drafts` off gets 409 `has_pending`
+  while any record is pending, unless the definition gets `has_content` first.
 - Publishing copies the whole draft, even if it's incomplete. Withdrawing keeps the draft.
 - Each of a publish's refusals is tried on all of its records before the next one is. A name that
   isn't of the form `type/id` gets 400.
-- A loss is a market and a record that it gets now and wouldn't get afterward, other than a withdrawn
-  one. Falling back to another language isn't one, and nor is dropping an optional reference.
-- Only a publish is checked for losses, and other writes may wait for it. Deleting a record or
-  changing a definition isn't.
-- A discard gives the draft the published copy's values, texts, revisions and staleness, under a new
-  version that counts as published. If the record isn't pending, it keeps even its version.
-- A discard may not throw away words that its caller couldn't edit, and that 403 comes after its
-  409s. Only the words count, so any writer or producer may discard text that was typed back, or a
-  translation that was only confirmed.
+- Falling back to another language isn't a loss, and nor is dropping an optional reference. Only a
+  publish is checked for losses.
+- Only the words can stand in a discard's way, so any writer or producer may discard text that was
+  typed back, or a translation that was only confirmed.
+- If both source text and a translation are in a discard's way in its first such field, the 403's
+  code is for whichever is stored first, counting the draft's texts before the published ones. So
+  it's usually `not_a_writer`, but `not_your_locale` once the source text has been cleared.
 
 Fallback
 
 - "One language" means one locale. A group never mixes fr-CA with fr, and a field that's barred from
   fallback doesn't take fr for fr-CA.
-- The chain passes over a stale translation, unless its field has `may_serve_stale`.
-- A regional field falls back to the record's default value, and never to another country's.
 - A chain is the locale and then exactly its `fallbacks`. Their own fallbacks aren't followed, and
   the source locale is in a chain only if it's listed.
-- If no locale in the chain has a whole group, it comes from the first that has all of the required
-  fields and at least one field, and the rest are left out.
 - A field without source text is never served, and doesn't hold its group back.
 - An optional field's references to withheld records are dropped from what the client gets.
 - A reference may name a record that doesn't exist, which counts as withheld. Records may require
@@ -87,11 +71,9 @@ Fallback
 
 Translations
 
-- Changing a translation also makes those made from it stale.
 - Saving the same source text again changes nothing. Changing it and then changing it back by hand
   leaves the translations stale.
-- A translator confirms a stale translation by saving it with the new `from_revision`. Those made
-  from it stay stale until their own translators do the same.
+- A translator confirms a stale translation by saving it with the new `from_revision`.
 - A translation gets 409 if its original is missing, has changed since it was read, is stale, or
   descends from the translation that's being saved.
 - Clearing source text or a translation keeps those made from it, as stale.
@@ -100,29 +82,27 @@ Definitions and people
 
 - The later of two saves wins, without warning, for a definition or for the same field in the same
   locale or country.
-- A type's new definition takes effect at once. It gets 409 if it drops a field that has content, or
-  changes that field's kind, what it varies by or its source locale.
-- A type that has records can't be deleted, nor can a locale that anything names.
+- A type's new definition takes effect at once. It gets 409 if it drops a field that has content in
+  either copy, or changes that field's kind, what it varies by or its source locale.
+- A type that has records can't be deleted, nor can a locale that anything names, in either copy.
 - Rights don't include each other, so a producer edits source text only if they're also a writer.
-  Every member of staff can read every record.
 - A producer chooses a new person's password, and can't reset it later. They can remove the person
   and add them again, which loses no content.
 - Adding a person again with the same `Idempotency-Key` gets 409 `already_done`, and not the first
-  reply.
+  reply. A request that's refused doesn't use up its key.
 - Only another producer can demote or remove a producer.
 
 Names and sizes
 
 - Names and ids are 1 to 64 of a-z, 0-9, _ and -. Tags and countries have one spelling, as in
   zh-Hant-TW and CA, and aren't checked against any registry.
-- A text has at most 20,000 bytes, and can't be only spaces, control characters and invisible ones,
-  such as a zero-width space. Nor can it hold U+0000, though line breaks and tabs are allowed. One
-  that's already saved is still served, and can be published or brought back by a discard.
+- A text has at most 20,000 bytes, and may have line breaks and tabs. It counts as blank if it's only
+  spaces, control characters and invisible ones, such as a zero-width space.
 - An integer is within ±(2^53 - 1), and a field has at most 1,000 references.
 - There can be 200 locales, 1,000 markets, 1,000 types of 100 fields, and 100,000 records of 10 MB
   each, as memory allows. A request's body can be 2 MB.
-- A page of large records may be shorter than its `limit`, so go on until there's no `next`. Each
-  page is read at its own moment, so a client can see an edit on one page and not on another.
+- A page of large records or gaps may be shorter than its `limit`, so go on until there's no `next`.
+  Each page is read at its own moment, so a client can see an edit on one page and not on another.
 - Only the form of an `after` counts, so a `next` works after a restart, or once its record is gone.
   For content and previews it's an id, and for the report a `type/id`, so one that's cut short may
   just name an earlier place. The drafts, the work list and a type's ids refuse any that's cut short,
