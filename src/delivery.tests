@@ -1,11 +1,9 @@
-import server/scenarios { Reply, anonymous }
+import server/scenarios { anonymous }
 import server/two_worlds
 import ./studio {
-  Studio, add_record, add_sword, set_fields, set_in_country, translate_field, with_server,
+  Studio, add_record, add_sword, fetch, set_fields, set_in_country, translate_field, with_server,
   with_studio,
 }
-
-fn fetch(path: Str) -> Reply { anonymous().get("/content/{path}") }
 
 test "a group falls back while any of it is missing or stale" with scenarios {
   with_studio((Studio { wes, tia, .. }) => {

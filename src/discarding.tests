@@ -1,8 +1,9 @@
 import json
 import server/scenarios { Reply, TestClient, anonymous, kill, start }
 import ./studio {
-  Studio, add_record, discard_current, hire, publish_current, refusal, revision_of, send_discard,
-  set_fields, translate_field, version_of, with_published_sword, set_in_country, with_server,
+  Studio, add_record, discard_current, fetch, hire, listed, publish_current, refusal, revision_of,
+  send_discard, set_fields, translate_field, version_of, with_published_sword, set_in_country,
+  text_field, type_with, with_drafts, with_studio_of,
 }
 
 const sword = "item/sword"
@@ -104,13 +105,6 @@ test "a discarded revision is never used again" with scenarios {
   })
 }
 
-const titled_offer_type = `
-  {"source_locale":"en","has_drafts":true,"fields":[
-    {"name":"terms","kind":"text","varies_by":"language"},
-    {"name":"title","kind":"text","varies_by":"language"}
-  ]}
-  `
-
 // What stands in the way of this person's discard, which has to change nothing.
 fn obstacle_for(person: TestClient) -> Text {
   draft = person.get("/records/{spring}").body
@@ -120,12 +114,9 @@ fn obstacle_for(person: TestClient) -> Text {
 }
 
 test "a refused discard lists each locale whose words are in the way" with scenarios {
-  with_server(() => {
-    pat = studio.log_in("pat")
-    studio.add_thirty_markets(pat)
-    expect pat.put("/types/offer", titled_offer_type).status() == 201
-    wes = hire(pat, "wes", `{"is_writer":true}`)
-    tia = hire(pat, "tia", `{"translates":["de","es","fr"]}`)
+  titled_offer = with_drafts(type_with([text_field("terms"), text_field("title")]))
+  with_studio_of(:thirty, [("offer", titled_offer)], (Studio { pat, wes, tia }) => {
+    expect pat.put("/staff/{studio.id_of(tia)}", `{"translates":["de","es","fr"]}`).status() == 200
     expect add_record(wes, spring, `{"terms":"Ends Monday","title":"Spring"}`).status() == 201
     expect translate_field(tia, spring, "terms", "fr", "Finit lundi").status() == 204
     expect translate_field(tia, spring, "terms", "es", "Acaba el lunes").status() == 204
@@ -168,15 +159,8 @@ const quest_type = `{"source_locale":"en","fields":[]}`
 
 const summer = "offer/summer"
 
-fn fetch(market: Str) -> Reply { anonymous().get("/content/{market}/{spring}") }
-
 fn etags() -> List<Text> {
-  ["france", "usa"].map(market => Text(fetch(market).header("etag")))
-}
-
-fn listed(team: Studio, path: Str) -> List<Text> {
-  page = team.wes.get(path)
-  List.filled_by(page.int_at("records.size"), at => page.text_at("records.{at}.record"))
+  ["france", "usa"].map(market => Text(fetch("{market}/{spring}").header("etag")))
 }
 
 fn terms_of(team: Studio, key: Str, locale: Str) -> Text {
@@ -209,8 +193,9 @@ fn discard_friday(team: Studio) {
   expect revision_of(team.wes, spring, "terms", "en") == monday
   expect terms_of(team, spring, "fr") == "Finit lundi"
   expect version_of(team.wes, spring) > draft.version
-  expect listed(team, "/drafts").is_empty() and listed(team, "/locales/fr/work").is_empty()
-  expect fetch("france").status() == 200 and fetch("usa").status() == 200
+  expect listed(team.wes.get("/drafts"), "records", ["record"]).is_empty()
+    and listed(team.wes.get("/locales/fr/work"), "records", ["record"]).is_empty()
+  expect fetch("france/{spring}").status() == 200 and fetch("usa/{spring}").status() == 200
   expect etags() == first_etags
 
   late = studio.translation("terms", "Finit vendredi", "en", friday)
@@ -243,7 +228,8 @@ fn discard_to_a_stale_copy(team: Studio) {
   expect discard_current(team.wes, spring).status() == 204
   expect terms_of(team, spring, "en") == "Ends Sunday"
   expect terms_of(team, spring, "fr") == "Finit lundi (stale)"
-  expect listed(team, "/locales/fr/work") == [spring] and fetch("france").status() == 404
+  expect listed(team.wes.get("/locales/fr/work"), "records", ["record"]) == [spring]
+    and fetch("france/{spring}").status() == 404
 }
 
 fn send_bad_discards(team: Studio) {
@@ -265,17 +251,17 @@ fn discard_and_restart(team: Studio) {
   kill()
   start([])
   expect terms_of(team, spring, "en") == "Ends Sunday" and version_of(team.wes, spring) == version
-  expect listed(team, "/drafts") == [summer]
+  expect listed(team.wes.get("/drafts"), "records", ["record"]) == [summer]
 
   set_terms(team, "Ends Tuesday")
-  expect listed(team, "/drafts") == [spring, summer]
-  expect fetch("usa").text_at("fields.terms") == "Ends Sunday"
+  expect listed(team.wes.get("/drafts"), "records", ["record"]) == [spring, summer]
+  expect fetch("usa/{spring}").text_at("fields.terms") == "Ends Sunday"
 }
 
 fn define_again(team: Studio) {
   expect team.pat.put("/types/offer", offer_type).status() == 200
   expect team.pat.get("/types/offer").json_at("has_drafts") == "true"
-  expect listed(team, "/drafts") == [spring, summer]
+  expect listed(team.wes.get("/drafts"), "records", ["record"]) == [spring, summer]
   expect refusal(team.pat.put("/types/offer", studio.without_drafts(offer_type)))
     == "409 has_pending"
 
@@ -286,8 +272,7 @@ fn define_again(team: Studio) {
 }
 
 test "an offer's drafts are discarded, and its type keeps having them" with scenarios {
-  with_server(() => {
-    team = studio.set_up_two_markets(studio.with_drafts(offer_type), quest_type)
+  with_studio_of(:two, [("offer", with_drafts(offer_type)), ("quest", quest_type)], team => {
     publish_spring(team)
     discard_friday(team)
     discard_prices(team)

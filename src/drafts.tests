@@ -99,21 +99,6 @@ test "a definition counts what's published, and deletions act on both copies" wi
   })
 }
 
-test "a locale can't be deleted while a published copy has its text" with scenarios {
-  with_studio((Studio { pat, wes, tia }) => {
-    add_sword(wes)
-    expect translate_field(tia, sword, "name", "fr-CA", "Lame").status() == 204
-    expect pat.put("/types/item", with_drafts(item_type)).status() == 200
-    expect set_fields(tia, "{sword}/translations/fr-CA", `{"name":null}`).status() == 204
-    expect pat.delete("/markets/quebec").status() == 204
-    expect pat.delete("/staff/{id_of(tia)}").status() == 204
-    expect refusal(pat.delete("/locales/fr-CA")) == "409 in_use"
-
-    expect pat.delete("/records/{sword}").status() == 204
-    expect pat.delete("/locales/fr-CA").status() == 204
-  })
-}
-
 test "staff can list the pending records, by type and then id" with scenarios {
   with_published_sword((Studio { pat, wes, tia }) => {
     expect tia.get("/drafts").body == `{"records":[]}`

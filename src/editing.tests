@@ -1,4 +1,3 @@
-import tasks
 import server/scenarios { Reply, TestClient, anonymous }
 import ./studio {
   Studio, add_record, add_sword, hire, id_of, refusal, revision_of, set_in_country, translate_field,
@@ -54,27 +53,6 @@ test "translators work only in their own locales, and never on the source" with 
   })
 }
 
-test "a translation that races with an edit of its source never counts as fresh" with scenarios {
-  with_studio((Studio { wes, tia, .. }) => {
-    add_sword(wes)
-    sent = translation("name", "Épée", "en", revision_of(tia, "item/sword", "name", "en"))
-    replies = simulate(only: [], () => tasks.map_index(2, i => {
-      if i == 0 {
-        studio.set_fields(tia, french, sent)
-      } else {
-        studio.set_fields(wes, "item/sword", `{"name":"Axe"}`)
-      }
-    }))
-
-    expect replies[1].status() == 204
-    expect if replies[0].status() == 204 {
-      is_stale(tia, "fr")
-    } else {
-      refusal(replies[0]) == "409 original_changed"
-    }
-  })
-}
-
 test "a record that's made again doesn't accept a translation of the old one" with scenarios {
   with_studio((Studio { pat, wes, tia }) => {
     add_sword(wes)
@@ -82,36 +60,6 @@ test "a record that's made again doesn't accept a translation of the old one" wi
     expect pat.delete("/records/item/sword").status() == 204
     expect studio.add_record(wes, "item/sword", `{"name":"Spoon"}`).status() == 201
     expect refusal(studio.set_fields(tia, french, sent)) == "409 original_changed"
-  })
-}
-
-test "a locale can't be deleted until its translations are" with scenarios {
-  with_studio((Studio { pat, wes, tia }) => {
-    add_sword(wes)
-    expect translate_field(tia, "item/sword", "name", "fr-CA", "Lame").status() == 204
-    expect pat.delete("/markets/quebec").status() == 204
-    expect pat.delete("/staff/{id_of(tia)}").status() == 204
-    expect refusal(pat.delete("/locales/fr-CA")) == "409 in_use"
-
-    cam = hire(pat, "cam", `{"translates":["fr-CA"]}`)
-    expect studio.set_fields(cam, "item/sword/translations/fr-CA", `{"name":null}`).status() == 204
-    expect pat.delete("/staff/{id_of(cam)}").status() == 204
-    expect pat.delete("/locales/fr-CA").status() == 204
-  })
-}
-
-test "a locale can't be deleted while a translation says that it came from there" with scenarios {
-  with_studio((Studio { pat, wes, tia }) => {
-    add_sword(wes)
-    expect translate_field(tia, "item/sword", "name", "fr-CA", "Lame").status() == 204
-    expect translate_field(tia, "item/sword", "name", "fr", "Épée", from: "fr-CA").status() == 204
-    expect studio.set_fields(tia, "item/sword/translations/fr-CA", `{"name":null}`).status() == 204
-    expect pat.delete("/markets/quebec").status() == 204
-    expect pat.put("/staff/{id_of(tia)}", `{"translates":["fr"]}`).status() == 200
-    expect refusal(pat.delete("/locales/fr-CA")) == "409 in_use"
-
-    expect translate_field(tia, "item/sword", "name", "fr", "Épée").status() == 204
-    expect pat.delete("/locales/fr-CA").status() == 204
   })
 }
 
@@ -126,13 +74,9 @@ const labeled_item = `
 const axe = "item/axe"
 
 fn with_axe(scene: fn(Studio)) {
-  studio.with_server(() => {
-    pat = studio.log_in("pat")
-    studio.add_thirty_markets(pat)
-    expect pat.put("/types/item", labeled_item).status() == 201
-    wes = studio.hire(pat, "wes", `{"is_writer":true}`)
-    expect add_record(wes, axe, `{"name":"Axe"}`).status() == 201
-    scene(Studio { pat, wes, tia: studio.hire(pat, "tia", `{"translates":["fr"]}`) })
+  studio.with_studio_of(:thirty, [("item", labeled_item)], team => {
+    expect add_record(team.wes, axe, `{"name":"Axe"}`).status() == 201
+    scene(team)
   })
 }
 

@@ -1,5 +1,8 @@
 import server/scenarios { anonymous }
-import ./studio { add_locales_and_markets, log_in, refusal, with_server }
+import ./studio {
+  Studio, add_locales_and_markets, add_sword, hire, id_of, item_type, log_in, refusal, set_fields,
+  translate_field, with_drafts, with_server, with_studio,
+}
 
 test "a producer defines locales and their chains" with scenarios {
   with_server(() => {
@@ -44,5 +47,50 @@ test "a locale can't be deleted while a market or a chain uses it" with scenario
     expect pat.delete("/locales/de").status() == 204
     expect pat.delete("/locales/de").status() == 404
     expect pat.delete("/markets/germany").status() == 404
+  })
+}
+
+test "a locale can't be deleted until its translations are" with scenarios {
+  with_studio((Studio { pat, wes, tia }) => {
+    add_sword(wes)
+    expect translate_field(tia, "item/sword", "name", "fr-CA", "Lame").status() == 204
+    expect pat.delete("/markets/quebec").status() == 204
+    expect pat.delete("/staff/{id_of(tia)}").status() == 204
+    expect refusal(pat.delete("/locales/fr-CA")) == "409 in_use"
+
+    cam = hire(pat, "cam", `{"translates":["fr-CA"]}`)
+    expect set_fields(cam, "item/sword/translations/fr-CA", `{"name":null}`).status() == 204
+    expect pat.delete("/staff/{id_of(cam)}").status() == 204
+    expect pat.delete("/locales/fr-CA").status() == 204
+  })
+}
+
+test "a locale can't be deleted while a translation says that it came from there" with scenarios {
+  with_studio((Studio { pat, wes, tia }) => {
+    add_sword(wes)
+    expect translate_field(tia, "item/sword", "name", "fr-CA", "Lame").status() == 204
+    expect translate_field(tia, "item/sword", "name", "fr", "Épée", from: "fr-CA").status() == 204
+    expect set_fields(tia, "item/sword/translations/fr-CA", `{"name":null}`).status() == 204
+    expect pat.delete("/markets/quebec").status() == 204
+    expect pat.put("/staff/{id_of(tia)}", `{"translates":["fr"]}`).status() == 200
+    expect refusal(pat.delete("/locales/fr-CA")) == "409 in_use"
+
+    expect translate_field(tia, "item/sword", "name", "fr", "Épée").status() == 204
+    expect pat.delete("/locales/fr-CA").status() == 204
+  })
+}
+
+test "a locale can't be deleted while a published copy has its text" with scenarios {
+  with_studio((Studio { pat, wes, tia }) => {
+    add_sword(wes)
+    expect translate_field(tia, "item/sword", "name", "fr-CA", "Lame").status() == 204
+    expect pat.put("/types/item", with_drafts(item_type)).status() == 200
+    expect set_fields(tia, "item/sword/translations/fr-CA", `{"name":null}`).status() == 204
+    expect pat.delete("/markets/quebec").status() == 204
+    expect pat.delete("/staff/{id_of(tia)}").status() == 204
+    expect refusal(pat.delete("/locales/fr-CA")) == "409 in_use"
+
+    expect pat.delete("/records/item/sword").status() == 204
+    expect pat.delete("/locales/fr-CA").status() == 204
   })
 }

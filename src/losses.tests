@@ -10,11 +10,9 @@ import ./studio {
 }
 
 // Each loss that a refusal lists, as in "us item/sword".
-fn listed(reply: Reply) -> List<Text> {
+fn losses_in(reply: Reply) -> List<Text> {
   expect refusal(reply) == "409 would_withhold"
-  List.filled_by(reply.int_at("losses.size"), at => {
-    "{reply.text_at("losses.{at}.market")} {reply.text_at("losses.{at}.record")}"
-  })
+  studio.listed(reply, "losses", ["market", "record"])
 }
 
 test "a loss is found however indirect it is, but only where the record was served" with scenarios {
@@ -29,7 +27,7 @@ test "a loss is found however indirect it is, but only where the record was serv
     }
 
     // Germany has no fallback, so it never had any of them.
-    expect listed(send_publish(pat, [], ["item/sword"])) == [
+    expect losses_in(send_publish(pat, [], ["item/sword"])) == [
       "france quest/a", "france quest/b", "quebec quest/a", "quebec quest/b", "us quest/a",
       "us quest/b",
     ]
@@ -63,9 +61,10 @@ test "a record can come to require another, in one country, if both go out toget
 
     expect add_record(wes, "item/axe", `{"name":"Axe","power":1}`).status() == 201
     expect set_in_country(wes, "quest/duel", "CA", `{"needs":["item/axe"]}`).status() == 204
-    expect listed(publish_current(pat, ["quest/duel"])) == ["quebec quest/duel"]
+    expect losses_in(publish_current(pat, ["quest/duel"])) == ["quebec quest/duel"]
     expect publish_current(pat, ["quest/duel", "item/axe"]).status() == 204
-    expect listed(send_publish(pat, [], ["item/sword"])) == ["france quest/duel", "us quest/duel"]
+    expect losses_in(send_publish(pat, [], ["item/sword"]))
+      == ["france quest/duel", "us quest/duel"]
     expect send_publish(pat, [], ["item/sword", "quest/duel"]).status() == 204
   })
 }
@@ -78,7 +77,7 @@ test "a refusal counts every loss, and lists the first 100" with scenarios {
     }
 
     reply = send_publish(pat, [], ["item/sword"])
-    losses = listed(reply)
+    losses = losses_in(reply)
     expect reply.int_at("loss_count") == 120 and losses.size == 100
     expect losses.is_sorted() and losses[99] == "us quest/29"
   })

@@ -127,8 +127,7 @@ fn set_up_team(name: Str) -> Customer {
 
   expect set_in_country(producer, offer, "FR", `{"price":499,"is_featured":true}`).status() == 204
   expect translator.get("/content/france/{item}").status() == 200
-  live_quest =
-    studio.with_drafts(studio.quest_type).replace(`"has_drafts":true`, `"has_drafts":false`)
+  live_quest = studio.without_drafts(studio.quest_type)
   expect producer.put("/types/{name}-quest", live_quest).status() == 201
   expect producer.put("/types/{name}-offer", studio.offer_type).status() == 201
   expect producer.put("/types/{name}-item", studio.with_drafts(studio.item_type)).status() == 201

@@ -6,11 +6,9 @@ import ./resolution { Audience }
 import ./schema { ContentType, Field }
 import ./state { Record, Rights }
 import ./studio {
-  Studio, add_record, draft_of, publish_current, refusal, send_publish, set_fields, translate_field,
-  with_drafts, with_published_sword, with_server,
+  Studio, add_record, draft_of, fetch, pending, publish_current, refusal, send_publish, set_fields,
+  translate_field, with_drafts, with_published_sword, with_studio_of,
 }
-
-fn fetch(path: Str) -> Reply { anonymous().get("/content/{path}") }
 
 test "publishing puts out the whole draft, and withdrawing keeps it" with scenarios {
   with_published_sword((Studio { pat, wes, tia }) => {
@@ -80,13 +78,6 @@ fn served_in(market: Str) -> List<Text> {
   })
 }
 
-fn pending(team: Studio) -> List<Text> {
-  page = team.wes.get("/drafts")
-  List.filled_by(page.int_at("records.size"), at => {
-    "{page.text_at("records.{at}.record")} {page.json_at("records.{at}.is_published")}"
-  })
-}
-
 fn write_first_draft(team: Studio) {
   expect add_record(team.wes, spring, `{"terms":"Ends Mondey"}`).status() == 201
   expect add_record(team.wes, hunt, `{"needs":["offer/spring"]}`).status() == 201
@@ -96,7 +87,7 @@ fn write_first_draft(team: Studio) {
   expect report.json_at("total") == `{"complete":0,"partial":0,"withheld":1}`
   expect report.text_at("gaps.0.record") == hunt
   expect report.text_at("gaps.0.issues.0.cause") == "unavailable_reference"
-  expect pending(team) == ["offer/spring false"]
+  expect pending(team.wes) == ["offer/spring false"]
   expect team.wes.get("/preview/usa/{hunt}").status() == 200
   expect anonymous().get("/preview/usa/{hunt}").status() == 401
   expect team.wes.get("/preview/france/{spring}").status() == 404
@@ -109,9 +100,9 @@ fn translate_and_publish(team: Studio) {
   expect refusal(send_publish(team.pat, [untranslated])) == "409 draft_changed"
   expect publish_current(team.pat, [spring]).status() == 204
   expect served_in("usa") == [spring, hunt] and served_in("france") == [spring, hunt]
-  expect pending(team).is_empty()
+  expect pending(team.wes).is_empty()
   expect set_fields(team.wes, spring, `{"terms":"Ends Mondey"}`).status() == 204
-  expect pending(team).is_empty()
+  expect pending(team.wes).is_empty()
 }
 
 fn fix_typo(team: Studio) {
@@ -136,7 +127,7 @@ fn publish_fix(team: Studio) {
   expect refused.json_at("losses")
     == `[{"market":"france","record":"offer/spring"},{"market":"france","record":"quest/hunt"}]`
   expect fetch("usa/{spring}").text_at("fields.terms") == "Ends Mondey"
-  expect served_in("france") == [spring, hunt] and pending(team) == ["offer/spring true"]
+  expect served_in("france") == [spring, hunt] and pending(team.wes) == ["offer/spring true"]
 
   expect translate_field(team.tia, spring, "terms", "fr", "Finit lundi").status() == 204
   expect publish_current(team.pat, [spring]).status() == 204
@@ -155,12 +146,12 @@ fn replace_with_summer(team: Studio) {
   expect refusal(refused) == "409 would_withhold"
   expect refused.json_at("losses")
     == `[{"market":"france","record":"quest/hunt"},{"market":"usa","record":"quest/hunt"}]`
-  expect pending(team) == ["offer/summer false"]
+  expect pending(team.wes) == ["offer/summer false"]
 
   expect team.pat.post("/publish", json.encode(Order { ..order, allow_losses: true })).status()
     == 204
   expect served_in("usa") == [summer] and served_in("france").is_empty()
-  expect pending(team) == ["offer/spring false"]
+  expect pending(team.wes) == ["offer/spring false"]
   draft = team.wes.get("/records/{spring}")
   expect draft.text_at("fields.terms.locales.en.text") == "Ends Monday"
   expect draft.text_at("fields.terms.locales.fr.text") == "Finit lundi"
@@ -176,7 +167,7 @@ fn send_bad_orders(team: Studio) {
 
   wrong = studio.Draft { record: summer, version: studio.version_of(team.pat, summer) + 1 }
   expect refusal(send_publish(team.pat, [current, wrong])) == "409 draft_changed"
-  expect pending(team) == ["offer/spring false"]
+  expect pending(team.wes) == ["offer/spring false"]
 }
 
 fn clear_drafts(team: Studio) {
@@ -185,7 +176,7 @@ fn clear_drafts(team: Studio) {
   kill()
   start([])
   expect fetch("france/{spring}").text_at("fields.terms") == "Finit lundi"
-  expect pending(team) == ["offer/spring true"]
+  expect pending(team.wes) == ["offer/spring true"]
 
   for key in [spring, summer] {
     expect set_fields(team.wes, key, `{"terms":null}`).status() == 204
@@ -198,14 +189,14 @@ fn clear_drafts(team: Studio) {
 fn switch_and_delete(team: Studio) {
   expect team.pat.put("/types/quest", with_drafts(quest_type)).status() == 200
   expect served_in("usa").has(hunt) and served_in("france").has(hunt)
-  expect pending(team) == ["offer/spring true", "offer/summer true"]
+  expect pending(team.wes) == ["offer/spring true", "offer/summer true"]
   expect team.pat.put("/types/quest", studio.without_drafts(quest_type)).status() == 200
 
   last_version = studio.version_of(team.pat, summer)
   expect team.pat.delete("/records/{summer}").status() == 204
   expect served_in("usa") == [spring, hunt]
   expect add_record(team.wes, summer, `{"terms":"Ends in June"}`).status() == 201
-  expect pending(team) == ["offer/spring true", "offer/summer false"]
+  expect pending(team.wes) == ["offer/spring true", "offer/summer false"]
   for version in 0..=last_version {
     expect refusal(send_publish(team.pat, [studio.Draft { record: summer, version }]))
       == "409 draft_changed"
@@ -213,8 +204,7 @@ fn switch_and_delete(team: Studio) {
 }
 
 test "an offer is drafted, published, corrected and replaced" with scenarios {
-  with_server(() => {
-    team = studio.set_up_two_markets(offer_type, quest_type)
+  with_studio_of(:two, [("offer", offer_type), ("quest", quest_type)], team => {
     write_first_draft(team)
     translate_and_publish(team)
     fix_typo(team)

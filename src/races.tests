@@ -6,27 +6,39 @@ import ./studio {
   send_discard, set_fields, translation, with_published_sword, with_studio,
 }
 
-// Returns both statuses. Either request may be sent first.
-fn race(one: concurrent fn() -> Reply, other: concurrent fn() -> Reply) -> (Int, Int) {
+// Returns both replies. Either request may be sent first.
+fn race_for_replies(
+  one: concurrent fn() -> Reply,
+  other: concurrent fn() -> Reply,
+) -> (Reply, Reply) {
   at = each(0, 1)
-  statuses = simulate(only: [], () => tasks.map_index(2, i => {
-    if i == at { one().status() } else { other().status() }
-  }))
+  replies = simulate(only: [], () => tasks.map_index(2, i => if i == at { one() } else { other() }))
+  (replies[at], replies[1 - at])
+}
 
-  (statuses[at], statuses[1 - at])
+// The same, for just their statuses.
+fn race(one: concurrent fn() -> Reply, other: concurrent fn() -> Reply) -> (Int, Int) {
+  (first, second) = race_for_replies(one, other)
+  (first.status(), second.status())
 }
 
 test "a translation that races a source edit is refused or stale" with scenarios {
   with_studio((Studio { wes, tia, .. }) => {
     expect add_record(wes, "item/axe", `{"name":"Axe","power":1}`).status() == 201
     sent = translation("name", "Hache", "en", revision_of(tia, "item/axe", "name", "en"))
-    (written, translated) = race(
+    (written, translated) = race_for_replies(
       () => set_fields(wes, "item/axe", `{"name":"Club"}`),
       () => set_fields(tia, "item/axe/translations/fr", sent),
     )
 
-    expect written == 204 and translated is 204 | 409
-    expect wes.get("/records/item/axe").contains("Hache") == (translated == 204)
+    expect written.status() == 204
+    axe = wes.get("/records/item/axe")
+    if translated.status() == 204 {
+      expect axe.contains("Hache") and axe.json_at("fields.name.locales.fr.is_stale") == "true"
+    } else {
+      expect not axe.contains("Hache") and studio.refusal(translated) == "409 original_changed"
+    }
+
     expect anonymous().get("/content/france/item/axe").text_at("fields.name") == "Club"
   })
 }

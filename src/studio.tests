@@ -26,19 +26,58 @@ pub fn id_of(person: TestClient) -> Text { person.get("/me").text_at("id") }
 // The status and the error's code, as in "409 in_use".
 pub fn refusal(reply: Reply) -> Text { "{reply.status()} {reply.text_at("error")}" }
 
-pub fn add_locales_and_markets(pat: TestClient) {
-  for (path, body) in [
-    ("/locales/en", `{"fallbacks":[]}`),
-    ("/locales/fr", `{"fallbacks":["en"]}`),
-    ("/locales/fr-CA", `{"fallbacks":["fr","en"]}`),
-    ("/locales/de", `{"fallbacks":[]}`),
-    ("/markets/us", `{"locale":"en","country":"US"}`),
-    ("/markets/france", `{"locale":"fr","country":"FR"}`),
-    ("/markets/quebec", `{"locale":"fr-CA","country":"CA"}`),
-    ("/markets/germany", `{"locale":"de","country":"DE"}`),
-  ] {
-    expect pat.put(path, body).status() == 201
+// What a player gets, as in `fetch("france/item/sword")`.
+pub fn fetch(path: Str) -> Reply { anonymous().get("/content/{path}") }
+
+// The items of one of a reply's lists. Of objects it gives these members, with spaces between.
+pub fn listed(reply: Reply, list: Str, members: [Str] = []) -> List<Text> {
+  List.filled_by(reply.int_at("{list}.size"), at => {
+    if members.is_empty() { return reply.text_at("{list}.{at}") }
+    members.map(member => reply.text_at("{list}.{at}.{member}")).join(" ")
+  })
+}
+
+// The markets that a test's studio starts with.
+pub type Markets =
+  | two     // usa and france, which falls back to English
+  | four    // us, france, quebec, which falls back to French first, and germany, which never does
+  | thirty  // en, and 29 that fall back to it, each named after its locale
+
+fn add_market(pat: TestClient, name: Str, country: Str, locale: Str, fallbacks: [Text]) {
+  chain = json.object().put("fallbacks", fallbacks)
+  expect pat.put("/locales/{locale}", chain.finish()).status() == 201
+  market = json.object().put("locale", locale).put("country", country)
+  expect pat.put("/markets/{name}", market.finish()).status() == 201
+}
+
+pub fn add_locales_and_markets(pat: TestClient, markets: Markets = :four) {
+  match markets {
+    :two => {
+      add_market(pat, "usa", "US", "en", [])
+      add_market(pat, "france", "FR", "fr", ["en"])
+    }
+    :four => {
+      add_market(pat, "us", "US", "en", [])
+      add_market(pat, "france", "FR", "fr", ["en"])
+      add_market(pat, "quebec", "CA", "fr-CA", ["fr", "en"])
+      add_market(pat, "germany", "DE", "de", [])
+    }
+    :thirty => {
+      add_market(pat, "en", "US", "en", [])
+      others = List.filled_by(26, number => "xx-{number.zero_pad(3)}")
+      for tag in ["de", "es", "fr"].map(it => Text(it)) + others {
+        add_market(pat, tag, "US", tag, ["en"])
+      }
+    }
   }
+}
+
+pub fn type_with(fields: [Text]) -> Text {
+  `{"source_locale":"en","fields":[` + fields.join(",") + "]}"
+}
+
+pub fn text_field(name: Str) -> Text {
+  json.object().put("name", name).put("kind", "text").put("varies_by", "language").finish()
 }
 
 pub const item_type = `
@@ -65,48 +104,40 @@ pub const offer_type = `
   ]}
   `
 
-pub fn add_types(pat: TestClient) {
-  for (name, body) in [("item", item_type), ("quest", quest_type), ("offer", offer_type)] {
-    expect pat.put("/types/{name}", body).status() == 201
-  }
+const usual_types: List<(Text, Text)> = [
+  ("item", item_type),
+  ("quest", quest_type),
+  ("offer", offer_type),
+]
+
+// Each type is a name and a definition.
+pub fn add_types(pat: TestClient, types: [(Text, Text)] = usual_types) {
+  for (name, definition) in types { expect pat.put("/types/{name}", definition).status() == 201 }
 }
 
-// Pat is a producer, Wes a writer, and Tia translates into fr and fr-CA.
+// Pat is a producer, Wes a writer, and Tia translates into fr, and into fr-CA where there is one.
 pub data Studio { pat: TestClient, wes: TestClient, tia: TestClient }
 
-pub fn set_up_studio() -> Studio {
-  pat = log_in("pat")
-  add_locales_and_markets(pat)
-  add_types(pat)
-  Studio {
-    pat,
-    wes: hire(pat, "wes", `{"is_writer":true}`),
-    tia: hire(pat, "tia", `{"translates":["fr","fr-CA"]}`),
-  }
+pub fn with_studio_of(markets: Markets, types: [(Text, Text)], scene: fn(Studio)) {
+  with_server(() => {
+    pat = log_in("pat")
+    add_locales_and_markets(pat, markets)
+    add_types(pat, types)
+    french = if markets is :four {
+      `{"translates":["fr","fr-CA"]}`
+    } else {
+      `{"translates":["fr"]}`
+    }
+
+    scene(Studio {
+      pat,
+      wes: hire(pat, "wes", `{"is_writer":true}`),
+      tia: hire(pat, "tia", french),
+    })
+  })
 }
 
-pub fn with_studio(scene: fn(Studio)) { with_server(() => scene(set_up_studio())) }
-
-// A smaller studio, with just france and usa, and these definitions of its two types.
-pub fn set_up_two_markets(offer: Str, quest: Str) -> Studio {
-  pat = log_in("pat")
-  for (path, body) in [
-    ("/locales/en", `{"fallbacks":[]}`),
-    ("/locales/fr", `{"fallbacks":["en"]}`),
-    ("/markets/france", `{"locale":"fr","country":"FR"}`),
-    ("/markets/usa", `{"locale":"en","country":"US"}`),
-    ("/types/offer", offer),
-    ("/types/quest", quest),
-  ] {
-    expect pat.put(path, body).status() == 201
-  }
-
-  Studio {
-    pat,
-    wes: hire(pat, "wes", `{"is_writer":true}`),
-    tia: hire(pat, "tia", `{"translates":["fr"]}`),
-  }
-}
+pub fn with_studio(scene: fn(Studio)) { with_studio_of(:four, usual_types, scene) }
 
 // `key` is a type and an id, as in "item/sword".
 pub fn add_record(editor: TestClient, key: Str, fields: Str) -> Reply {
@@ -170,6 +201,11 @@ pub fn version_of(reader: TestClient, key: Str) -> Int {
   reader.get("/records/{key}").int_at("version")
 }
 
+// Each pending record and whether it has a published copy, as in "item/sword true".
+pub fn pending(reader: TestClient) -> List<Text> {
+  listed(reader.get("/drafts"), "records", ["record", "is_published"])
+}
+
 pub data Draft is Json { record: Text, version: Int }
 
 pub fn draft_of(reader: TestClient, key: Str) -> Draft {
@@ -191,15 +227,4 @@ pub fn send_discard(editor: TestClient, key: Str, version: Int) -> Reply {
 
 pub fn discard_current(editor: TestClient, key: Str) -> Reply {
   send_discard(editor, key, version_of(editor, key))
-}
-
-// Adds en and 29 locales that fall back to it, each with a market of the same name.
-pub fn add_thirty_markets(pat: TestClient) {
-  others = List.filled_by(26, number => "xx-{number.zero_pad(3)}")
-  for tag in ["en", "de", "es", "fr"].map(it => Text(it)) + others {
-    fallbacks = if tag == "en" { `{"fallbacks":[]}` } else { `{"fallbacks":["en"]}` }
-    expect pat.put("/locales/{tag}", fallbacks).status() == 201
-    market = json.object().put("locale", tag).put("country", "US")
-    expect pat.put("/markets/{tag}", market.finish()).status() == 201
-  }
 }

@@ -1,10 +1,8 @@
 import server/scenarios
 import ./studio {
   Studio, add_sword, set_fields, with_studio, add_locales_and_markets, add_types, item_type, log_in,
-  refusal, with_server,
+  refusal, type_with, with_server,
 }
-
-fn type_with(fields: Str) -> Text { `{"source_locale":"en","fields":[` + fields + "]}" }
 
 test "a producer defines, replaces and deletes content types" with scenarios {
   with_server(() => {
@@ -36,13 +34,13 @@ test "a field with options that make no sense is refused" with scenarios {
       `{"name":"a","kind":"text","may_serve_stale":true}`,
       `{"name":"a","kind":"text","may_fall_back":false}`,
     ] {
-      reply = pat.put("/types/item", type_with(fields))
+      reply = pat.put("/types/item", type_with([fields]))
       expect refusal(reply) == "400 bad_field" and reply.text_at("field") == "fields[0]"
     }
 
     // A misspelled option mustn't quietly leave a field open to fallback.
     misspelled = `{"name":"a","kind":"text","varies_by":"language","may_fallback":false}`
-    expect pat.put("/types/item", type_with(misspelled)).status() == 400
+    expect pat.put("/types/item", type_with([misspelled])).status() == 400
   })
 }
 
