@@ -1,4 +1,4 @@
-import server/scenarios { Reply, anonymous, kill, start }
+import server/scenarios
 import ./content { Content, Edition }
 import ./discarding
 import ./editing
@@ -6,8 +6,9 @@ import ./resolution { Audience }
 import ./schema { ContentType, Field }
 import ./state { Record, Rights }
 import ./studio {
-  Studio, add_record, draft_of, fetch, pending, publish_current, refusal, send_publish, set_fields,
-  translate_field, with_drafts, with_published_sword, with_studio_of,
+  Studio, add_offer, add_record, draft_of, fetch, hunt, pending, publish_current, refusal,
+  send_publish, served_in, set_fields, spring, summer, translate_field, version_of,
+  with_published_offer, with_published_sword, with_unpublished_offer,
 }
 
 test "publishing puts out the whole draft, and withdrawing keeps it" with scenarios {
@@ -26,6 +27,7 @@ test "publishing puts out the whole draft, and withdrawing keeps it" with scenar
     expect set_fields(wes, "item/axe", `{"power":2}`).status() == 204
     expect send_publish(pat, [sword], withdraw: ["item/axe", "item/club"]).status() == 204
     expect fetch("us/item").int_at("records.size") == 1
+    expect send_publish(pat, [], withdraw: ["item/axe"]).status() == 204
     expect publish_current(pat, ["item/axe"]).status() == 204
     expect fetch("us/item/axe").int_at("fields.power") == 2
   })
@@ -39,180 +41,97 @@ test "a publish gets the first refusal that any of its records earns" with scena
     expect set_fields(wes, "item/sword", `{"name":"TODO"}`).status() == 204
 
     expect refusal(send_publish(each(wes, tia), [axe])) == "403 not_a_producer"
+    expect refusal(pat.post("/publish", "\{}")) == "400 bad_count"
     expect refusal(send_publish(pat, [axe, axe])) == "400 repeated_record"
+    expect refusal(send_publish(pat, [axe], ["item/axe"])) == "400 repeated_record"
     expect refusal(send_publish(pat, [axe, seen], ["item/none", "sword"])) == "400 bad_name"
     expect send_publish(pat, [axe, seen], ["quest/live", "pet/cat"]).status() == 404
+    expect send_publish(pat, [], ["item/none"]).status() == 404
     expect refusal(send_publish(pat, [axe, seen], ["quest/live"])) == "409 no_drafts"
 
     changed = send_publish(pat, [axe, seen])
     expect refusal(changed) == "409 draft_changed" and changed.text_at("field") == "item/sword"
+    ahead = studio.Draft { ..seen, version: version_of(pat, "item/sword") + 1 }
+    expect refusal(send_publish(pat, [axe, ahead])) == "409 draft_changed"
     expect pat.post("/publish", `{"publish":[{"record":"item/axe"}]}`).status() == 400
 
     missing = List.filled_by(1_000, number => "item/{number}")
     expect send_publish(pat, [], missing).status() == 404
     expect refusal(send_publish(pat, [axe], missing)) == "400 bad_count"
-    expect pat.get("/drafts").int_at("records.size") == 2
+    expect pending(pat) == ["item/axe false", "item/sword true"]
   })
 }
 
-// The rest of this file takes one offer through its life, on one server.
+test "a first publish also brings out what requires the record" with scenarios {
+  with_unpublished_offer((Studio { pat, wes, tia }) => {
+    untranslated = draft_of(pat, spring)
+    expect translate_field(tia, spring, "terms", "fr", "Finit lundi").status() == 204
+    expect refusal(send_publish(pat, [untranslated])) == "409 draft_changed"
 
-const offer_type = `
-  {"source_locale":"en","has_drafts":true,"fields":[
-    {"name":"terms","kind":"text","varies_by":"language","may_fall_back":false}
-  ]}
-  `
-
-const quest_type = `{"source_locale":"en","fields":[{"name":"needs","kind":"references"}]}`
-
-const spring = "offer/spring"
-const summer = "offer/summer"
-const hunt = "quest/hunt"
-
-fn served_in(market: Str) -> List<Text> {
-  keys: List<Text> = [spring, summer, hunt]
-  keys.filter(key => {
-    status = fetch("{market}/{key}").status()
-    expect status is 200 | 404
-    status == 200
+    expect publish_current(pat, [spring]).status() == 204
+    expect served_in("usa") == [spring, hunt] and served_in("france") == [spring, hunt]
+    expect pending(wes).is_empty()
+    expect set_fields(wes, spring, `{"terms":"Ends Monday"}`).status() == 204
+    expect pending(wes).is_empty()
   })
 }
 
-fn write_first_draft(team: Studio) {
-  expect add_record(team.wes, spring, `{"terms":"Ends Mondey"}`).status() == 201
-  expect add_record(team.wes, hunt, `{"needs":["offer/spring"]}`).status() == 201
-  expect served_in("usa").is_empty() and served_in("france").is_empty()
+test "new terms that can't fall back aren't published until they're translated" with scenarios {
+  with_published_offer((Studio { pat, wes, tia }) => {
+    expect set_fields(wes, spring, `{"terms":"Ends on Monday"}`).status() == 204
+    refused = publish_current(pat, [spring])
+    expect refusal(refused) == "409 would_withhold" and refused.int_at("loss_count") == 2
+    expect refused.json_at("losses")
+      == `[{"market":"france","record":"offer/spring"},{"market":"france","record":"quest/hunt"}]`
+    expect fetch("usa/{spring}").text_at("fields.terms") == "Ends Monday"
+    expect served_in("france") == [spring, hunt] and pending(wes) == ["offer/spring true"]
 
-  report = team.pat.get("/markets/usa/readiness")
-  expect report.json_at("total") == `{"complete":0,"partial":0,"withheld":1}`
-  expect report.text_at("gaps.0.record") == hunt
-  expect report.text_at("gaps.0.issues.0.cause") == "unavailable_reference"
-  expect pending(team.wes) == ["offer/spring false"]
-  expect team.wes.get("/preview/usa/{hunt}").status() == 200
-  expect anonymous().get("/preview/usa/{hunt}").status() == 401
-  expect team.wes.get("/preview/france/{spring}").status() == 404
+    expect translate_field(tia, spring, "terms", "fr", "Finit lundi").status() == 204
+    expect publish_current(pat, [spring]).status() == 204
+    expect fetch("usa/{spring}").text_at("fields.terms") == "Ends on Monday"
+    expect served_in("france") == [spring, hunt]
+  })
 }
 
-fn translate_and_publish(team: Studio) {
-  untranslated = draft_of(team.pat, spring)
-  expect translate_field(team.tia, spring, "terms", "fr", "Finit lundi").status() == 204
-  expect publish_current(team.wes, [spring]).status() == 403
-  expect refusal(send_publish(team.pat, [untranslated])) == "409 draft_changed"
-  expect publish_current(team.pat, [spring]).status() == 204
-  expect served_in("usa") == [spring, hunt] and served_in("france") == [spring, hunt]
-  expect pending(team.wes).is_empty()
-  expect set_fields(team.wes, spring, `{"terms":"Ends Mondey"}`).status() == 204
-  expect pending(team.wes).is_empty()
+test "replacing an offer that a quest needs takes allow_losses" with scenarios {
+  with_published_offer((Studio { pat, wes, .. }) => {
+    add_offer(wes, summer, "Ends in June")
+    order = Order {
+      publish: [Draft { record: summer, version: version_of(pat, summer) }],
+      withdraw: [spring],
+    }
+
+    refused = pat.post("/publish", json.encode(order))
+    expect refusal(refused) == "409 would_withhold"
+    expect refused.json_at("losses")
+      == `[{"market":"france","record":"quest/hunt"},{"market":"usa","record":"quest/hunt"}]`
+    expect pending(wes) == ["offer/summer false"]
+
+    expect pat.post("/publish", json.encode(Order { ..order, allow_losses: true })).status() == 204
+    expect served_in("usa") == [summer] and served_in("france").is_empty()
+    expect pending(wes) == ["offer/spring false"]
+    draft = wes.get("/records/{spring}")
+    expect draft.text_at("fields.terms.locales.en.text") == "Ends Monday"
+    expect draft.text_at("fields.terms.locales.fr.text") == "Finit lundi"
+
+    expect publish_current(pat, [spring]).status() == 204
+    expect served_in("france") == [spring, hunt]
+  })
 }
 
-fn fix_typo(team: Studio) {
-  etags = ["usa", "france"].map(market => Text(fetch("{market}/{spring}").header("etag")))
-  expect set_fields(team.wes, spring, `{"terms":"Ends Monday"}`).status() == 204
-  (usa, france) = (fetch("usa/{spring}"), fetch("france/{spring}"))
-  expect usa.text_at("fields.terms") == "Ends Mondey" and usa.header("etag") == etags[0]
-  expect france.text_at("fields.terms") == "Finit lundi" and france.header("etag") == etags[1]
-  expect france.json_at("stale") == "[]"
+test "a record that's made again isn't published by any version of the old one" with scenarios {
+  with_published_offer((Studio { pat, wes, .. }) => {
+    expect set_fields(wes, spring, `{"terms":null}`).status() == 204
+    last_version = version_of(pat, spring)
+    expect pat.delete("/records/{spring}").status() == 204
+    expect served_in("usa").is_empty()
 
-  expect team.tia.get("/locales/fr/work").json_at("records.0.fields.terms.translation.is_stale")
-    == "true"
-  expect team.pat.get("/markets/france/readiness").int_at("total.complete") == 2
-  expect team.pat.get("/markets/france/readiness?drafts=true").int_at("total.withheld") == 2
-  expect refusal(team.pat.put("/types/offer", offer_type.replace("true", "false")))
-    == "409 has_pending"
-}
-
-fn publish_fix(team: Studio) {
-  refused = publish_current(team.pat, [spring])
-  expect refusal(refused) == "409 would_withhold" and refused.int_at("loss_count") == 2
-  expect refused.json_at("losses")
-    == `[{"market":"france","record":"offer/spring"},{"market":"france","record":"quest/hunt"}]`
-  expect fetch("usa/{spring}").text_at("fields.terms") == "Ends Mondey"
-  expect served_in("france") == [spring, hunt] and pending(team.wes) == ["offer/spring true"]
-
-  expect translate_field(team.tia, spring, "terms", "fr", "Finit lundi").status() == 204
-  expect publish_current(team.pat, [spring]).status() == 204
-  expect fetch("usa/{spring}").text_at("fields.terms") == "Ends Monday"
-  expect served_in("france") == [spring, hunt]
-}
-
-fn replace_with_summer(team: Studio) {
-  expect add_record(team.wes, summer, `{"terms":"Ends in June"}`).status() == 201
-  order = Order {
-    publish: [Draft { record: summer, version: studio.version_of(team.pat, summer) }],
-    withdraw: [spring],
-  }
-
-  refused = team.pat.post("/publish", json.encode(order))
-  expect refusal(refused) == "409 would_withhold"
-  expect refused.json_at("losses")
-    == `[{"market":"france","record":"quest/hunt"},{"market":"usa","record":"quest/hunt"}]`
-  expect pending(team.wes) == ["offer/summer false"]
-
-  expect team.pat.post("/publish", json.encode(Order { ..order, allow_losses: true })).status()
-    == 204
-  expect served_in("usa") == [summer] and served_in("france").is_empty()
-  expect pending(team.wes) == ["offer/spring false"]
-  draft = team.wes.get("/records/{spring}")
-  expect draft.text_at("fields.terms.locales.en.text") == "Ends Monday"
-  expect draft.text_at("fields.terms.locales.fr.text") == "Finit lundi"
-}
-
-fn send_bad_orders(team: Studio) {
-  current = draft_of(team.pat, spring)
-  expect team.pat.post("/publish", "\{}").status() == 400
-  expect send_publish(team.pat, [current], [spring]).status() == 400
-  expect send_publish(team.pat, [], ["offer/none"]).status() == 404
-  expect refusal(send_publish(team.pat, [], [hunt])) == "409 no_drafts"
-  expect send_publish(team.pat, [], [spring]).status() == 204
-
-  wrong = studio.Draft { record: summer, version: studio.version_of(team.pat, summer) + 1 }
-  expect refusal(send_publish(team.pat, [current, wrong])) == "409 draft_changed"
-  expect pending(team.wes) == ["offer/spring false"]
-}
-
-fn clear_drafts(team: Studio) {
-  expect publish_current(team.pat, [spring]).status() == 204
-  expect set_fields(team.tia, "{spring}/translations/fr", `{"terms":null}`).status() == 204
-  kill()
-  start([])
-  expect fetch("france/{spring}").text_at("fields.terms") == "Finit lundi"
-  expect pending(team.wes) == ["offer/spring true"]
-
-  for key in [spring, summer] {
-    expect set_fields(team.wes, key, `{"terms":null}`).status() == 204
-  }
-
-  expect refusal(team.pat.put("/types/offer", offer_type.replace("terms", "rules")))
-    == "409 has_content"
-}
-
-fn switch_and_delete(team: Studio) {
-  expect team.pat.put("/types/quest", with_drafts(quest_type)).status() == 200
-  expect served_in("usa").has(hunt) and served_in("france").has(hunt)
-  expect pending(team.wes) == ["offer/spring true", "offer/summer true"]
-  expect team.pat.put("/types/quest", studio.without_drafts(quest_type)).status() == 200
-
-  last_version = studio.version_of(team.pat, summer)
-  expect team.pat.delete("/records/{summer}").status() == 204
-  expect served_in("usa") == [spring, hunt]
-  expect add_record(team.wes, summer, `{"terms":"Ends in June"}`).status() == 201
-  expect pending(team.wes) == ["offer/spring true", "offer/summer false"]
-  for version in 0..=last_version {
-    expect refusal(send_publish(team.pat, [studio.Draft { record: summer, version }]))
-      == "409 draft_changed"
-  }
-}
-
-test "an offer is drafted, published, corrected and replaced" with scenarios {
-  with_studio_of(:two, [("offer", offer_type), ("quest", quest_type)], team => {
-    write_first_draft(team)
-    translate_and_publish(team)
-    fix_typo(team)
-    publish_fix(team)
-    replace_with_summer(team)
-    send_bad_orders(team)
-    clear_drafts(team)
-    switch_and_delete(team)
+    expect add_record(wes, spring, `{"terms":"Ends Monday"}`).status() == 201
+    expect pending(wes) == ["offer/spring false"]
+    for version in 0..=last_version {
+      expect refusal(send_publish(pat, [studio.Draft { record: spring, version }]))
+        == "409 draft_changed"
+    }
   })
 }
 

@@ -197,6 +197,53 @@ pub fn with_published_sword(scene: fn(Studio)) {
   })
 }
 
+pub const spring = "offer/spring"
+pub const summer = "offer/summer"
+pub const hunt = "quest/hunt"
+
+// Adds an offer with these English terms, and a price for usa and for france.
+pub fn add_offer(wes: TestClient, key: Str, terms: Str) {
+  fields = json.object().put("terms", terms).put("price", 499)
+  expect add_record(wes, key, fields.finish()).status() == 201
+  for country in ["US", "FR"] {
+    expect set_in_country(wes, key, country, `{"price":499}`).status() == 204
+  }
+}
+
+// There are two markets, and only offers have drafts. The spring offer is neither translated nor
+// published, and the hunt needs it.
+pub fn with_unpublished_offer(scene: fn(Studio)) {
+  with_studio_of(:two, [("offer", with_drafts(offer_type)), ("quest", quest_type)], studio => {
+    add_offer(studio.wes, spring, "Ends Monday")
+    expect add_record(studio.wes, hunt, `{"title":"Hunt","needs":["offer/spring"]}`).status() == 201
+    expect translate_field(studio.tia, hunt, "title", "fr", "Chasse").status() == 204
+    scene(studio)
+  })
+}
+
+// The same, once the offer is published with its French terms.
+pub fn with_published_offer(scene: fn(Studio)) {
+  with_unpublished_offer(studio => {
+    expect translate_field(studio.tia, spring, "terms", "fr", "Finit lundi").status() == 204
+    expect publish_current(studio.pat, [spring]).status() == 204
+    scene(studio)
+  })
+}
+
+// Which of the two offers and the hunt this market gets.
+pub fn served_in(market: Str) -> List<Text> {
+  keys: List<Text> = [spring, summer, hunt]
+  keys.filter(key => {
+    status = fetch("{market}/{key}").status()
+    expect status is 200 | 404
+    status == 200
+  })
+}
+
+pub fn spring_etags() -> List<Text> {
+  ["france", "usa"].map(market => fetch("{market}/{spring}").header("etag"))
+}
+
 pub fn version_of(reader: TestClient, key: Str) -> Int {
   reader.get("/records/{key}").int_at("version")
 }
