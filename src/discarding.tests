@@ -1,13 +1,13 @@
 import json
-import server/scenarios { Reply, TestClient, anonymous, kill, start }
+import server/scenarios { TestClient, anonymous, kill, start }
 import ./studio {
-  Studio, add_record, discard_current, fetch, hire, listed, publish_current, refusal, revision_of,
-  send_discard, set_fields, translate_field, version_of, with_published_sword, set_in_country,
-  text_field, type_with, with_drafts, with_studio_of,
+  Studio, add_offer, add_record, discard_current, draft_of, fetch, hire, listed, pending,
+  publish_current, refusal, revision_of, send_discard, send_publish, set_fields, set_in_country,
+  spring, spring_etags, summer, text_field, translate_field, translation, type_with, version_of,
+  with_drafts, with_published_offer, with_published_sword, with_studio_of,
 }
 
 const sword = "item/sword"
-const spring = "offer/spring"
 
 test "a discard brings back what was changed or cleared, and drops what was added" with scenarios {
   with_published_sword((Studio { pat, wes, .. }) => {
@@ -26,20 +26,109 @@ test "a discard brings back what was changed or cleared, and drops what was adde
   })
 }
 
+// The terms in the spring offer's draft.
+fn terms_in(reader: TestClient, locale: Str) -> Text {
+  draft = reader.get("/records/{spring}")
+  is_stale = draft.json_at("fields.terms.locales.{locale}.is_stale") == "true"
+  draft.text_at("fields.terms.locales.{locale}.text") + if is_stale { " (stale)" } else { "" }
+}
+
+fn french_work(reader: TestClient) -> List<Text> {
+  listed(reader.get("/locales/fr/work"), "records", ["record"])
+}
+
+test "discarding source text makes its translations fresh again" with scenarios {
+  with_published_offer((Studio { pat, wes, tia }) => {
+    (monday, etags) = (revision_of(wes, spring, "terms", "en"), spring_etags())
+    expect set_fields(wes, spring, `{"terms":"Ends Friday"}`).status() == 204
+    (friday, draft) = (revision_of(wes, spring, "terms", "en"), draft_of(wes, spring))
+    expect terms_in(wes, "fr") == "Finit lundi (stale)" and french_work(tia) == [spring]
+
+    expect discard_current(wes, spring).status() == 204
+    expect terms_in(wes, "en") == "Ends Monday" and terms_in(wes, "fr") == "Finit lundi"
+    expect revision_of(wes, spring, "terms", "en") == monday
+    expect version_of(wes, spring) > draft.version
+    expect pending(wes).is_empty() and french_work(tia).is_empty()
+    expect fetch("france/{spring}").status() == 200 and fetch("usa/{spring}").status() == 200
+    expect spring_etags() == etags
+
+    late = translation("terms", "Finit vendredi", "en", friday)
+    expect refusal(set_fields(tia, "{spring}/translations/fr", late)) == "409 original_changed"
+    expect refusal(send_publish(pat, [draft])) == "409 draft_changed"
+  })
+}
+
+test "a translation that was published stale is still stale after a discard" with scenarios {
+  with_published_offer((Studio { pat, wes, tia }) => {
+    expect set_fields(wes, spring, `{"terms":"Ends Sunday"}`).status() == 204
+    order = json.object().put("publish", [draft_of(pat, spring)]).put("allow_losses", true)
+    expect pat.post("/publish", order.finish()).status() == 204
+    expect set_fields(wes, spring, `{"terms":null}`).status() == 204
+
+    expect discard_current(wes, spring).status() == 204
+    expect terms_in(wes, "en") == "Ends Sunday" and terms_in(wes, "fr") == "Finit lundi (stale)"
+    expect french_work(tia) == [spring] and fetch("france/{spring}").status() == 404
+  })
+}
+
+test "a discard brings back regional values, and a second one changes nothing" with scenarios {
+  with_published_offer((Studio { pat, .. }) => {
+    expect set_fields(pat, spring, `{"price":599}`).status() == 204
+    between = version_of(pat, spring)
+    expect set_in_country(pat, spring, "CA", `{"price":399}`).status() == 204
+    expect refusal(send_discard(pat, spring, between)) == "409 draft_changed"
+    expect pat.get("/records/{spring}").json_at("fields.price")
+      == `{"default":599,"countries":{"US":499,"FR":499,"CA":399}}`
+
+    expect discard_current(pat, spring).status() == 204
+    draft = pat.get("/records/{spring}")
+    expect draft.json_at("fields.price") == `{"default":499,"countries":{"US":499,"FR":499}}`
+    expect discard_current(pat, spring).status() == 204
+    expect pat.get("/records/{spring}").body == draft.body
+  })
+}
+
+test "a discard outlasts a restart, and the next edit starts a new draft" with scenarios {
+  with_published_offer((Studio { wes, .. }) => {
+    add_offer(wes, summer, "Ends in June")
+    expect set_fields(wes, spring, `{"terms":"Ends soon"}`).status() == 204
+    expect discard_current(wes, spring).status() == 204
+    version = version_of(wes, spring)
+    kill()
+    start([])
+    expect terms_in(wes, "en") == "Ends Monday" and version_of(wes, spring) == version
+    expect pending(wes) == ["offer/summer false"]
+
+    expect set_fields(wes, spring, `{"terms":"Ends Tuesday"}`).status() == 204
+    expect pending(wes) == ["offer/spring true", "offer/summer false"]
+    expect fetch("usa/{spring}").text_at("fields.terms") == "Ends Monday"
+  })
+}
+
 test "a discard gets the first refusal that it earns" with scenarios {
   with_published_sword((Studio { pat, wes, tia }) => {
     expect add_record(wes, "quest/live", "\{}").status() == 201
     expect set_fields(wes, sword, `{"name":"Saber"}`).status() == 204
+    expect send_discard(anonymous(), sword, version_of(wes, sword)).status() == 401
+    expect wes.post("/records/{sword}/discard", "\{}").status() == 400
+    expect refusal(discard_current(tia, sword)) == "403 not_an_editor"
     expect refusal(send_discard(tia, "item/none", -1)) == "403 not_an_editor"
     expect send_discard(pat, each("item/none", "pet/cat"), -1).status() == 404
     expect refusal(send_discard(pat, "quest/live", -1)) == "409 no_drafts"
     expect refusal(send_discard(pat, sword, -1)) == "409 draft_changed"
 
-    expect studio.send_publish(pat, [], withdraw: [sword]).status() == 204
+    expect send_publish(pat, [], withdraw: [sword]).status() == 204
     expect refusal(send_discard(pat, sword, -1)) == "409 draft_changed"
     expect refusal(discard_current(pat, sword)) == "409 not_published"
     expect wes.get("/records/{sword}").contains("Saber")
-    expect anonymous().get("/content/us/{sword}").status() == 404
+    expect fetch("us/{sword}").status() == 404
+  })
+}
+
+test "a draft that was never published can't be discarded" with scenarios {
+  studio.with_unpublished_offer((Studio { wes, .. }) => {
+    expect refusal(discard_current(wes, spring)) == "409 not_published"
+    expect terms_in(wes, "en") == "Ends Monday"
   })
 }
 
@@ -98,7 +187,7 @@ test "text that was typed back or only confirmed takes no further right" with sc
 test "a discarded revision is never used again" with scenarios {
   with_published_sword((Studio { wes, tia, .. }) => {
     expect set_fields(wes, sword, `{"name":"Saber"}`).status() == 204
-    sent = studio.translation("name", "Sabre", "en", revision_of(tia, sword, "name", "en"))
+    sent = translation("name", "Sabre", "en", revision_of(tia, sword, "name", "en"))
     expect discard_current(wes, sword).status() == 204
     expect set_fields(wes, sword, `{"name":"Club"}`).status() == 204
     expect refusal(set_fields(tia, "{sword}/translations/fr", sent)) == "409 original_changed"
@@ -143,142 +232,5 @@ test "a refused discard lists each locale whose words are in the way" with scena
     expect pat.put("/staff/{studio.id_of(dirk)}", rights).status() == 200
     expect discard_current(dirk, spring).status() == 204
     expect wes.get("/records/{spring}").json_at("fields") == published
-  })
-}
-
-// The rest of this file discards one offer's drafts, on one server.
-
-const offer_type = `
-  {"source_locale":"en","fields":[
-    {"name":"terms","kind":"text","varies_by":"language","may_fall_back":false},
-    {"name":"price","kind":"integer","varies_by":"country"}
-  ]}
-  `
-
-const quest_type = `{"source_locale":"en","fields":[]}`
-
-const summer = "offer/summer"
-
-fn etags() -> List<Text> {
-  ["france", "usa"].map(market => Text(fetch("{market}/{spring}").header("etag")))
-}
-
-fn terms_of(team: Studio, key: Str, locale: Str) -> Text {
-  draft = team.wes.get("/records/{key}")
-  is_stale = draft.json_at("fields.terms.locales.{locale}.is_stale") == "true"
-  draft.text_at("fields.terms.locales.{locale}.text") + if is_stale { " (stale)" } else { "" }
-}
-
-fn set_terms(team: Studio, terms: Str) {
-  expect set_fields(team.wes, spring, json.object().put("terms", terms).finish()).status() == 204
-}
-
-fn publish_spring(team: Studio) {
-  expect add_record(team.wes, "quest/hunt", "\{}").status() == 201
-  expect add_record(team.wes, spring, `{"terms":"Ends Monday","price":499}`).status() == 201
-  expect translate_field(team.tia, spring, "terms", "fr", "Finit lundi").status() == 204
-  expect publish_current(team.pat, [spring]).status() == 204
-}
-
-fn discard_friday(team: Studio) {
-  (monday, first_etags) = (revision_of(team.wes, spring, "terms", "en"), etags())
-  set_terms(team, "Ends Friday")
-  (friday, draft) =
-    (revision_of(team.wes, spring, "terms", "en"), studio.draft_of(team.wes, spring))
-  expect team.tia.get("/locales/fr/work").json_at("records.0.fields.terms.translation.is_stale")
-    == "true"
-
-  expect discard_current(team.wes, spring).status() == 204
-  expect terms_of(team, spring, "en") == "Ends Monday"
-  expect revision_of(team.wes, spring, "terms", "en") == monday
-  expect terms_of(team, spring, "fr") == "Finit lundi"
-  expect version_of(team.wes, spring) > draft.version
-  expect listed(team.wes.get("/drafts"), "records", ["record"]).is_empty()
-    and listed(team.wes.get("/locales/fr/work"), "records", ["record"]).is_empty()
-  expect fetch("france/{spring}").status() == 200 and fetch("usa/{spring}").status() == 200
-  expect etags() == first_etags
-
-  late = studio.translation("terms", "Finit vendredi", "en", friday)
-  expect refusal(set_fields(team.tia, "{spring}/translations/fr", late)) == "409 original_changed"
-  expect refusal(studio.send_publish(team.pat, [draft])) == "409 draft_changed"
-}
-
-fn discard_prices(team: Studio) {
-  expect set_fields(team.pat, spring, `{"price":599}`).status() == 204
-  between = version_of(team.pat, spring)
-  expect set_in_country(team.pat, spring, "FR", `{"price":399}`).status() == 204
-  expect refusal(send_discard(team.pat, spring, between)) == "409 draft_changed"
-  expect team.pat.get("/records/{spring}").json_at("fields.price")
-    == `{"default":599,"countries":{"FR":399}}`
-
-  expect discard_current(team.pat, spring).status() == 204
-  draft = team.pat.get("/records/{spring}")
-  expect draft.json_at("fields.price") == `{"default":499,"countries":{}}`
-  expect discard_current(team.pat, spring).status() == 204
-  expect team.pat.get("/records/{spring}").body == draft.body
-}
-
-fn discard_to_a_stale_copy(team: Studio) {
-  set_terms(team, "Ends Sunday")
-  order =
-    json.object().put("publish", [studio.draft_of(team.pat, spring)]).put("allow_losses", true)
-  expect team.pat.post("/publish", order.finish()).status() == 204
-  expect set_fields(team.wes, spring, `{"terms":null}`).status() == 204
-
-  expect discard_current(team.wes, spring).status() == 204
-  expect terms_of(team, spring, "en") == "Ends Sunday"
-  expect terms_of(team, spring, "fr") == "Finit lundi (stale)"
-  expect listed(team.wes.get("/locales/fr/work"), "records", ["record"]) == [spring]
-    and fetch("france/{spring}").status() == 404
-}
-
-fn send_bad_discards(team: Studio) {
-  expect send_discard(anonymous(), spring, version_of(team.wes, spring)).status() == 401
-  expect discard_current(team.tia, spring).status() == 403
-  expect team.wes.post("/records/{spring}/discard", "\{}").status() == 400
-  expect send_discard(team.wes, "offer/none", 1).status() == 404
-  expect refusal(send_discard(team.wes, "quest/hunt", 1)) == "409 no_drafts"
-
-  expect add_record(team.wes, summer, `{"terms":"Ends in June"}`).status() == 201
-  expect refusal(discard_current(team.wes, summer)) == "409 not_published"
-  expect terms_of(team, summer, "en") == "Ends in June"
-}
-
-fn discard_and_restart(team: Studio) {
-  set_terms(team, "Ends soon")
-  expect discard_current(team.wes, spring).status() == 204
-  version = version_of(team.wes, spring)
-  kill()
-  start([])
-  expect terms_of(team, spring, "en") == "Ends Sunday" and version_of(team.wes, spring) == version
-  expect listed(team.wes.get("/drafts"), "records", ["record"]) == [summer]
-
-  set_terms(team, "Ends Tuesday")
-  expect listed(team.wes.get("/drafts"), "records", ["record"]) == [spring, summer]
-  expect fetch("usa/{spring}").text_at("fields.terms") == "Ends Sunday"
-}
-
-fn define_again(team: Studio) {
-  expect team.pat.put("/types/offer", offer_type).status() == 200
-  expect team.pat.get("/types/offer").json_at("has_drafts") == "true"
-  expect listed(team.wes.get("/drafts"), "records", ["record"]) == [spring, summer]
-  expect refusal(team.pat.put("/types/offer", studio.without_drafts(offer_type)))
-    == "409 has_pending"
-
-  for (name, status) in [("quest", 200), ("event", 201)] {
-    expect team.pat.put("/types/{name}", quest_type).status() == status
-    expect team.pat.get("/types/{name}").json_at("has_drafts") == "false"
-  }
-}
-
-test "an offer's drafts are discarded, and its type keeps having them" with scenarios {
-  with_studio_of(:two, [("offer", with_drafts(offer_type)), ("quest", quest_type)], team => {
-    publish_spring(team)
-    discard_friday(team)
-    discard_prices(team)
-    discard_to_a_stale_copy(team)
-    send_bad_discards(team)
-    discard_and_restart(team)
-    define_again(team)
   })
 }

@@ -123,7 +123,13 @@ test "a definition that leaves out has_drafts keeps the type's setting" with sce
     expect pat.put("/types/item", item_type).json_at("has_drafts") == "true"
     expect set_fields(wes, sword, `{"power":8}`).status() == 204
     expect pat.put("/types/item", item_type).json_at("has_drafts") == "true"
-    expect fetch("us/{sword}").int_at("fields.power") == 7
+    expect pat.get("/types/item").json_at("has_drafts") == "true"
+    expect fetch("us/{sword}").int_at("fields.power") == 7 and pending(wes) == ["item/sword true"]
+
+    for (name, status) in [("quest", 200), ("event", 201)] {
+      expect pat.put("/types/{name}", quest_type).status() == status
+      expect pat.get("/types/{name}").json_at("has_drafts") == "false"
+    }
 
     // A null is no way to leave it out, though it is for a field's group.
     expect pat.put("/types/item", with_drafts(item_type).replace("true", "null")).status() == 400
