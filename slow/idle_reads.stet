@@ -12,7 +12,7 @@ fn failed_reads(read: fn(Text) -> web.SendResult) -> Int {
   var number = 70_000, failures = 0
   for _ in 0..800 {
     began = Clock.monotonic()
-    reply = read(number.zero_pad(6))
+    reply = read(built.id_of(number))
     step = if Clock.monotonic() - began < 250ms { 500 } else { -500 }
     if not (reply is :response(response) and response.status == 200) { failures += 1 }
     number = (number + step).clamp(0, records - 1)
@@ -25,7 +25,7 @@ fn main() {
   server = built.start()
   (api, player) = (built.log_in(), built.player())
   built.add_thirty_markets(api)
-  built.add_records(api, "q", ["a", "b"], records, is_chain: true)
+  built.add_records(api, "q", ["a", "b"], records, prerequisites: 1)
 
   pages = failed_reads(id => player.send("/content/fr/q?after={id}", web.Request {}))
   singles = failed_reads(id => player.send("/content/fr/q/{id}", web.Request {}))

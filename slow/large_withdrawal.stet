@@ -26,7 +26,7 @@ fn main() {
   api = built.log_in()
   texts = List.filled_by(100, at => "f{at}")
   built.add_thirty_markets(api)
-  built.add_records(api, "item", texts, items, is_chain: false)
+  built.add_records(api, "item", texts, items, prerequisites: 0)
   send(api, "PUT", "/types/item", built.definition(texts, has_needs: false, has_drafts: true))
   send(api, "PUT", "/types/quest", built.definition([], has_needs: true))
   send(api, "POST", "/records/quest", `{"id":"hunt","fields":{"needs":["item/000001"]}}`)

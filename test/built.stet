@@ -4,7 +4,7 @@
 // its address in URL.
 import error
 import exec
-import json
+import json { Json }
 import settings
 import tasks
 import web
@@ -48,6 +48,20 @@ pub fn send(api: web.Client, method: Str, path: Url, body: Str) {
 
 pub fn fetch(api: web.Client, path: Url) -> json.Tree { api.get_json<json.Tree>(path) }
 
+data Draft is Json { record: Text, version: Int }
+
+pub fn publish(api: web.Client, keys: [Text]) {
+  drafts = keys.map(key => {
+    (type_name, id) = key.cut('/')
+    Draft {
+      record: key,
+      version: fetch(api, "/records/{type_name}/{id else ""}").at("version").int(),
+    }
+  })
+
+  send(api, "POST", "/publish", json.object().put("publish", drafts).finish())
+}
+
 pub fn withdraw(api: web.Client, key: Text) -> web.Response {
   body = json.object().put("withdraw", [key]).finish()
   request = web.Request { method: "POST", body: :bytes("application/json", body) }
@@ -74,29 +88,41 @@ pub fn add_thirty_markets(api: web.Client) {
   send(api, "PUT", "/staff/{id}", `{"is_producer":true,"is_writer":true}`)
 }
 
-// Adds a type with these texts, and the records 000000 and on, with "Text" in each. In a chain,
-// each record also needs the one before.
-pub fn add_records(api: web.Client, type_name: Str, texts: [Text], count: Int, is_chain: Bool) {
-  send(api, "PUT", "/types/{type_name}", definition(texts, has_needs: is_chain))
+pub fn id_of(number: Int) -> Text { number.zero_pad(6) }
+
+// Adds a type with these texts, and `count` records with "Text" in each. Each record also needs as
+// many of those just before it as `prerequisites` says.
+pub fn add_records(api: web.Client, type_name: Str, texts: [Text], count: Int, prerequisites: Int) {
+  has_needs = prerequisites > 0
+  send(api, "PUT", "/types/{type_name}", definition(texts, has_needs))
   _ = tasks.map_index(
     writers,
     first => for number in first..count by writers {
       var fields = json.object()
       for name in texts { fields = fields.put(name, "Text") }
-      if is_chain {
-        needs = List.filled_by(min(number, 1), _ => "{type_name}/{(number - 1).zero_pad(6)}")
+      if has_needs {
+        needs = List.filled_by(min(number, prerequisites), back => {
+          "{type_name}/{id_of(number - 1 - back)}"
+        })
+
         fields = fields.put("needs", needs)
       }
 
-      record = json.object().put("id", number.zero_pad(6)).object("fields", fields)
+      record = json.object().put("id", id_of(number)).object("fields", fields)
       send(api, "POST", "/records/{type_name}", record.finish())
     },
   )
 }
 
-pub fn definition(texts: [Text], has_needs: Bool, has_drafts: Bool = false) -> Text {
+pub fn definition(
+  texts: [Text],
+  has_needs: Bool,
+  has_drafts: Bool = false,
+  group: Text? = none,
+) -> Text {
   var fields = texts.map(name => {
-    json.object().put("name", name).put("kind", "text").put("varies_by", "language").finish()
+    text = json.object().put("name", name).put("kind", "text").put("varies_by", "language")
+    text.put("group", group).finish()
   })
 
   if has_needs { fields.push(`{"name":"needs","kind":"references"}`) }

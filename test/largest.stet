@@ -1,9 +1,9 @@
 // Runs the built server at the largest sizes that it allows, on real sockets and files.
 import exec
-import json { Json }
+import json
 import tasks
 import web
-import ./built { check, fetch, send, start, writers }
+import ./built { check, definition, fetch, id_of, publish, send, start, writers }
 
 const max_locales = 200
 const max_records = 100_000
@@ -45,20 +45,12 @@ fn every_field(value: Str) -> Text {
 
 // One group of the most fields, each nearly as long as it may be, in as many locales as will fit.
 fn try_largest_record(api: web.Client) {
-  fields = List.filled_by(max_fields, number => {
-    json.object()
-      .put("name", "f{number}")
-      .put("kind", "text")
-      .put("varies_by", "language")
-      .put("group", "all")
-      .finish()
-  })
-
+  texts = List.filled_by(max_fields, number => "f{number}")
   send(
     api,
     "PUT",
     "/types/book",
-    `{"source_locale":"en","has_drafts":true,"fields":[` + fields.join(",") + "]}",
+    definition(texts, has_needs: false, has_drafts: true, group: "all"),
   )
   text = json.quote("a".repeat(longest_text - 100))  // The rest of the body needs some room.
   send(api, "POST", "/records/book", `{"id":"saga","fields":` + every_field(text) + "}")
@@ -92,49 +84,14 @@ fn try_largest_record(api: web.Client) {
   check(fetch(api, "/preview/far/book/saga") == saga, "the draft is what's published")
 }
 
-data Draft is Json { record: Text, version: Int }
-
-fn publish(api: web.Client, keys: [Text]) {
-  drafts = keys.map(key => {
-    (type_name, id) = key.cut('/')
-    Draft {
-      record: key,
-      version: fetch(api, "/records/{type_name}/{id else ""}").at("version").int(),
-    }
-  })
-
-  send(api, "POST", "/publish", json.object().put("publish", drafts).finish())
-}
-
 fn define_quests(api: web.Client, has_drafts: Bool) {
-  send(
-    api,
-    "PUT",
-    "/types/quest",
-    "\{\"source_locale\":\"en\",\"has_drafts\":{has_drafts},"
-      + `"fields":[{"name":"needs","kind":"references"},`
-      + `{"name":"title","kind":"text","varies_by":"language"}]}`,
-  )
+  send(api, "PUT", "/types/quest", definition(["title"], has_needs: true, has_drafts))
 }
 
 // Fills the server with quests that each require those just before, which is millions of
 // references.
 fn add_quests(api: web.Client, count: Int) {
-  define_quests(api, has_drafts: false)
-  _ = tasks.map_index(
-    writers,
-    first => for number in first..count by writers {
-      needs = List.filled_by(min(number, prerequisites), back => "quest/{number - 1 - back}")
-      fields = json.object().put("title", "Quest {number}").put("needs", needs)
-      send(
-        api,
-        "POST",
-        "/records/quest",
-        json.object().put("id", "{number}").object("fields", fields).finish(),
-      )
-    },
-  )
-
+  built.add_records(api, "quest", ["title"], count, prerequisites)
   check(is_over_quota(api, "POST", "/records/quest", `{"id":"more"}`), "records are limited")
 }
 
@@ -149,7 +106,7 @@ fn try_largest_publish(api: web.Client, quests: Int) {
   }
 
   define_quests(api, has_drafts: true)
-  reply = built.withdraw(api, "quest/0")
+  reply = built.withdraw(api, "quest/{id_of(0)}")
   check(
     json.parse(reply.body).at("loss_count").int() == markets * (quests - 1),
     "every other quest would be lost everywhere",
@@ -158,14 +115,14 @@ fn try_largest_publish(api: web.Client, quests: Int) {
   _ = tasks.map_index(
     writers,
     first => for number in first..max_named_records by writers {
-      send(api, "PATCH", "/records/quest/{number}", `{"fields":{"title":"Revised"}}`)
+      send(api, "PATCH", "/records/quest/{id_of(number)}", `{"fields":{"title":"Revised"}}`)
     },
   )
 
   check(fetch(api, "/drafts?limit=1000").list_at("records")?.size == 1_000, "the edits are pending")
-  publish(api, List.filled_by(max_named_records, number => "quest/{number}"))
+  publish(api, List.filled_by(max_named_records, number => "quest/{id_of(number)}"))
   check(
-    fetch(api, "/content/far/quest/999").at("fields").at("title").text() == "Revised",
+    fetch(api, "/content/far/quest/{id_of(999)}").at("fields").at("title").text() == "Revised",
     "the edits are published",
   )
 
@@ -184,7 +141,7 @@ fn main() {
   _ = exec.stop(server, :kill, 0s)
   server = start()
   check(
-    fetch(api, "/content/far/quest/{quests - 1}").at("locales").at("title").text() == "en",
+    fetch(api, "/content/far/quest/{id_of(quests - 1)}").at("locales").at("title").text() == "en",
     "the last quest is served",
   )
   check(
@@ -195,7 +152,7 @@ fn main() {
   check(withheld_count(api) == 0, "nothing is withheld")
   try_largest_publish(api, quests)
 
-  send(api, "PATCH", "/records/quest/0", `{"fields":{"title":null}}`)
+  send(api, "PATCH", "/records/quest/{id_of(0)}", `{"fields":{"title":null}}`)
   check(withheld_count(api) == quests, "every quest goes with the first")
   check(fetch(api, "/content/far/quest").list_at("records")?.size == 0, "no quest is listed")
 

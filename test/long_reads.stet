@@ -47,9 +47,9 @@ fn main() {
   server = built.start()
   (api, player) = (built.log_in(), built.player())
   built.add_thirty_markets(api)
-  built.add_records(api, "q", List.filled_by(99, at => "f{at}"), records, is_chain: true)
+  built.add_records(api, "q", List.filled_by(99, at => "f{at}"), records, prerequisites: 1)
 
-  last = (records - 1).zero_pad(6)
+  last = built.id_of(records - 1)
   work_beside_long_reads(api, player, last)
   read_each_kind(api, player, last)
   check(exec.stop(server, :term, 20s) is :exited(0), "the server stops cleanly")
