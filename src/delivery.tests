@@ -1,8 +1,8 @@
 import server/scenarios { anonymous }
 import server/two_worlds
 import ./studio {
-  Studio, add_record, add_sword, fetch, set_fields, set_in_country, translate_field, with_server,
-  with_studio,
+  Studio, add_record, add_sword, fetch, listed, set_fields, set_in_country, text_field,
+  translate_field, type_with, with_server, with_studio, with_studio_of,
 }
 
 test "a group falls back while any of it is missing or stale" with scenarios {
@@ -108,6 +108,22 @@ test "pages are full however many records are withheld, and never name one" with
     expect second.text_at("records.1.id") == "38" and not second.body.contains("next")
     expect fetch("germany/item").body == `{"records":[]}`
     expect fetch("mars/item").status() == 404 and fetch("us/pet").status() == 404
+  })
+}
+
+test "a page of large records ends early" with scenarios {
+  texts = List.filled_by(50, at => "text-{at}")
+  book = type_with(texts.map(name => text_field(name)))
+  with_studio_of(:two, [("book", book)], (Studio { wes, .. }) => {
+    fields = json.encode(Map.of(texts, name => (name, "a".repeat(20_000))))
+    for id in ["a", "b", "c", "d", "e", "f"] {
+      expect add_record(wes, "book/{id}", fields).status() == 201
+    }
+
+    first = fetch("france/book")
+    expect listed(first, "records", ["id"]) == ["a", "b", "c", "d"] and first.text_at("next") == "d"
+    last = fetch("france/book?after=d")
+    expect listed(last, "records", ["id"]) == ["e", "f"] and not last.body.contains("next")
   })
 }
 

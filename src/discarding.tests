@@ -234,3 +234,43 @@ test "a refused discard lists each locale whose words are in the way" with scena
     expect wes.get("/records/{spring}").json_at("fields") == published
   })
 }
+
+// The writer and the translator have both reworded a published offer.
+fn with_reworded_terms(scene: fn(Studio)) {
+  with_studio_of(:two, [("offer", with_drafts(type_with([text_field("terms")])))], team => {
+    expect add_record(team.wes, spring, `{"terms":"Ends Monday"}`).status() == 201
+    expect translate_field(team.tia, spring, "terms", "fr", "Finit lundi").status() == 204
+    expect publish_current(team.pat, [spring]).status() == 204
+    expect set_fields(team.wes, spring, `{"terms":"Ends Friday"}`).status() == 204
+    expect translate_field(team.tia, spring, "terms", "fr", "Finit vendredi").status() == 204
+    scene(team)
+  })
+}
+
+test "a refused discard's code is for the first text in its way, as they're stored" with scenarios {
+  with_reworded_terms((Studio { pat, wes, .. }) => {
+    expect obstacle_for(pat) == `403 not_a_writer terms ["en","fr"]`
+    expect set_fields(wes, spring, `{"terms":null}`).status() == 204
+    expect obstacle_for(pat) == `403 not_your_locale terms ["en","fr"]`
+    expect set_fields(wes, spring, `{"terms":"Ends Sunday"}`).status() == 204
+    expect obstacle_for(pat) == `403 not_your_locale terms ["en","fr"]`
+  })
+}
+
+test "a discard's idempotency key outlasts a refusal, and then works only once" with scenarios {
+  with_reworded_terms((Studio { pat, wes, .. }) => {
+    expect set_fields(wes, spring, `{"terms":null}`).status() == 204
+    (keyed, version) = (wes.with_header("idempotency-key", "undo-1"), version_of(wes, spring))
+    refused = send_discard(keyed, spring, version)
+    expect refusal(refused) == "403 not_your_locale" and refused.json_at("locales") == `["fr"]`
+
+    rights = `{"is_writer":true,"translates":["fr"]}`
+    expect pat.put("/staff/{studio.id_of(wes)}", rights).status() == 200
+    expect send_discard(keyed, spring, version).status() == 204
+
+    expect set_fields(wes, spring, `{"terms":"Ends Sunday"}`).status() == 204
+    expect send_discard(keyed, spring, version).status() == 204
+    expect wes.get("/preview/usa/{spring}").text_at("fields.terms") == "Ends Sunday"
+    expect fetch("usa/{spring}").text_at("fields.terms") == "Ends Monday"
+  })
+}

@@ -1,7 +1,7 @@
 import server/scenarios { anonymous }
 import ./studio {
   Studio, add_locales_and_markets, add_sword, hire, id_of, item_type, log_in, refusal, set_fields,
-  translate_field, with_drafts, with_server, with_studio,
+  translate_field, with_drafts, with_server, with_studio, with_studio_of,
 }
 
 test "a producer defines locales and their chains" with scenarios {
@@ -34,6 +34,18 @@ test "a market is a known locale in a country, and anyone can list them" with sc
     listed = anonymous().get("/markets")
     expect listed.int_at("markets.size") == 4
     expect listed.json_at("markets.0") == `{"name":"france","locale":"en","country":"FR"}`
+  })
+}
+
+test "there can be 1,000 markets" with scenarios {
+  with_studio_of(:two, [], (Studio { pat, .. }) => {
+    usa = `{"locale":"en","country":"US"}`
+    for number in 0..998 {
+      expect pat.put("/markets/market-{number}", usa).status() == 201
+    }
+
+    expect refusal(pat.put("/markets/more", usa)) == "409 over_quota"
+    expect pat.put("/markets/usa", usa).status() == 200
   })
 }
 

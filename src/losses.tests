@@ -5,8 +5,8 @@ import ./passage { Passage }
 import ./schema { ContentType, Field, VariesBy }
 import ./state { Locale, Market, Record }
 import ./studio {
-  Studio, add_record, publish_current, quest_type, refusal, send_publish, set_fields,
-  set_in_country, translate_field, with_drafts, with_published_sword,
+  Studio, add_record, draft_of, publish_current, quest_type, refusal, send_publish, set_fields,
+  set_in_country, translate_field, type_with, with_drafts, with_published_sword, with_studio_of,
 }
 
 // Each loss that a refusal lists, as in "us item/sword".
@@ -66,6 +66,37 @@ test "a record can come to require another, in one country, if both go out toget
     expect losses_in(send_publish(pat, [], ["item/sword"]))
       == ["france quest/duel", "us quest/duel"]
     expect send_publish(pat, [], ["item/sword", "quest/duel"]).status() == 204
+  })
+}
+
+test "a circle is lost only in the country where it depends on what's withdrawn" with scenarios {
+  quest = with_drafts(type_with([`{"name":"needs","kind":"references","varies_by":"country"}`]))
+  with_studio_of(:two, [("quest", quest)], (Studio { pat, wes, .. }) => {
+    quests = [
+      ("quest/a", `{"needs":["quest/b","quest/c"]}`),
+      ("quest/b", `{"needs":["quest/d"]}`),
+      ("quest/c", `{"needs":["quest/d"]}`),
+      ("quest/d", `{"needs":["quest/a"]}`),
+      ("quest/e", `{"needs":[]}`),
+    ]
+
+    for (key, fields) in quests { expect add_record(wes, key, fields).status() == 201 }
+    expect publish_current(pat, quests.map(((key, _)) => key)).status() == 204
+    expect set_in_country(wes, "quest/d", "FR", `{"needs":["quest/e"]}`).status() == 204
+
+    refused = send_publish(pat, [draft_of(pat, "quest/d")], withdraw: ["quest/e"])
+    expect refused.int_at("loss_count") == 4
+    expect losses_in(refused)
+      == ["france quest/a", "france quest/b", "france quest/c", "france quest/d"]
+
+    expect send_publish(pat, [], withdraw: ["quest/e"]).status() == 204
+    again = publish_current(pat, ["quest/d"])
+    expect again.status() == 409 and again.body == refused.body
+    expect publish_current(pat, ["quest/d", "quest/e"]).status() == 204
+
+    last = send_publish(pat, [], withdraw: ["quest/a"])
+    expect last.int_at("loss_count") == 3
+    expect losses_in(last) == ["usa quest/b", "usa quest/c", "usa quest/d"]
   })
 }
 

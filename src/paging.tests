@@ -59,6 +59,21 @@ test "a list refuses a bad after, and starts at an empty one" with scenarios {
   })
 }
 
+test "a bad after is refused only once the caller is let in and the list is found" with scenarios {
+  with_studio_of(:two, [("item", named_item)], (Studio { pat, wes, .. }) => {
+    expect pat.get("/content/usa/item?after=BAD").status() == 400
+    for path in [
+      "/content/mars/item", "/content/usa/pet", "/records/pet", "/locales/de/work",
+      "/markets/mars/readiness",
+    ] {
+      expect pat.get("{path}?after=BAD").status() == 404
+    }
+
+    expect wes.get("/markets/usa/readiness?after=BAD").status() == 403
+    expect anonymous().get("/drafts?after=BAD").status() == 401
+  })
+}
+
 test "a next still works after a restart, once its record is gone" with scenarios {
   with_items(["axe", "bow", "sword"], pat => {
     nexts = for_staff.map(listing => Text(listing.read(pat, "", limit: 2).text_at("next")))

@@ -1,6 +1,7 @@
 import server/scenarios
 import ./studio {
-  Studio, add_record, add_sword, refusal, set_fields, set_in_country, translate_field, with_studio,
+  Studio, add_record, add_sword, listed, refusal, set_fields, set_in_country, translate_field,
+  type_with, with_studio, with_studio_of,
 }
 
 test "a report follows a record from untranslated to complete to stale" with scenarios {
@@ -60,5 +61,20 @@ test "gaps come in pages, and each page has the whole market's counts" with scen
     expect last.text_at("gaps.0.record") == "quest/a" and not last.body.contains("next")
     expect last.int_at("total.withheld") == 3
     expect pat.get("/markets/us/readiness?after=b").status() == 400
+  })
+}
+
+test "a page of gaps that name many references ends early" with scenarios {
+  quest = type_with([`{"name":"needs","kind":"references"}`])
+  with_studio_of(:two, [("quest", quest)], (Studio { pat, wes, .. }) => {
+    fields = json.object().put("needs", List.filled_by(1_000, id => "item/{id}")).finish()
+    quests = List.filled_by(25, at => "quest/{10 + at}")
+    for key in quests { expect add_record(wes, key, fields).status() == 201 }
+
+    first = pat.get("/markets/usa/readiness")
+    expect listed(first, "gaps", ["record"]) == quests[..20] and first.text_at("next") == "quest/29"
+    last = pat.get("/markets/usa/readiness?after=quest/29")
+    expect listed(last, "gaps", ["record"]) == quests[20..] and not last.body.contains("next")
+    expect first.int_at("total.withheld") == 25 and last.int_at("total.withheld") == 25
   })
 }

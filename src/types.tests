@@ -1,7 +1,7 @@
 import server/scenarios
 import ./studio {
   Studio, add_sword, set_fields, with_studio, add_locales_and_markets, add_types, item_type, log_in,
-  refusal, type_with, with_server,
+  refusal, text_field, type_with, with_server, with_studio_of,
 }
 
 test "a producer defines, replaces and deletes content types" with scenarios {
@@ -72,5 +72,17 @@ test "deleting a field deletes its content, and no other field's" with scenarios
 
     sword = wes.get("/records/item/sword")
     expect not sword.contains("Sword") and sword.contains("Sharp.")
+  })
+}
+
+test "there can be 1,000 types of 100 fields" with scenarios {
+  with_studio_of(:two, [], (Studio { pat, .. }) => {
+    fields = List.filled_by(101, at => text_field("text-{at}"))
+    expect pat.put("/types/wide", type_with(fields)).status() == 400
+
+    add_types(pat, List.filled_by(1_000, number => ("type-{number}", type_with([]))))
+    expect refusal(pat.put("/types/more", type_with([]))) == "409 over_quota"
+    expect pat.put("/types/type-0", type_with([])).status() == 200
+    expect pat.put("/types/type-0", type_with(fields[..100])).status() == 200
   })
 }

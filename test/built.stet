@@ -62,6 +62,12 @@ pub fn publish(api: web.Client, keys: [Text]) {
   send(api, "POST", "/publish", json.object().put("publish", drafts).finish())
 }
 
+pub fn discard(api: web.Client, type_name: Str, id: Str) {
+  version = fetch(api, "/records/{type_name}/{id}").at("version").int()
+  body = json.object().put("version", version).finish()
+  send(api, "POST", "/records/{type_name}/{id}/discard", body)
+}
+
 pub fn withdraw(api: web.Client, key: Text) -> web.Response {
   body = json.object().put("withdraw", [key]).finish()
   request = web.Request { method: "POST", body: :bytes("application/json", body) }

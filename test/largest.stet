@@ -79,8 +79,7 @@ fn try_largest_record(api: web.Client) {
   check(saga.at("locales").at("f99").text() == tag(101), "the chain is followed")
 
   // A discard puts all of it back.
-  version = fetch(api, "/records/book/saga").at("version").int()
-  send(api, "POST", "/records/book/saga/discard", json.object().put("version", version).finish())
+  built.discard(api, "book", "saga")
   check(fetch(api, "/preview/far/book/saga") == saga, "the draft is what's published")
 }
 
