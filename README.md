@@ -189,7 +189,7 @@ Proved of the records that game clients get, and of the staff's previews (src/du
   leads to a record that the market can have.
 
 These proofs cover the way from the saved data to the finished record, before it's written as JSON
-(src/resolution.stet, src/catalog.stet, src/delivery.stet). They assume that the data is valid, as
+(src/resolution.stet, src/survey.stet, src/delivery.stet). They assume that the data is valid, as
 below. A request that runs short of time or memory gets an error, such as 429 or 504.
 
 Proved of what every route saves, including routes that are added later (src/state.stet):
@@ -277,7 +277,7 @@ Only tested:
   slow/large_withdrawal.stet).
 - The limits on locales, records, a record's size and a publish, on the built server with 30 markets
   and millions of references, and a discard of a 10 MB record (test/largest.stet). Also the memory
-  that following those references takes for a read (src/catalog.tests).
+  that following those references takes for a read (src/survey.tests).
 
 The server is also compared with a plain model, over random edits, definitions, deletions, publishes
 and discards (src/model.tests). The scripts in slow/ take minutes each, so the gate leaves them out.

@@ -1,88 +1,181 @@
-// Works out which records a market can't have, given that records require each other.
+// Who requires whom, and so which records a market can't have. Reads and publishes both use this
+// one shape, and this one walk along it.
 import ./content { RecordKey }
 
-// One record in one market. It's lacking if it's known not to be available, whatever the others
-// are. `dependents` are those that require it. There may be millions of these in all, so each is
-// just a pointer to a shared key.
-pub data Node { is_lacking: Bool = false, dependents: List<Frozen<RecordKey>> = [] }
+// Some records, each of which goes by its position in the set.
+pub type Numbering = Set<RecordKey>
 
-pub type Graph = Map<RecordKey, Node>
+// There may be millions of references, so each takes four bytes, and no lookup to follow.
+pub type Number = u32
 
-// Whether these records could all be served, with no need for any other.
-pub spec fn is_self_sufficient(graph: Graph, records: Set<RecordKey>) -> Bool {
-  every key, node in graph {
-    if records.has(key) {
-      not node.is_lacking
-    } else {
-      every dependent in node.dependents { not records.has(dependent.value) }
+// The records that one requires, or none if it can't be served whatever the others are. The list is
+// frozen so that the graphs of several markets can share it.
+pub type Links = Frozen<List<Number>>?
+
+// The links of each record in a numbering.
+pub type Graph = List<Links>
+
+pub spec fn is_numbered(records: Numbering, number: Int, key: RecordKey) -> Bool {
+  0 <= number < records.size and records.key_at(number) == key
+}
+
+pub spec fn has_link(graph: Graph, dependent: Int, required: Int) -> Bool {
+  0 <= dependent < graph.size
+    and graph[dependent] is some(others)
+    and any other in others.value { other == required }
+}
+
+pub spec fn is_marked(marks: [Bool], number: Int) -> Bool {
+  0 <= number < marks.size and marks[number]
+}
+
+// Whether each record that requires a marked one is marked too.
+pub spec fn marks_dependents(marks: [Bool], graph: Graph) -> Bool {
+  marks.size == graph.size and every dependent in 0..graph.size {
+    every required in 0..graph.size {
+      if marks[required] and has_link(graph, dependent, required) { marks[dependent] }
     }
   }
 }
 
-pub spec fn is_unservable(graph: Graph, key: RecordKey) -> Bool {
-  every records: Set<RecordKey> {
-    if is_self_sufficient(graph, records) { not records.has(key) }
-  }
+// Whether the records that aren't marked could all be served, with no need for any other.
+pub spec fn withholds_enough(marks: [Bool], graph: Graph) -> Bool {
+  marks_dependents(marks, graph)
+    and every number, links in graph { links is not none or marks[number] }
 }
 
-// Records that require each other in a circle are all served, unless one of them lacks something.
-pub fn find_withheld(graph: Graph) -> Set<RecordKey> {
+// Whether `marks` has every mark that `fewer` has.
+pub spec fn is_within(fewer: [Bool], marks: [Bool]) -> Bool {
+  every number in 0..fewer.size { not fewer[number] or is_marked(marks, number) }
+}
+
+// Returns whether each record is withheld. Those that require each other in a circle are all
+// served, unless one of them lacks something.
+pub fn find_withheld(graph: Graph) -> List<Bool> {
   // A record that's served has all that it requires.
-  claim every key, node in graph {
-    if result.has(key) { has_dependents(result, graph, key) } else { not node.is_lacking }
-  }
+  claim withholds_enough(result, graph)
 
   // No record is withheld if there's any way to serve it.
-  claim every key in result { is_unservable(graph, key) }
-
-  var withheld = Set<RecordKey>(), pending = List<RecordKey>()
-  for key, node in graph {
-    invariant every other, its in graph {
-      _rest.has(other) or not its.is_lacking or withheld.has(other)
-    }
-
-    invariant every other in withheld { is_unservable(graph, other) and pending.has(other) }
-
-    if node.is_lacking {
-      withheld.add(key)
-      pending.push(key)
-    }
+  claim every marks: List<Bool> {
+    if withholds_enough(marks, graph) { is_within(result, marks) }
   }
 
-  while pending.pop() is some(lost) {
-    invariant every key, node in graph { not node.is_lacking or withheld.has(key) }
-    invariant every key in pending { withheld.has(key) }
-
-    // Nothing is withheld without cause, and only pending records may have dependents that aren't.
-    invariant every key in withheld { is_unservable(graph, key) }
-    invariant every key in withheld { pending.has(key) or has_dependents(withheld, graph, key) }
-
-    Node { dependents, .. } = graph.get(lost) else continue
-    for at, dependent in dependents {
-      invariant withheld.has(lost)
-      invariant every key, node in graph { not node.is_lacking or withheld.has(key) }
-      invariant every key in withheld { is_unservable(graph, key) }
-      invariant every key in pending { withheld.has(key) }
-      invariant every key in withheld {
-        key == lost or pending.has(key) or has_dependents(withheld, graph, key)
-      }
-
-      invariant every key in dependents[..at] { withheld.has(key.value) }
-
-      if not withheld.has(dependent.value) {
-        withheld.add(dependent.value)
-        pending.push(dependent.value)
-      }
-    }
-  }
-
-  withheld
+  with_dependents(graph, graph.map(links => links is none))
 }
 
-spec fn has_dependents(withheld: Set<RecordKey>, graph: Graph, key: RecordKey) -> Bool {
-  if graph.get(key) is some(node) {
-    every dependent in node.dependents { withheld.has(dependent.value) }
-  } else {
-    true
+// Marks the records that require a marked one, however indirectly, and no others.
+pub fn with_dependents(graph: Graph, starts: [Bool]) -> List<Bool> {
+  require starts.size == graph.size
+  claim is_within(starts, result) and marks_dependents(result, graph)
+  claim every marks: List<Bool> {
+    if is_within(starts, marks) and marks_dependents(marks, graph) { is_within(result, marks) }
   }
+
+  var is_reached = copy starts, pending = List<Number>()
+  for number, is_start in starts {
+    invariant every other in pending { is_marked(starts, other) }
+    invariant every other: Number {
+      if other < number and starts[other] { pending.has(other) }
+    }
+
+    if is_start { pending.push(Number(number)) }
+  }
+
+  if pending.is_empty() { return is_reached }
+
+  dependents = dependents_in(graph)
+  while pending.pop() is some(required) {
+    invariant is_reached.size == graph.size and is_within(starts, is_reached)
+    invariant every other in pending { is_marked(is_reached, other) }
+    invariant every marks: List<Bool> {
+      if is_within(starts, marks) and marks_dependents(marks, graph) {
+        is_within(is_reached, marks)
+      }
+    }
+
+    invariant every i in 0..graph.size {
+      if is_reached[i] and not (any other in pending { other == i }) {
+        every other in dependents[i] { is_marked(is_reached, other) }
+      }
+    }
+
+    for at, dependent in dependents[required] {
+      invariant is_reached.size == graph.size
+        and is_within(starts, is_reached)
+        and is_marked(is_reached, required)
+      invariant every other in pending { is_marked(is_reached, other) }
+      invariant every marks: List<Bool> {
+        if is_within(starts, marks) and marks_dependents(marks, graph) {
+          is_within(is_reached, marks)
+        }
+      }
+
+      invariant every i in 0..graph.size {
+        if i != required and is_reached[i] and not (any other in pending { other == i }) {
+          every other in dependents[i] { is_marked(is_reached, other) }
+        }
+      }
+
+      invariant every other in dependents[required][..at] { is_marked(is_reached, other) }
+
+      if not is_reached[dependent] {
+        is_reached[dependent] = true
+        pending.push(dependent)
+      }
+    }
+  }
+
+  is_reached
+}
+
+// Returns, for each record, those that require it.
+fn dependents_in(graph: Graph) -> List<List<Number>> {
+  require graph.size <= 1 << 32  // as many as a Numbering can hold
+  claim result.size == graph.size
+  claim every required, listed in result {
+    every dependent: Number {
+      listed.has(dependent) == has_link(graph, dependent, required)
+    }
+  }
+
+  var dependents = List.filled(graph.size, List<Number>())
+  for number, links in graph {
+    others = links else continue
+    for done, other in others.value {
+      invariant every required, listed in dependents {
+        every dependent: Number {
+          listed.has(dependent)
+            == ((dependent < number and has_link(graph, dependent, required))
+              or (dependent == number
+                and any earlier in others.value[..done] { earlier == required }))
+        }
+      }
+
+      dependents[other].push(Number(number))
+    }
+  }
+
+  dependents
+}
+
+// Returns the records that have this mark, in the order of their numbers.
+pub fn those_with(records: Numbering, marks: [Bool], mark: Bool) -> Set<RecordKey> {
+  require marks.size == records.size
+  claim every number in 0..records.size {
+    marks[number] != mark or result.has(records.key_at(number))
+  }
+
+  claim every key in result {
+    any number in 0..records.size { records.key_at(number) == key and marks[number] == mark }
+  }
+
+  var found = Set<RecordKey>()
+  for number in 0..records.size {
+    // So the set never fills up.
+    invariant found.size <= number
+
+    if marks[number] == mark { found.add(records.key_at(number)) }
+  }
+
+  found
 }

@@ -1,19 +1,10 @@
-import ./names { Name }
-
-fn quest(number: Int) -> RecordKey { ("quest", Name("{number}")) }
-
-// Each quest is given as whether it's complete, and the positions of those that it requires.
+// Each quest is given as whether it's complete, and the numbers of those that it requires.
 fn withheld_among(quests: [(Bool, List<Int>)]) -> List<Int> {
-  var graph = Graph()
-  for number, (is_complete, requires) in quests {
-    graph.get_or_insert(quest(number), Node {}).is_lacking = not is_complete
-    for other in requires {
-      graph.get_or_insert(quest(other), Node {}).dependents.push(Frozen.of(quest(number)))
-    }
-  }
+  is_withheld = find_withheld(quests.map(((is_complete, requires)) => {
+    if is_complete { some(Frozen.of(requires.map(other => Number(other)))) } else { none }
+  }))
 
-  withheld = find_withheld(graph)
-  List.filled_by(quests.size, number => number).filter(number => withheld.has(quest(number)))
+  List.filled_by(quests.size, number => number).filter(number => is_withheld[number])
 }
 
 test "a record is withheld with what it requires, however indirectly" {

@@ -12,6 +12,7 @@ import ./names { Name }
 import ./paging { PageSize, Paging, read_after }
 import ./resolution { Audience, Resolved, Slot }
 import ./state { database, long_read_cpu, State }
+import ./survey
 import ./validity
 import ./values
 
@@ -87,7 +88,7 @@ fn record_for(state: State, audience: Audience, key: RecordKey) -> Delivered {
   claim succeeds == due.is_available(state, audience, key)
   claim if succeeds and validity.is_valid(state) { result.is_due(state, audience, key) }
 
-  if not catalog.find_available(state, audience, [key]).has(key) { fail error.not_found() }
+  if not survey.find_available(state, audience, [key]).has(key) { fail error.not_found() }
   deliver(state, audience, [key])[0]
 }
 
@@ -169,7 +170,7 @@ fn next_available(
   var window = count
   loop {
     keys = state.records.all().under(type_name).after((type_name, after)).limit(window).keys()
-    available = catalog.find_available(state, audience, keys)
+    available = survey.find_available(state, audience, keys)
     found = keys.filter(key => available.has(key))
     if found.size >= count or keys.size < window { return found.first_items(count) }
     window *= 4
@@ -205,7 +206,7 @@ fn deliver(state: State, audience: Audience, keys: [RecordKey]) -> List<Delivere
     if page_bytes >= max_page_bytes { break }
   }
 
-  available_extras = catalog.find_available(state, audience, extras)
+  available_extras = survey.find_available(state, audience, extras)
   prove every done, reading in readings {
     is_trimmed_right(reading, available_extras, state, audience, keys[done])
   } by {

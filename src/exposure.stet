@@ -4,6 +4,7 @@
 // the required references, and follows them as if each applied in every market.
 part proofs/exposure
 
+import ./availability { Graph, Number, Numbering }
 import ./content { Content, RecordKey }
 import ./due
 import ./names { Name }
@@ -19,134 +20,70 @@ pub spec fn may_require(state: State, key: RecordKey, other: RecordKey) -> Bool 
   }
 }
 
-// Every record, with edges to others. There may be millions of those, so they go by number.
-pub type Web { numbers: Map<RecordKey, Size>, edges: List<List<Size>> }
-
-pub spec fn Web.has_edge(self, key: RecordKey, other: RecordKey) -> Bool {
-  @numbers.get(key) is some(from) and @numbers.get(other) is some(to) and leads(@edges, from, to)
+// Whether each record outside `exposed` is neither named, nor may require one that's inside.
+pub spec fn covers_dependents(
+  exposed: Set<RecordKey>,
+  named: Set<RecordKey>,
+  state: State,
+) -> Bool {
+  every key: RecordKey {
+    if state.records.row(key) is not none and not exposed.has(key) {
+      not named.has(key) and every other: RecordKey {
+        if state.records.row(other) is not none and may_require(state, key, other) {
+          not exposed.has(other)
+        }
+      }
+    }
+  }
 }
 
-pub spec fn Web.has(self, key: RecordKey) -> Bool { @numbers.has(key) }
+// Returns the `named` records and all that may require one, however indirectly, by type and id.
+//
+// This numbers every record, and walks that graph once. The numbers aren't passed on, since a
+// survey walks a graph for each of up to 1,000 markets, and so has to number only the records that
+// matter.
+pub fn find_exposed(state: State, named: Set<RecordKey>) -> Set<RecordKey> {
+  claim if validity.is_valid(state) { covers_dependents(result, named, state) }
 
-// Returns a web that leads from each record to all that it may require, before or after a publish
-// of the `named` ones.
-pub fn requirements(before: State, after: State, named: Set<RecordKey>) -> Web {
-  claim every key: RecordKey { before.records.row(key) is none or result.has(key) }
-  claim every key: RecordKey {
-    every other: RecordKey {
-      if result.has(key) and result.has(other) and is_required(before, after, named, key, other) {
-        result.has_edge(key, other)
+  records = Set.of(state.records.all().keys())
+  graph = possible_graph(state, records)
+  is_named = List.filled_by(records.size, number => named.has(records.key_at(number)))
+  availability.those_with(records, availability.with_dependents(graph, is_named), mark: true)
+}
+
+fn possible_graph(state: State, records: Numbering) -> Graph {
+  claim result.size == records.size
+  claim if validity.is_valid(state) {
+    every from in 0..records.size {
+      every to in 0..records.size {
+        if may_require(state, records.key_at(from), records.key_at(to)) {
+          availability.has_link(result, from, to)
+        }
       }
     }
   }
 
-  keys = before.records.all().keys()
-  var numbers = Map<RecordKey, Size>()
-  for number, key in keys {
-    invariant every earlier, at in numbers { at < keys.size and keys[at] == earlier }
-
-    numbers[key] = number
-  }
-
-  var edges = List<List<Size>>()
-  for done, key in keys {
-    invariant edges.size == done
-    invariant every at, earlier in keys[..done] {
-      every other, number in numbers {
-        if is_required(before, after, named, earlier, other) { edges[at].has(number) }
-      }
-    }
-
-    var required = possible_requirements(before, key)
-    if named.has(key) { required.append(possible_requirements(after, key)) }
-    edges.push(numbers_of(required, numbers))
-  }
-
-  Web { numbers, edges }
+  no_links = Frozen.of(List<Number>())  // Most records require nothing, so they share this.
+  List.filled_by(records.size, number => {
+    numbers = numbers_of(possible_requirements(state, records.key_at(number)), records)
+    some(if numbers.is_empty() { no_links } else { Frozen.of(numbers) })
+  })
 }
 
 // Leaves out the records that don't exist.
-fn numbers_of(keys: [RecordKey], numbers: Map<RecordKey, Size>) -> List<Size> {
-  claim every key, number in numbers { not keys.has(key) or result.has(number) }
+fn numbers_of(keys: [RecordKey], records: Numbering) -> List<Number> {
+  claim every number in 0..records.size {
+    if keys.has(records.key_at(number)) {
+      any found in result { found == number }
+    }
+  }
 
-  var found = List<Size>()
+  var found = List<Number>()
   for key in keys {
-    if numbers.get(key) is some(number) { found.push(number) }
+    if records.position(key) is some(number) { found.push(Number(number)) }
   }
 
   found
-}
-
-pub fn Web.reversed(self) -> Web {
-  claim every key: RecordKey {
-    result.has(key) == @has(key) and every other: RecordKey {
-      if @has_edge(key, other) { result.has_edge(other, key) }
-    }
-  }
-
-  var edges = List.filled(@edges.size, List<Size>())
-  for from, targets in @edges {
-    invariant every i in 0..from {
-      every to in @edges[i] { leads(edges, to, i) }
-    }
-
-    for to in targets { edges[to].push(from) }
-  }
-
-  Web { numbers: @numbers, edges }
-}
-
-// Returns these records, and all that they lead to, however indirectly.
-pub fn Web.reached_from(self, starts: [RecordKey]) -> Set<RecordKey> {
-  claim every key in starts { not @has(key) or result.has(key) }
-  claim every key in result {
-    every other: RecordKey {
-      if @has_edge(key, other) { result.has(other) }
-    }
-  }
-
-  is_reached = reach(@edges, numbers_of(starts, @numbers))
-  var reached = Set<RecordKey>()
-  for key, number in @numbers {
-    invariant every other in reached {
-      @numbers.get(other) is some(at) and is_marked(is_reached, at)
-    }
-
-    invariant every other, at in @numbers {
-      _rest.has(other) or not is_marked(is_reached, at) or reached.has(other)
-    }
-
-    if is_reached[number] { reached.add(key) }
-  }
-
-  reached
-}
-
-fn reach(edges: [List<Size>], take pending: List<Size>) -> List<Bool> {
-  claim result.size == edges.size
-  claim every start in old pending { is_marked(result, start) }
-  claim every from, targets in edges {
-    if result[from] {
-      every to in targets { is_marked(result, to) }
-    }
-  }
-
-  var is_reached = List.filled(edges.size, false)
-  while pending.pop() is some(next) {
-    invariant every start in old pending { pending.has(start) or is_marked(is_reached, start) }
-
-    invariant every from, targets in edges {
-      if is_reached[from] {
-        every to in targets { pending.has(to) or is_marked(is_reached, to) }
-      }
-    }
-
-    if is_reached[next] { continue }
-    is_reached[next] = true
-    pending.extend(edges[next])
-  }
-
-  is_reached
 }
 
 fn possible_requirements(state: State, key: RecordKey) -> List<RecordKey> {

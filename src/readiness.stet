@@ -10,6 +10,7 @@ import ./paging { PageSize, read_after }
 import ./resolution { Audience, Resolved, Slot }
 import ./schema { Field }
 import ./state { database, long_read_cpu, State }
+import ./survey
 
 // A page of gaps ends early once it names this many fields and references.
 const max_page_names = 20_000
@@ -78,7 +79,7 @@ fn report_on(state: State, audience: Audience, wanted: Wanted) -> Report {
   for type_name in state.types.all().keys() { report.types[type_name] = Counts {} }
 
   keys = state.records.all().keys().filter(key => wanted.drafts or state.is_published(key))
-  available = catalog.find_available(state, audience, keys)
+  available = survey.find_available(state, audience, keys)
   for key in keys {
     issues = issues_in(state, audience, key, available)
     status: Status = if not available.has(key) {

@@ -1,24 +1,6 @@
 // Steps toward the claims in exposure.stet.
 part of exposure
 
-spec fn leads(edges: [List<Size>], from: Int, to: Size) -> Bool {
-  0 <= from < edges.size and edges[from].has(to)
-}
-
-spec fn is_marked(marks: [Bool], at: Size) -> Bool { at < marks.size and marks[at] }
-
-// Only in valid data is it enough to read the fields that are defined as references.
-pub spec fn is_required(
-  before: State,
-  after: State,
-  named: Set<RecordKey>,
-  key: RecordKey,
-  other: RecordKey,
-) -> Bool {
-  (validity.is_valid(before) and may_require(before, key, other))
-    or (validity.is_valid(after) and named.has(key) and may_require(after, key, other))
-}
-
 spec fn mentions(content: Content, other: RecordKey) -> Bool {
   match content {
     :fixed(value) => value is :references(listed) and listed.has(other)

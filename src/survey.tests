@@ -1,5 +1,6 @@
 import tasks
 import ./content { Content, Regional, Value }
+import ./names { Name }
 import ./schema { ContentType, Field }
 import ./state { Record }
 
