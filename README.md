@@ -222,7 +222,7 @@ Proved of a publish (src/publishing.stet, src/losses.stet, src/exposure.stet):
   refused changes nothing.
 - Without `allow_losses`, each market still gets every record that it got, except those withdrawn.
 - Each loss that the search lists is a real one, and if it counts 100 or fewer, it lists them all.
-  That none is missed, here and above, assumes that the data is valid.
+  That none is missed, here and above, assumes only that published content fits its field.
 
 Proved of a discard (src/discarding.stet):
 

@@ -43,7 +43,7 @@ pub spec fn covers_dependents(
 // survey walks a graph for each of up to 1,000 markets, and so has to number only the records that
 // matter.
 pub fn find_exposed(state: State, named: Set<RecordKey>) -> Set<RecordKey> {
-  claim if validity.is_valid(state) { covers_dependents(result, named, state) }
+  claim if validity.published_content_fits(state) { covers_dependents(result, named, state) }
 
   records = Set.of(state.records.all().keys())
   graph = possible_graph(state, records)
@@ -53,7 +53,7 @@ pub fn find_exposed(state: State, named: Set<RecordKey>) -> Set<RecordKey> {
 
 fn possible_graph(state: State, records: Numbering) -> Graph {
   claim result.size == records.size
-  claim if validity.is_valid(state) {
+  claim if validity.published_content_fits(state) {
     every from in 0..records.size {
       every to in 0..records.size {
         if may_require(state, records.key_at(from), records.key_at(to)) {
@@ -86,8 +86,9 @@ fn numbers_of(keys: [RecordKey], records: Numbering) -> List<Number> {
   found
 }
 
+// This skips the other kinds of field, so it relies on content fitting its field.
 fn possible_requirements(state: State, key: RecordKey) -> List<RecordKey> {
-  claim if validity.is_valid(state) {
+  claim if validity.published_content_fits(state) {
     every other: RecordKey {
       if may_require(state, key, other) { result.has(other) }
     }

@@ -43,7 +43,7 @@ pub fn find(before: State, after: State, named: Set<RecordKey>) -> Losses {
   }
 
   // No loss is missed, unless the list is full.
-  claim if succeeds and validity.is_valid(before) and result.count <= max_listed {
+  claim if succeeds and validity.published_content_fits(before) and result.count <= max_listed {
     every market: Name {
       every key: RecordKey {
         if is_loss(before, after, market, key) { result.listed.has(Loss { market, record: key }) }
@@ -158,14 +158,14 @@ fn is_at_risk(before: State, after: State, named: Set<RecordKey>, market: Name) 
 // Returns the records that a market might lose, by type and id, which is how losses are listed.
 fn records_at_risk(before: State, after: State, named: Set<RecordKey>) -> Set<RecordKey> {
   proved require differ_only_in(named, before, after)
-  claim if validity.is_valid(before) {
+  claim if validity.published_content_fits(before) {
     every market: Name {
       every key: RecordKey { result.has(key) or not is_loss(before, after, market, key) }
     }
   }
 
   exposed = exposure.find_exposed(before, named)
-  prove if validity.is_valid(before) {
+  prove if validity.published_content_fits(before) {
     every market: Name {
       every key: RecordKey { exposed.has(key) or not is_loss(before, after, market, key) }
     }

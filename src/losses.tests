@@ -1,7 +1,7 @@
 import tasks
 import server/scenarios { Reply, anonymous }
 import ./content { Content, Regional }
-import ./passage { Passage }
+import ./passage { Ancestor, Passage }
 import ./schema { ContentType, Field, VariesBy }
 import ./state { Locale, Market, Record }
 import ./studio {
@@ -114,7 +114,7 @@ test "a refusal counts every loss, and lists the first 100" with scenarios {
   })
 }
 
-// The rest of this file calls `find` on a studio of many markets and much text.
+// The rest of this file calls `find` on data that it makes itself.
 
 const market_count = 1_000
 const bystander_count = 2_000
@@ -147,6 +147,27 @@ fn put_record(edit state: State, key: RecordKey, others: [RecordKey]) {
 const first: RecordKey = ("quest", "first")
 const second: RecordKey = ("quest", "second")
 const common: RecordKey = ("quest", "common")
+
+test "a loss is found in an earlier build's data, where a `from` names a deleted locale" {
+  var before = State {}
+  before.locales.put("en", Locale { fallbacks: [] })
+  before.locales.put("fr", Locale { fallbacks: ["en"] })
+  before.markets.put("france", Market { locale: "fr", country: "FR" })
+  define(edit before, "quest", 1, Field { name: "needs", kind: :references })
+  put_record(edit before, first, [])
+  put_record(edit before, second, [first])
+
+  var passage = Passage("en")
+  passage.write_source("Text", 1)
+  passage.translate("de", "Text", Ancestor { locale: "en", revision: 1 }, 2)
+  passage.translate("fr", "Texte", Ancestor { locale: "de", revision: 2 }, 3)
+  passage.remove("de")
+  before.contents.put(("quest", "text-0", "second"), Frozen.of(Content.translatable(passage)))
+
+  var after = copy before
+  after.records.put(first, Record { stage: :unpublished })
+  expect find(before, after, Set.of([first])).listed == [Loss { market: "france", record: second }]
+}
 
 // How the items stand to the quests. None of them requires the first quest or the second.
 type Bystanders = apart | in_a_chain | with_optional_reference | sharing_a_need

@@ -140,7 +140,7 @@ fn carry_out(edit state: State, plan: Plan, allow_losses: Bool) {
   claim if validity.is_valid(old state) { validity.is_valid(state) }
 
   // Unless that's allowed, no market loses a record that wasn't withdrawn.
-  claim if succeeds and not allow_losses and validity.is_valid(old state) {
+  claim if succeeds and not allow_losses and validity.published_content_fits(old state) {
     every market: Name {
       every key: RecordKey {
         if due.gets(old state, market, key) {

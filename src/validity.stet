@@ -2,6 +2,7 @@
 // this true, so nothing here runs.
 import ./content { Content, Place, RecordKey, Value }
 import ./names { Name, Tag }
+import ./publication
 import ./schema { ContentType, Field, Kind }
 import ./state { State }
 
@@ -99,6 +100,25 @@ spec fn set_aside_fits(state: State) -> Bool {
         }
     }
   }
+}
+
+// This is all that the search for losses assumes. Unlike `is_valid`, it's true of an earlier
+// build's data in which a translation's `from` names a deleted locale.
+pub spec fn published_content_fits(state: State) -> Bool {
+  every key: RecordKey {
+    if state.types.row(key.0) is some(content_type) {
+      every field in content_type.fields {
+        if publication.copy_at(state, (key.0, field.name, key.1)) is some(content) {
+          fits(content.value, field, content_type.source_locale)
+        }
+      }
+    }
+  }
+}
+
+pub proof fn valid_content_fits(state: State) {
+  require is_valid(state)
+  claim published_content_fits(state)
 }
 
 pub spec fn fits(content: Content, field: Field, source_locale: Tag) -> Bool {

@@ -16,7 +16,7 @@ spec fn holds(state: State, key: RecordKey, field: Name, other: RecordKey) -> Bo
 
 proof fn requirements_are_declared(state: State, key: RecordKey) {
   claim every other: RecordKey {
-    if validity.is_valid(state) and may_require(state, key, other) {
+    if validity.published_content_fits(state) and may_require(state, key, other) {
       state.types.row(key.0) is some(content_type) and any field in content_type.fields {
         field.is_required and field.kind is :references and holds(state, key, field.name, other)
       }
