@@ -2,7 +2,8 @@
 import ./content { Content, Place, wording_in }
 import ./names { Tag }
 import ./publication
-import ./state { Rights, State }
+import ./rights { Rights }
+import ./state { State }
 
 // Nobody finds their text changed by someone else. Only a writer touches the source text, and only
 // a locale's translators touch its text, unless a producer deletes the record or the field. A
@@ -61,17 +62,14 @@ pub spec fn covers(rights: Rights, one: Content?, other: Content?) -> Bool {
   }
 }
 
-// The same, counting only a text's words and not its revision.
 pub spec fn covers_words(rights: Rights, one: Content?, other: Content?) -> Bool {
-  some(:translatable(passage)) = one else return true
-  every tag, _ in passage.wordings {
-    has_same_words(one, other, tag)
-      or if tag == passage.source_locale { rights.is_writer } else { rights.translates.has(tag) }
+  every tag: Tag {
+    not has_others_words(rights, one, other, tag) and not has_others_words(rights, other, one, tag)
   }
 }
 
 // Whether `one` has words in this locale that `other` doesn't, and these rights don't cover them.
-pub spec fn is_barred(rights: Rights, one: Content?, other: Content?, tag: Tag) -> Bool {
+pub spec fn has_others_words(rights: Rights, one: Content?, other: Content?, tag: Tag) -> Bool {
   one is some(:translatable(passage))
     and passage.wordings.has(tag)
     and not has_same_words(one, other, tag)

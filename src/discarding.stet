@@ -1,18 +1,40 @@
-// Discarding a draft, which makes it the same as its record's published copy again.
+// The route that discards a draft, which makes it the same as its record's published copy again.
 import error
+import json { Json }
+import server/http { Request, Response, SignedIn }
+import server/verbs { Verbs }
 import ./access
 import ./authorship
 import ./content { Place, RecordKey, thawed }
 import ./drafts
 import ./names { Name, Tag }
 import ./publication
+import ./rights { Rights }
 import ./schema { ContentType }
-import ./state { Rights, State }
+import ./state { database, State }
 import ./validity
 
-// A refusal to discard words that the caller couldn't edit. `field` and `is_source` are about the
-// first that were found, and `locales` covers the whole record.
-pub data OthersWords { field: Name, is_source: Bool, locales: List<Tag> }
+pub fn add_routes(edit router: http.Router<Text>) {
+  router.write("POST /records/:type_name/:id/discard", discard_draft)
+}
+
+data DraftVersion is Json { version: Int }
+
+fn discard_draft(
+  caller: SignedIn<Text>,
+  request: Request,
+  type_name: Name,
+  id: Name,
+  sent: DraftVersion,
+) -> Response {
+  database.write(request, caller, (state, tx) => {
+    discard(edit state, tx.user_id, (type_name, id), sent.version) catch Obstacle(obstacle) {
+      return obstacle.to_response()
+    }
+
+    http.empty(204)
+  })
+}
 
 pub fn discard(edit state: State, editor: Str, key: RecordKey, version: Int) {
   claim if fails { identical(state, old state) }
@@ -46,20 +68,16 @@ pub fn discard(edit state: State, editor: Str, key: RecordKey, version: Int) {
 
   access.require_editor(state, editor)
   record = error.found(state.records.get(key))
-  content_type = state.types.get(key.0) else panic("a type that has records can't be deleted")
-  if not content_type.has_drafts {
-    fail error.conflict("its type has no drafts", code: "no_drafts")
-  }
-
-  if record.version != version {
-    fail error.conflict("that isn't its current version", code: "draft_changed")
-  }
+  drafts.require_drafts(state, key)
+  drafts.require_version(state, key, version)
 
   match record.stage {
     :unpublished => fail error.conflict("it has no published copy", code: "not_published")
     :published => {}
     :edited => {
-      check_words(state, state.rights_of(editor), key, content_type)
+      content_type = state.types.get(key.0) else panic("a type that has records can't be deleted")
+      rights = state.rights_of(editor)
+      if find_obstacle(state, rights, key, content_type) is some(obstacle) { fail obstacle }
       drafts.restore(edit state, key, content_type)
     }
   }
@@ -80,42 +98,38 @@ spec fn is_acceptable(state: State, rights: Rights, key: RecordKey, version: Int
     }
 }
 
-// A discard is no way to change words that its caller couldn't edit.
-fn check_words(state: State, rights: Rights, key: RecordKey, content_type: ContentType) {
-  claim succeeds == every field in content_type.fields {
-    place = (key.0, field.name, key.1)
-    (draft, published) = (state.held_at(place), thawed(state.set_aside.row(place)))
-    authorship.covers_words(rights, draft, published)
-      and authorship.covers_words(rights, published, draft)
-  }
+// The words that a discard would change, and that its caller couldn't edit. `field` and `is_source`
+// are about the first of them, and `locales` covers the whole record.
+pub data Obstacle { field: Name, is_source: Bool, locales: List<Tag> }
 
-  for field in content_type.fields {
-    [locale, ..] = barred_in(state, rights, (key.0, field.name, key.1)) else continue
-    fail OthersWords {
-      field: field.name,
-      is_source: locale == content_type.source_locale,
-      locales: locales_in_the_way(state, rights, key, content_type),
-    }
-  }
-}
-
-fn locales_in_the_way(
+fn find_obstacle(
   state: State,
   rights: Rights,
   key: RecordKey,
   content_type: ContentType,
-) -> List<Tag> {
-  claim every i in 1..result.size { result[i - 1] < result[i] }
+) -> Obstacle? {
+  claim (result is none)
+    == every field in content_type.fields { is_clear(state, rights, (key.0, field.name, key.1)) }
+
+  claim if result is some(Obstacle { locales, .. }) {
+    every i in 1..locales.size { locales[i - 1] < locales[i] }
+  }
+
   claim if validity.is_valid(state) {
     every tag: Tag {
-      result.has(tag) == any field in content_type.fields {
+      (result is some(obstacle) and obstacle.locales.has(tag)) == any field in content_type.fields {
         is_in_the_way(state, rights, (key.0, field.name, key.1), tag)
       }
     }
   }
 
-  var locales = Set<Tag>()
+  var first: (Name, Tag)? = none, locales = Set<Tag>()
   for done, field in content_type.fields {
+    invariant (first is none) == every earlier in content_type.fields[..done] {
+      is_clear(state, rights, (key.0, earlier.name, key.1))
+    }
+
+    invariant first is not none or every tag: Tag { not locales.has(tag) }
     invariant if validity.is_valid(state) {
       every tag: Tag {
         locales.has(tag) == any earlier in content_type.fields[..done] {
@@ -124,24 +138,49 @@ fn locales_in_the_way(
       }
     }
 
-    locales.extend(barred_in(state, rights, (key.0, field.name, key.1)))
+    found = locales_in_the_way(state, rights, (key.0, field.name, key.1))
+    if first is none and found.first() is some(locale) { first = (field.name, locale) }
+    locales.extend(found)
   }
 
+  (field, locale) = try first
   in_order = locales.keys().sorted()
   prove every tag: Tag { in_order.has(tag) == locales.has(tag) }
-  in_order
+  Obstacle { field, is_source: locale == content_type.source_locale, locales: in_order }
 }
 
-fn barred_in(state: State, rights: Rights, place: Place) -> List<Tag> {
+// The first of these decides the refusal's code. They're in the order that the draft stores its
+// texts, and then the published copy's. That's usually the source text first, which makes it
+// `not_a_writer`. But clearing the source text puts a translation in its place, and the same
+// obstacle is then `not_your_locale`. Callers can see that, so sorting these would change replies.
+fn locales_in_the_way(state: State, rights: Rights, place: Place) -> List<Tag> {
+  claim result.is_empty() == is_clear(state, rights, place)
   claim if validity.is_valid(state) {
     every tag: Tag { result.has(tag) == is_in_the_way(state, rights, place, tag) }
   }
 
-  rights.barred_locales(state.contents.get(place), state.set_aside.get(place))
+  rights.others_words(state.contents.get(place), state.set_aside.get(place))
+}
+
+spec fn is_clear(state: State, rights: Rights, place: Place) -> Bool {
+  authorship.covers_words(rights, state.held_at(place), thawed(state.set_aside.row(place)))
 }
 
 // Whether a discard would add, change or remove words here that these rights can't edit.
 spec fn is_in_the_way(state: State, rights: Rights, place: Place, tag: Tag) -> Bool {
   not authorship.has_same_words(state.held_at(place), thawed(state.set_aside.row(place)), tag)
     and not authorship.may_write(rights, state, place, tag)
+}
+
+data Refusal is Json { error: Text, message: Text, field: Text, locales: List<Tag> }
+
+fn Obstacle.to_response(self) -> Response {
+  (code, reason) = if @is_source {
+    ("not_a_writer", "only a writer may discard a change to source text")
+  } else {
+    ("not_your_locale", "only its translator may discard a translation")
+  }
+
+  refusal = Refusal { error: code, message: "{@field}: {reason}", field: @field, locales: @locales }
+  http.json(403, json.encode(refusal))
 }

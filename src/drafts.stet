@@ -1,9 +1,23 @@
 // Keeps each record's draft apart from its published copy, and counts its versions.
+import error
 import ./content { Place, RecordKey }
 import ./publication
 import ./schema { ContentType }
 import ./state { Record, Stage, State }
 import ./validity
+
+// A publish and a discard both make these two refusals.
+pub fn require_drafts(state: State, key: RecordKey) {
+  if not state.has_drafts(key.0) {
+    fail error.conflict("its type has no drafts", code: "no_drafts")
+  }
+}
+
+pub fn require_version(state: State, key: RecordKey, version: Int) {
+  if state.records.get(key)?.version != version {
+    fail error.conflict("that isn't its current version", code: "draft_changed")
+  }
+}
 
 pub fn insert_record(edit state: State, key: RecordKey, content_type: ContentType) {
   state.last_version += 1

@@ -9,9 +9,10 @@ import ./drafts
 import ./names { Country, Name, Tag }
 import ./passage { Ancestor, Passage, Refusal }
 import ./publication
+import ./rights { Rights }
 import ./schema { ContentType, Field }
 import ./staleness
-import ./state { Rights, State }
+import ./state { State }
 import ./validity
 import ./values
 

@@ -48,7 +48,16 @@ pub fn find_exposed(state: State, named: Set<RecordKey>) -> Set<RecordKey> {
   records = Set.of(state.records.all().keys())
   graph = possible_graph(state, records)
   is_named = List.filled_by(records.size, number => named.has(records.key_at(number)))
-  availability.those_with(records, availability.with_dependents(graph, is_named), mark: true)
+  is_exposed = availability.with_dependents(graph, is_named)
+  exposed = availability.those_with(records, is_exposed, mark: true)
+
+  // Without these steps, the proof needs the long search.
+  prove every key: RecordKey { state.records.row(key) is none or records.has(key) }
+  prove every key in records {
+    records.position(key) is some(number) and exposed.has(key) == is_exposed[number]
+  }
+
+  exposed
 }
 
 fn possible_graph(state: State, records: Numbering) -> Graph {

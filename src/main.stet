@@ -11,6 +11,7 @@ import server/members
 import server/saved_state
 import ./accounts
 import ./delivery
+import ./discarding
 import ./locales
 import ./publishing
 import ./readiness
@@ -26,6 +27,7 @@ fn add_routes(edit router: http.Router<Text>) {
   locales.add_routes(edit router)
   types.add_routes(edit router)
   records.add_routes(edit router)
+  discarding.add_routes(edit router)
   publishing.add_routes(edit router)
   delivery.add_routes(edit router)
   readiness.add_routes(edit router)

@@ -595,15 +595,15 @@ fn Trial.discard(edit self, any_key: Str) {
   version = shown[if @one_in(8) { @rng.below(shown.size) } else { shown.size - 1 }]
   editor = @editors[@rng.below(@editors.size)]
   reply = studio.send_discard(editor.client, key, version)
-  barred = @model.rules(key).filter(rule => not @others_words(key, rule, editor).is_empty())
+  in_the_way = @model.rules(key).filter(rule => not @others_words(key, rule, editor).is_empty())
   if not @model.has_drafts(key) {
     expect studio.refusal(reply) == "409 no_drafts"
   } else if not @is_current(Draft { record: key, version }) {
     expect studio.refusal(reply) == "409 draft_changed"
   } else if not @copies.records.has(key) {
     expect studio.refusal(reply) == "409 not_published"
-  } else if barred.first() is some(first) {
-    locales = Set.of(barred.flat_map(rule => @others_words(key, rule, editor))).keys().sorted()
+  } else if in_the_way.first() is some(first) {
+    locales = Set.of(in_the_way.flat_map(rule => @others_words(key, rule, editor))).keys().sorted()
     expect reply.status() == 403 and reply.text_at("field") == first.name
     expect reply.json_at("locales") == json.encode(locales)
   } else {

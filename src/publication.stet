@@ -2,7 +2,8 @@
 import ./authorship
 import ./content { Content, Place, RecordKey }
 import ./names { Name, Tag }
-import ./state { Rights, State }
+import ./rights { Rights }
+import ./state { State }
 
 pub spec fn has_copy(state: State, key: RecordKey) -> Bool {
   state.records.row(key) is some(record) and record.stage is not :unpublished

@@ -115,15 +115,12 @@ fn check_records(state: State, plan: Plan) {
   }
 
   for key, _ in plan {
-    if not state.has_drafts(key.0) {
-      fail about(key, error.conflict("its type has no drafts", code: "no_drafts"))
-    }
+    drafts.require_drafts(state, key) catch refusal { fail about(key, refusal) }
   }
 
   for key, action in plan {
-    if action is :publish(version) and state.records.get(key)?.version != version {
-      fail about(key, error.conflict("that isn't its current version", code: "draft_changed"))
-    }
+    :publish(version) = action else continue
+    drafts.require_version(state, key, version) catch refusal { fail about(key, refusal) }
   }
 }
 

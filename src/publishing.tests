@@ -3,8 +3,9 @@ import ./content { Content, Edition }
 import ./discarding
 import ./editing
 import ./resolution { Audience }
+import ./rights { Rights }
 import ./schema { ContentType, Field }
-import ./state { Record, Rights }
+import ./state { Record }
 import ./studio {
   Studio, add_offer, add_record, draft_of, fetch, hunt, pending, publish_current, refusal,
   send_publish, served_in, set_fields, spring, summer, translate_field, version_of,

@@ -5,7 +5,6 @@ import server/http { Created, Request, Response, SignedIn }
 import server/verbs { Verbs }
 import ./access
 import ./content { Content }
-import ./discarding { OthersWords }
 import ./drafts
 import ./editing
 import ./names { Country, Name, Tag }
@@ -23,7 +22,6 @@ pub fn add_routes(edit router: http.Router<Text>) {
   router.write("PATCH /records/:type_name/:id", update)
   router.write("PATCH /records/:type_name/:id/countries/:country", update_country)
   router.write("PATCH /records/:type_name/:id/translations/:locale", translate)
-  router.write("POST /records/:type_name/:id/discard", discard)
   router.write("DELETE /records/:type_name/:id", delete)
 
   // This may read every record's row, so it has to be allowed to finish on a busy server.
@@ -123,42 +121,6 @@ fn translate(
     editing.set_translations(edit state, tx.user_id, (type_name, id), locale, sent.fields)
     http.empty(204)
   })
-}
-
-data DraftVersion is Json { version: Int }
-
-fn discard(
-  caller: SignedIn<Text>,
-  request: Request,
-  type_name: Name,
-  id: Name,
-  sent: DraftVersion,
-) -> Response {
-  database.write(request, caller, (state, tx) => {
-    key = (type_name, id)
-    discarding.discard(edit state, tx.user_id, key, sent.version) catch OthersWords(words) {
-      return refuse_discard(words)
-    }
-
-    http.empty(204)
-  })
-}
-
-data DiscardRefusal is Json { error: Text, message: Text, field: Text, locales: List<Tag> }
-
-fn refuse_discard(words: OthersWords) -> Response {
-  (code, reason) = if words.is_source {
-    ("not_a_writer", "only a writer may discard a change to source text")
-  } else {
-    ("not_your_locale", "only its translator may discard a translation")
-  }
-
-  http.json(403, json.encode(DiscardRefusal {
-    error: code,
-    message: "{words.field}: {reason}",
-    field: words.field,
-    locales: words.locales,
-  }))
 }
 
 fn delete(caller: SignedIn<Text>, request: Request, type_name: Name, id: Name) -> Response {

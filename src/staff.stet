@@ -7,7 +7,8 @@ import server/verbs { Verbs }
 import ./access
 import ./locales
 import ./names { Tag }
-import ./state { database, Rights, State }
+import ./rights { Rights }
+import ./state { database, State }
 
 pub fn add_routes(edit router: http.Router<Text>) {
   router.read("GET /me", show_me)

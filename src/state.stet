@@ -5,12 +5,10 @@ import ./authorship
 import ./content { Content, Place, RecordKey, thawed }
 import ./names { Country, Name, Tag }
 import ./publication
+import ./rights { Rights }
 import ./schema { ContentType }
 import ./staleness
 import ./validity
-
-// What one of the studio's people may do. Nobody has a right that isn't listed here.
-pub data Rights { is_producer: Bool = false, is_writer: Bool = false, translates: List<Tag> = [] }
 
 // `fallbacks` is the rest of the locale's chain, in order. Their own fallbacks aren't followed, so
 // two locales can fall back to each other, and a producer can keep any language out of a chain.
@@ -155,7 +153,7 @@ pub State is saved_state.Stored {
         // A discard also brings back the revisions of other people's texts, but not their words.
         or ((rights.is_producer or rights.is_writer)
           and is_restored(before, after, (type_name, field, id))
-          and rights.barred_locales(was, now).is_empty())
+          and rights.covers_words(was, now))
     })
 
     tx.guard_rule("people edit only the content that they have the right to", edited_by_right)
@@ -212,47 +210,4 @@ fn is_restored(before: State, after: State, place: Place) -> Bool {
   before.records.get((place.0, place.2))?.stage == :edited
     and after.records.get((place.0, place.2))?.stage == :published
     and after.contents.get(place) == before.set_aside.get(place)
-}
-
-// Whether these rights cover each part of `one` that `other` doesn't have.
-fn Rights.covers_difference(self, one: Frozen<Content>?, other: Frozen<Content>?) -> Bool {
-  claim result == authorship.covers(self, thawed(one), thawed(other))
-
-  match one {
-    none => true
-    some(:fixed(_) | :regional(_)) => @is_producer or @is_writer
-    some(:translatable(passage)) => passage.wordings.all((locale, wording) => {
-      is_kept = other is some(:translatable(kept)) and kept.wordings.get(locale) == wording
-      is_kept or @may_write_in(locale, passage.source_locale)
-    })
-  }
-}
-
-fn Rights.may_write_in(self, locale: Tag, source_locale: Tag) -> Bool {
-  if locale == source_locale { @is_writer } else { @translates.has(locale) }
-}
-
-// Returns the locales that these rights don't cover, in which the two have different words. One may
-// be listed twice.
-pub fn Rights.barred_locales(self, one: Frozen<Content>?, other: Frozen<Content>?) -> List<Tag> {
-  @barred_among(one, other) + @barred_among(other, one)
-}
-
-// Looks only at the locales that `one` has.
-fn Rights.barred_among(self, one: Frozen<Content>?, other: Frozen<Content>?) -> List<Tag> {
-  claim result.is_empty() == authorship.covers_words(self, thawed(one), thawed(other))
-  claim every tag: Tag {
-    result.has(tag) == authorship.is_barred(self, thawed(one), thawed(other), tag)
-  }
-
-  some(:translatable(passage)) = one else return []
-  var barred = List<Tag>()
-  for locale, wording in passage.wordings {
-    is_kept = other is some(:translatable(kept))
-      and kept.wordings.get(locale) is some(same)
-      and same.text == wording.text
-    if not is_kept and not @may_write_in(locale, passage.source_locale) { barred.push(locale) }
-  }
-
-  barred
 }

@@ -2,6 +2,7 @@
 // would notice if a rule were weakened or removed.
 import ./drafts
 import ./passage { Ancestor, Passage }
+import ./rights { Rights }
 import ./schema { Field }
 
 const sword_name: (Name, Name, Name) = ("item", "name", "sword")
