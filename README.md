@@ -192,7 +192,7 @@ These proofs cover the way from the saved data to the finished record, before it
 (src/resolution.stet, src/survey.stet, src/delivery.stet). They assume that the data is valid, as
 below. A request that runs short of time or memory gets an error, such as 429 or 504.
 
-Proved of what every route saves, including routes that are added later (src/state.stet):
+Proved of what every route saves, including routes that are added later (src/store_rules.stet):
 
 - The data stays valid. Content belongs to a record and a field that exist, and fits the field's
   kind, what it varies by and its source locale. Every record's type exists, and so does every locale

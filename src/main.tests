@@ -165,7 +165,7 @@ test "each route refuses strangers, and staff who lack its right" with scenarios
   ])
 }
 
-// This fails if a generated request breaks a rule in state.stet, causes a panic or gets a 500.
+// This fails if a generated request breaks a rule of the store, causes a panic or gets a 500.
 test "no sequence of requests breaks a rule" (seed: request_search.Seed) with scenarios {
   set_time_limit(5m)
   request_search.run(with_definitions, seed, set_up_team)

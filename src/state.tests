@@ -2,10 +2,9 @@
 // would notice if a rule were weakened or removed.
 import ./drafts
 import ./passage { Ancestor, Passage }
-import ./rights { Rights }
 import ./schema { Field }
 
-const sword_name: (Name, Name, Name) = ("item", "name", "sword")
+const sword_name: Place = ("item", "name", "sword")
 
 // Pat is a producer, Wes is a writer, and Tia translates into French. There's one item.
 fn studio() -> State {

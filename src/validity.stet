@@ -1,4 +1,4 @@
-// What's true of the saved data at all times. `State.rules` has every route prove that it keeps
+// What's true of the saved data at all times. store_rules.stet has every route prove that it keeps
 // this true, so nothing here runs.
 import ./content { Content, Place, RecordKey, Value }
 import ./names { Name, Tag }
