@@ -1,5 +1,5 @@
 // Who may change which content. Only claims use this.
-import ./content { Content, Place, wording_in }
+import ./content { Content, Place, record_at, wording_in }
 import ./names { Tag }
 import ./publication
 import ./rights { Rights }
@@ -34,7 +34,7 @@ pub spec fn has_same_words(one: Content?, other: Content?, tag: Tag) -> Bool {
 }
 
 pub spec fn has_place(state: State, place: Place) -> Bool {
-  state.records.row((place.0, place.2)) is not none
+  state.records.row(record_at(place)) is not none
     and state.types.row(place.0) is some(content_type)
     and any field in content_type.fields { field.name == place.1 }
 }

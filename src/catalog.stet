@@ -1,6 +1,6 @@
 // The stored records as one market sees them. Nothing here is cached, so an edit counts at once.
 import error
-import ./content { Edition, RecordKey }
+import ./content { Edition, RecordKey, place_of }
 import ./due
 import ./names { Name }
 import ./resolution { Audience, Resolved, Slot }
@@ -50,13 +50,13 @@ pub fn read_slots(state: State, edition: Edition, key: RecordKey) -> List<Slot>?
 
   record = try state.records.get(key)
   rows = match (edition, record.stage) {
-    (:drafts, _) | (:published, :published) => state.contents
-    (:published, :edited) => state.set_aside
-    (:published, :unpublished) => return none
+    (:drafts, _) | (:public, :published) => state.contents
+    (:public, :edited) => state.set_aside
+    (:public, :unpublished) => return none
   }
 
   content_type = try state.types.get(key.0)
-  content_type.fields.map(field => Slot { field, content: rows.get((key.0, field.name, key.1)) })
+  content_type.fields.map(field => Slot { field, content: rows.get(place_of(key, field.name)) })
 }
 
 // What one record needs in one market. It's complete if it exists and has every required field.

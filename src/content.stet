@@ -12,11 +12,22 @@ pub fn parse_key(text: Str) -> RecordKey? {
   (try Name.of(type_name), try Name.of(try id))
 }
 
-// Which copy of each record is read. One whose type has no drafts is the same in both.
-pub type Edition = published | drafts
+// Which copy of each record is read: the one that the public gets, or its draft. A record whose
+// type has no drafts is the same in both.
+pub type Edition = public | drafts
 
-// Where content is stored: its type, its field and its record's id.
+// Where one field of one record is stored: its type, the field's name and the record's id. The
+// field comes before the id so that all of a field's rows are together. A new definition can then
+// ask whether a field has content, and a deletion can remove it, without visiting each record.
 pub type Place = (Name, Name, Name)
+
+pub fn place_of(key: RecordKey, field: Name) -> Place {
+  claim record_at(result) == key and result.0 == key.0 and result.1 == field
+
+  (key.0, field, key.1)
+}
+
+pub fn record_at(place: Place) -> RecordKey { (place.0, place.2) }
 
 pub type Value = text(Text) | integer(Int) | boolean(Bool) | references(List<RecordKey>)
 

@@ -62,7 +62,7 @@ spec fn Delivered.shows(self, name: Text, resolved: Resolved?) -> Bool {
 }
 
 fn show(_: Anyone, request: Request, market: Name, type_name: Name, id: Name) -> Response {
-  send_record(request, market, :published, (type_name, id))
+  send_record(request, market, :public, (type_name, id))
 }
 
 fn show_preview(
@@ -93,7 +93,7 @@ fn record_for(state: State, audience: Audience, key: RecordKey) -> Delivered {
 }
 
 fn list(_: Anyone, request: Request, market: Name, type_name: Name, paging: Paging) -> Response {
-  send_page(request, market, :published, type_name, paging)
+  send_page(request, market, :public, type_name, paging)
 }
 
 fn list_preview(

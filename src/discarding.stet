@@ -5,7 +5,7 @@ import server/http { Request, Response, SignedIn }
 import server/verbs { Verbs }
 import ./access
 import ./authorship
-import ./content { Place, RecordKey, thawed }
+import ./content { Place, RecordKey, place_of, record_at, thawed }
 import ./drafts
 import ./names { Name, Tag }
 import ./publication
@@ -45,7 +45,7 @@ pub fn discard(edit state: State, editor: Str, key: RecordKey, version: Int) {
   // The draft holds exactly what's published, and the public sees no change.
   claim if succeeds and validity.is_valid(old state) {
     publication.looks_the_same(old state, state) and every field: Name {
-      place = (key.0, field, key.1)
+      place = place_of(key, field)
       identical(state.contents.row(place), publication.copy_at(state, place))
     }
   }
@@ -62,8 +62,7 @@ pub fn discard(edit state: State, editor: Str, key: RecordKey, version: Int) {
   // No other record's draft is touched.
   claim state.records.differs_only_at(old state.records, key)
   claim every place: Place {
-    (place.0, place.2) == key
-      or identical(state.contents.row(place), (old state).contents.row(place))
+    record_at(place) == key or identical(state.contents.row(place), (old state).contents.row(place))
   }
 
   access.require_editor(state, editor)
@@ -89,7 +88,7 @@ spec fn is_acceptable(state: State, rights: Rights, key: RecordKey, version: Int
     and state.records.row(key)?.version == version
     and publication.has_copy(state, key)
     and every field: Name {
-      place = (key.0, field, key.1)
+      place = place_of(key, field)
       published = thawed(publication.copy_at(state, place))
       every tag: Tag {
         authorship.has_same_words(state.held_at(place), published, tag)
@@ -109,7 +108,7 @@ fn find_obstacle(
   content_type: ContentType,
 ) -> Obstacle? {
   claim (result is none)
-    == every field in content_type.fields { is_clear(state, rights, (key.0, field.name, key.1)) }
+    == every field in content_type.fields { is_clear(state, rights, place_of(key, field.name)) }
 
   claim if result is some(Obstacle { locales, .. }) {
     every i in 1..locales.size { locales[i - 1] < locales[i] }
@@ -118,7 +117,7 @@ fn find_obstacle(
   claim if validity.is_valid(state) {
     every tag: Tag {
       (result is some(obstacle) and obstacle.locales.has(tag)) == any field in content_type.fields {
-        is_in_the_way(state, rights, (key.0, field.name, key.1), tag)
+        is_in_the_way(state, rights, place_of(key, field.name), tag)
       }
     }
   }
@@ -126,19 +125,19 @@ fn find_obstacle(
   var first: (Name, Tag)? = none, locales = Set<Tag>()
   for done, field in content_type.fields {
     invariant (first is none) == every earlier in content_type.fields[..done] {
-      is_clear(state, rights, (key.0, earlier.name, key.1))
+      is_clear(state, rights, place_of(key, earlier.name))
     }
 
     invariant first is not none or every tag: Tag { not locales.has(tag) }
     invariant if validity.is_valid(state) {
       every tag: Tag {
         locales.has(tag) == any earlier in content_type.fields[..done] {
-          is_in_the_way(state, rights, (key.0, earlier.name, key.1), tag)
+          is_in_the_way(state, rights, place_of(key, earlier.name), tag)
         }
       }
     }
 
-    found = locales_in_the_way(state, rights, (key.0, field.name, key.1))
+    found = locales_in_the_way(state, rights, place_of(key, field.name))
     if first is none and found.first() is some(locale) { first = (field.name, locale) }
     locales.extend(found)
   }

@@ -1,6 +1,6 @@
 // Keeps each record's draft apart from its published copy, and counts its versions.
 import error
-import ./content { Place, RecordKey }
+import ./content { Place, RecordKey, place_of, record_at }
 import ./publication
 import ./schema { ContentType }
 import ./state { Record, Stage, State }
@@ -52,7 +52,7 @@ pub fn prepare_edit(edit state: State, key: RecordKey, content_type: ContentType
 
 fn set_aside(edit state: State, key: RecordKey, content_type: ContentType) {
   claim every place: Place {
-    is_copied = (place.0, place.2) == key
+    is_copied = record_at(place) == key
       and content_type.fields.any(field => field.name == place.1)
       and state.contents.row(place) is not none
     identical(
@@ -62,7 +62,7 @@ fn set_aside(edit state: State, key: RecordKey, content_type: ContentType) {
   }
 
   for field in content_type.fields {
-    place = (key.0, field.name, key.1)
+    place = place_of(key, field.name)
     if state.contents.get(place) is some(content) { state.set_aside.put(place, content) }
   }
 }
@@ -75,7 +75,7 @@ pub fn restore(edit state: State, key: RecordKey, content_type: ContentType) {
   claim state.records.differs_only_at(old state.records, key)
   claim state.records.row(key) == Record { version: state.last_version, stage: :published }
   claim every place: Place {
-    if (place.0, place.2) == key and content_type.fields.any(field => field.name == place.1) {
+    if record_at(place) == key and content_type.fields.any(field => field.name == place.1) {
       identical(state.contents.row(place), (old state).set_aside.row(place))
         and state.set_aside.row(place) is none
     } else {
@@ -89,7 +89,7 @@ pub fn restore(edit state: State, key: RecordKey, content_type: ContentType) {
   }
 
   for field in content_type.fields {
-    place = (key.0, field.name, key.1)
+    place = place_of(key, field.name)
     if state.set_aside.get(place) is some(content) {
       state.contents.put(place, content)
     } else {
@@ -97,7 +97,7 @@ pub fn restore(edit state: State, key: RecordKey, content_type: ContentType) {
     }
   }
 
-  for field in content_type.fields { state.set_aside.remove((key.0, field.name, key.1)) }
+  for field in content_type.fields { state.set_aside.remove(place_of(key, field.name)) }
   state.last_version += 1
   state.records.put(key, Record { version: state.last_version, stage: :published })
 }
@@ -109,7 +109,7 @@ pub fn set_stage(edit state: State, key: RecordKey, stage: Stage) {
   claim (old state).records.row(key) is some(was)
     and state.records.row(key) == Record { version: was.version, stage }
   claim every place: Place {
-    (place.0, place.2) == key
+    record_at(place) == key
       or identical(state.set_aside.row(place), (old state).set_aside.row(place))
   }
 
@@ -118,6 +118,6 @@ pub fn set_stage(edit state: State, key: RecordKey, stage: Stage) {
   }
 
   content_type = state.type_of(key) else panic("a record that's being published exists")
-  for field in content_type.fields { state.set_aside.remove((key.0, field.name, key.1)) }
+  for field in content_type.fields { state.set_aside.remove(place_of(key, field.name)) }
   _ = state.records.update(key, record => record.stage = stage)
 }

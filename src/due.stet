@@ -1,8 +1,8 @@
 // What a market is due, by the rules in NOTES.md. Only claims use this.
 //
-// It calls none of the code that it judges. All that they share is `Passage.is_stale`, which the
-// claims in passage.stet pin down.
-import ./content { Content, Edition, Place, RecordKey }
+// It calls none of the code that it judges. All that they share is `Passage.is_stale` and
+// `place_of`, which the claims in their own modules pin down.
+import ./content { Content, Edition, Place, RecordKey, place_of }
 import ./names { Name, Tag }
 import ./publication
 import ./resolution { Audience, Resolved, Slot }
@@ -94,7 +94,7 @@ pub spec fn exists(state: State, edition: Edition, key: RecordKey) -> Bool {
 
 spec fn row_in(state: State, edition: Edition, place: Place) -> Frozen<Content>? {
   match edition {
-    :published => publication.copy_at(state, place)
+    :public => publication.copy_at(state, place)
     :drafts => state.contents.row(place)
   }
 }
@@ -104,7 +104,7 @@ pub spec fn slots_of(state: State, edition: Edition, key: RecordKey) -> [Slot] {
   content_type = state.types.row(key.0) else return []
   content_type.fields.map(field => Slot {
     field,
-    content: row_in(state, edition, (key.0, field.name, key.1)),
+    content: row_in(state, edition, place_of(key, field.name)),
   })
 }
 
@@ -146,7 +146,7 @@ pub spec fn players_of(state: State, market: Name) -> Audience? {
     locale: saved.locale,
     fallbacks: chain.fallbacks,
     country: saved.country,
-    edition: :published,
+    edition: :public,
   }
 }
 
@@ -215,20 +215,20 @@ pub proof fn draft_edits_are_unseen(
   audience: Audience,
   key: RecordKey,
 ) {
-  require publication.looks_the_same(before, after), audience.edition is :published
+  require publication.looks_the_same(before, after), audience.edition is :public
   claim is_available(after, audience, key) == is_available(before, audience, key)
-  claim identical(slots_of(after, :published, key), slots_of(before, :published, key))
-  claim every slot in slots_of(before, :published, key) {
-    delivered(after, audience, slots_of(after, :published, key), slot)
-      == delivered(before, audience, slots_of(before, :published, key), slot)
+  claim identical(slots_of(after, :public, key), slots_of(before, :public, key))
+  claim every slot in slots_of(before, :public, key) {
+    delivered(after, audience, slots_of(after, :public, key), slot)
+      == delivered(before, audience, slots_of(before, :public, key), slot)
   }
 
   prove every other: RecordKey {
     is_available(after, audience, other) == is_available(before, audience, other)
   }
 
-  prove every slot in slots_of(before, :published, key) {
-    if resolved(slots_of(before, :published, key), slot, audience)
+  prove every slot in slots_of(before, :public, key) {
+    if resolved(slots_of(before, :public, key), slot, audience)
         is some(Resolved { value: :references(keys), .. }) {
       keys.filter(other => is_available(after, audience, other))
         == keys.filter(other => is_available(before, audience, other))

@@ -4,7 +4,7 @@ import error
 import json { Json, Tree }
 import ./access
 import ./authorship
-import ./content { Content, Place, RecordKey, Regional, wording_in }
+import ./content { Content, Place, RecordKey, Regional, place_of, record_at, wording_in }
 import ./drafts
 import ./names { Country, Name, Tag }
 import ./passage { Ancestor, Passage, Refusal }
@@ -218,7 +218,7 @@ fn edit_fields<T>(
       name,
     )
 
-    place = (key.0, field.name, key.1)
+    place = place_of(key, field.name)
     target = Target {
       field,
       source_locale: content_type.source_locale,
@@ -274,12 +274,12 @@ pub fn remove_record(edit state: State, key: RecordKey) {
   claim if succeeds { state.records.row(key) is none }
   claim every place: Place {
     identical(state.contents.row(place), (old state).contents.row(place))
-      or ((place.0, place.2) == key and state.contents.row(place) is none)
+      or (record_at(place) == key and state.contents.row(place) is none)
   }
 
   content_type = state.type_of(key) else fail error.not_found()
   for field in content_type.fields {
-    place = (key.0, field.name, key.1)
+    place = place_of(key, field.name)
     state.contents.remove(place)
     state.set_aside.remove(place)
   }

@@ -5,7 +5,7 @@
 part proofs/exposure
 
 import ./availability { Graph, Number, Numbering }
-import ./content { Content, RecordKey }
+import ./content { Content, RecordKey, place_of }
 import ./due
 import ./names { Name }
 import ./publication
@@ -16,7 +16,7 @@ import ./validity
 // Whether this record's published copy requires `other`, in any market that there could be.
 pub spec fn may_require(state: State, key: RecordKey, other: RecordKey) -> Bool {
   any audience: Audience {
-    due.requires(due.slots_of(state, :published, key), audience, other)
+    due.requires(due.slots_of(state, :public, key), audience, other)
   }
 }
 
@@ -115,7 +115,7 @@ fn possible_requirements(state: State, key: RecordKey) -> List<RecordKey> {
       }
     }
 
-    if state.published_at((key.0, field.name, key.1)) is some(content) {
+    if state.published_at(place_of(key, field.name)) is some(content) {
       add_references(edit keys, content)
     }
   }

@@ -55,8 +55,8 @@ pub fn find(before: State, after: State, named: Set<RecordKey>) -> Losses {
   markets = markets_at_risk(before, after, named)
   if markets.is_empty() { return Losses {} }
 
-  audiences = markets.map(market => catalog.audience_of(before, market, :published))
-  var survey = Survey(before, :published, audiences, records_at_risk(before, after, named))
+  audiences = markets.map(market => catalog.audience_of(before, market, :public))
+  var survey = Survey(before, :public, audiences, records_at_risk(before, after, named))
   keys = survey.records.keys()
   was_withheld = survey.withheld(proof_only(before))
 
@@ -64,7 +64,7 @@ pub fn find(before: State, after: State, named: Set<RecordKey>) -> Losses {
   survey.update(proof_only(before), after, named)
   is_withheld = survey.withheld(proof_only(after))
 
-  is_published = keys.map(key => after.is_published(key))
+  is_published = keys.map(key => after.has_published_copy(key))
   var losses = Losses {}
   for position, market in markets {
     invariant if losses.count <= max_listed {
@@ -138,7 +138,7 @@ fn is_at_risk(before: State, after: State, named: Set<RecordKey>, market: Name) 
     every key: RecordKey { not is_loss(before, after, market, key) }
   }
 
-  audience = catalog.audience_of(before, market, :published)
+  audience = catalog.audience_of(before, market, :public)
   for key in named {
     invariant every other in named {
       _rest.has(other) or needs_no_more(before, after, audience, other)
@@ -173,5 +173,5 @@ fn records_at_risk(before: State, after: State, named: Set<RecordKey>) -> Set<Re
     only_exposed_are_lost(exposed, named, before, after)
   }
 
-  exposed.filter(key => after.is_published(key))
+  exposed.filter(key => after.has_published_copy(key))
 }

@@ -1,6 +1,6 @@
 import tasks
 import server/scenarios { Reply, anonymous }
-import ./content { Content, Regional }
+import ./content { Content, Regional, place_of }
 import ./passage { Ancestor, Passage }
 import ./schema { ContentType, Field, VariesBy }
 import ./state { Locale, Market, Record }
@@ -136,7 +136,7 @@ fn put_record(edit state: State, key: RecordKey, others: [RecordKey]) {
 
   state.records.put(key, Record {})
   for field in (state.types.get(key.0) else panic("its type was defined")).fields {
-    state.contents.put((key.0, field.name, key.1), match field.varies_by {
+    state.contents.put(place_of(key, field.name), match field.varies_by {
       :language => text
       :country => Frozen.of(Content.regional(Regional { default: :references(others) }))
       :nothing => Frozen.of(Content.fixed(:references(others)))

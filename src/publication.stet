@@ -1,6 +1,6 @@
 // What's published, and what a change may do to that and to versions. Only claims use this.
 import ./authorship
-import ./content { Content, Place, RecordKey }
+import ./content { Content, Place, RecordKey, place_of, record_at }
 import ./names { Name, Tag }
 import ./rights { Rights }
 import ./state { State }
@@ -11,7 +11,7 @@ pub spec fn has_copy(state: State, key: RecordKey) -> Bool {
 
 // What a field holds in its record's published copy.
 pub spec fn copy_at(state: State, place: Place) -> Frozen<Content>? {
-  record = try state.records.row((place.0, place.2))
+  record = try state.records.row(record_at(place))
   match record.stage {
     :published => state.contents.row(place)
     :edited => state.set_aside.row(place)
@@ -25,7 +25,7 @@ pub spec fn has_drafts(state: State, key: RecordKey) -> Bool {
 
 pub spec fn keeps_copy(before: State, after: State, key: RecordKey) -> Bool {
   has_copy(after, key) == has_copy(before, key) and every field: Name {
-    identical(copy_at(after, (key.0, field, key.1)), copy_at(before, (key.0, field, key.1)))
+    identical(copy_at(after, place_of(key, field)), copy_at(before, place_of(key, field)))
   }
 }
 
@@ -63,7 +63,7 @@ pub spec fn counts_versions(before: State, after: State) -> Bool {
     })
     and every place: Place {
       identical(after.contents.row(place), before.contents.row(place))
-        or has_new_version(before, after, (place.0, place.2))
+        or has_new_version(before, after, record_at(place))
         or not authorship.has_place(after, place)
     }
 }
@@ -76,8 +76,8 @@ pub spec fn is_left_to_producers(rights: Rights, before: State, after: State) ->
 
 // Whether a discard put this field's published copy back in its draft.
 pub spec fn is_restored(before: State, after: State, place: Place) -> Bool {
-  before.records.row((place.0, place.2))?.stage == :edited
-    and after.records.row((place.0, place.2))?.stage == :published
+  before.records.row(record_at(place))?.stage == :edited
+    and after.records.row(record_at(place))?.stage == :published
     and identical(after.contents.row(place), copy_at(before, place))
 }
 

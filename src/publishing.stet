@@ -5,7 +5,7 @@ import server/http { Request, Response, SignedIn }
 import server/verbs { Verbs }
 import ./access
 import ./catalog
-import ./content { RecordKey }
+import ./content { RecordKey, place_of }
 import ./drafts
 import ./due
 import ./losses { Losses }
@@ -99,7 +99,7 @@ spec fn is_carried_out(plan: Plan, before: State, after: State) -> Bool {
         none => publication.keeps_copy(before, after, key)
         some(:withdraw) => not publication.has_copy(after, key)
         some(:publish(_)) => publication.has_copy(after, key) and every field: Name {
-          place = (key.0, field, key.1)
+          place = place_of(key, field)
           identical(publication.copy_at(after, place), before.contents.row(place))
         }
       }

@@ -68,7 +68,7 @@ data Wanted is http.Query {
 fn show(caller: SignedIn<Text>, request: Request, market: Name, wanted: Wanted) -> Report {
   database.read(request, state => {
     access.require_producer(state, caller.id)
-    edition: Edition = if wanted.drafts { :drafts } else { :published }
+    edition: Edition = if wanted.drafts { :drafts } else { :public }
     report_on(state, catalog.audience_of(state, market, edition), wanted)
   })
 }
@@ -78,7 +78,7 @@ fn report_on(state: State, audience: Audience, wanted: Wanted) -> Report {
   var report = Report {}, page_names = 0
   for type_name in state.types.all().keys() { report.types[type_name] = Counts {} }
 
-  keys = state.records.all().keys().filter(key => wanted.drafts or state.is_published(key))
+  keys = state.records.all().keys().filter(key => wanted.drafts or state.has_published_copy(key))
   available = survey.find_available(state, audience, keys)
   for key in keys {
     issues = issues_in(state, audience, key, available)

@@ -9,7 +9,7 @@ pub data Audience {
   locale: Tag,
   fallbacks: List<Tag>,
   country: Country,
-  edition: Edition = :published,
+  edition: Edition = :public,
 }
 
 fn Audience.chain(self) -> List<Tag> { [@locale] + @fallbacks }

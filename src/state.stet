@@ -3,7 +3,7 @@ part store_rules
 
 import server/saved_state { Tx }
 import server/store
-import ./content { Content, Place, RecordKey, thawed }
+import ./content { Content, Place, RecordKey, place_of, record_at, thawed }
 import ./names { Country, Name, Tag }
 import ./rights { Rights }
 import ./schema { ContentType }
@@ -16,9 +16,9 @@ pub data Market { locale: Tag, country: Country }
 
 // How a record's draft stands to its published copy. If its type has no drafts, it's `published`.
 pub type Stage =
-  | published  // They're the same, and are stored once.
-  | edited     // The draft has changed since, so the published copy is in `set_aside`.
-  | unpublished
+  | published    // The draft itself is published, so the two are stored once.
+  | edited       // An earlier draft is published, and that copy is in `set_aside`.
+  | unpublished  // There's no published copy.
 
 // Each of a record's fields has a row in `contents`, so that an edit doesn't rewrite the other
 // fields in every language. The version is counted even while its type has no drafts, so that
@@ -34,8 +34,8 @@ pub type State {
   pub types: store.Table<Name, ContentType> = store.Table(),
   pub records: store.Table<RecordKey, Record> = store.Table(),
 
-  // What the staff edit, by type, field and record id. A field that holds nothing has no row.
-  pub contents: store.Table<(Name, Name, Name), Frozen<Content>> = store.Table(),
+  // What the staff edit, so with drafts it's the draft. A field that holds nothing has no row.
+  pub contents: store.Table<Place, Frozen<Content>> = store.Table(),
 
   // The published copies of the records that are `edited`. A record's first edit puts it here, so
   // publishing only has to remove rows, and fits in one change however large the records are.
@@ -64,19 +64,19 @@ pub fn State.type_of(self, key: RecordKey) -> ContentType? {
 }
 
 pub fn State.content_of(self, key: RecordKey, field: Name) -> Frozen<Content>? {
-  @contents.get((key.0, field, key.1))
+  @contents.get(place_of(key, field))
 }
 
 pub fn State.has_drafts(self, type_name: Name) -> Bool {
   @types.read(type_name, content_type => content_type.has_drafts) == true
 }
 
-pub fn State.is_published(self, key: RecordKey) -> Bool {
+pub fn State.has_published_copy(self, key: RecordKey) -> Bool {
   @records.get(key) is some(record) and record.stage is not :unpublished
 }
 
 pub fn State.published_at(self, place: Place) -> Frozen<Content>? {
-  match try @records.get((place.0, place.2))?.stage {
+  match try @records.get(record_at(place))?.stage {
     :published => @contents.get(place)
     :edited => @set_aside.get(place)
     :unpublished => none

@@ -99,15 +99,15 @@ fn may_change_contents(rights: Rights, before: State, after: State) -> Bool {
 }
 
 fn has_place(state: State, place: Place) -> Bool {
-  (type_name, name, id) = place
-  state.records.has((type_name, id))
+  (type_name, name, _) = place
+  state.records.has(record_at(place))
     and state.types.read(type_name, it => it.fields.any(field => field.name == name)) == true
 }
 
 // Whether a change put this field's published copy back, and left its record no longer pending.
 fn is_restored(before: State, after: State, place: Place) -> Bool {
-  before.records.get((place.0, place.2))?.stage == :edited
-    and after.records.get((place.0, place.2))?.stage == :published
+  before.records.get(record_at(place))?.stage == :edited
+    and after.records.get(record_at(place))?.stage == :published
     and after.contents.get(place) == before.set_aside.get(place)
 }
 
@@ -122,9 +122,9 @@ fn keeps_all_published(before: State, after: State) -> Bool {
 fn keeps_published(before: State, after: State, key: RecordKey) -> Bool {
   content_type = before.types.get(key.0) else return true
   not content_type.has_drafts
-    or (after.is_published(key) == before.is_published(key)
+    or (after.has_published_copy(key) == before.has_published_copy(key)
       and content_type.fields.all(
-        field => keeps_published_at(before, after, (key.0, field.name, key.1))
+        field => keeps_published_at(before, after, place_of(key, field.name))
       ))
 }
 

@@ -1,6 +1,6 @@
 // What's true of the saved data at all times. store_rules.stet has every route prove that it keeps
 // this true, so nothing here runs.
-import ./content { Content, Place, RecordKey, Value }
+import ./content { Content, Place, RecordKey, Value, place_of, record_at }
 import ./names { Name, Tag }
 import ./publication
 import ./schema { ContentType, Field, Kind }
@@ -80,7 +80,7 @@ pub spec fn has_distinct_names(fields: [Field]) -> Bool {
 spec fn contents_fit(state: State) -> Bool {
   every place: Place {
     if state.contents.row(place) is some(content) {
-      state.records.row((place.0, place.2)) is not none
+      state.records.row(record_at(place)) is not none
         and state.types.row(place.0) is some(content_type)
         and any field in content_type.fields {
           field.name == place.1 and fits(content.value, field, content_type.source_locale)
@@ -93,7 +93,7 @@ spec fn contents_fit(state: State) -> Bool {
 spec fn set_aside_fits(state: State) -> Bool {
   every place: Place {
     if state.set_aside.row(place) is some(content) {
-      state.records.row((place.0, place.2))?.stage == :edited
+      state.records.row(record_at(place))?.stage == :edited
         and state.types.row(place.0) is some(content_type)
         and any field in content_type.fields {
           field.name == place.1 and fits(content.value, field, content_type.source_locale)
@@ -108,7 +108,7 @@ pub spec fn published_content_fits(state: State) -> Bool {
   every key: RecordKey {
     if state.types.row(key.0) is some(content_type) {
       every field in content_type.fields {
-        if publication.copy_at(state, (key.0, field.name, key.1)) is some(content) {
+        if publication.copy_at(state, place_of(key, field.name)) is some(content) {
           fits(content.value, field, content_type.source_locale)
         }
       }

@@ -11,7 +11,7 @@ spec fn mentions(content: Content, other: RecordKey) -> Bool {
 }
 
 spec fn holds(state: State, key: RecordKey, field: Name, other: RecordKey) -> Bool {
-  publication.copy_at(state, (key.0, field, key.1)) is some(content) and mentions(content, other)
+  publication.copy_at(state, place_of(key, field)) is some(content) and mentions(content, other)
 }
 
 proof fn requirements_are_declared(state: State, key: RecordKey) {

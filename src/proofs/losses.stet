@@ -24,7 +24,7 @@ proof fn nothing_is_lost(before: State, after: State, audience: Audience) {
 
 proof fn others_are_unchanged(named: Set<RecordKey>, before: State, after: State) {
   require differ_only_in(named, before, after)
-  claim survey.reads_the_same(before, after, :published, named)
+  claim survey.reads_the_same(before, after, :public, named)
 }
 
 proof fn only_exposed_are_lost(
@@ -40,12 +40,12 @@ proof fn only_exposed_are_lost(
 
   prove every audience: Audience {
     every records: Set<RecordKey> {
-      if audience.edition is :published and due.can_all_be_served(before, audience, records) {
+      if audience.edition is :public and due.can_all_be_served(before, audience, records) {
         every key in records { exposed.has(key) or due.is_available(after, audience, key) }
       }
     }
   } by {
-    if audience.edition is :published and due.can_all_be_served(before, audience, records) {
+    if audience.edition is :public and due.can_all_be_served(before, audience, records) {
       the_rest_stay_available(records, exposed, named, before, after, audience)
     }
   }
@@ -60,7 +60,7 @@ proof fn the_rest_stay_available(
   audience: Audience,
 ) {
   require differ_only_in(named, before, after), covers_dependents(exposed, named, before)
-  require audience.edition is :published, due.can_all_be_served(before, audience, served)
+  require audience.edition is :public, due.can_all_be_served(before, audience, served)
   claim every key in served { exposed.has(key) or due.is_available(after, audience, key) }
 
   spec spared = without(served, exposed)
