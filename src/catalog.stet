@@ -6,10 +6,6 @@ import ./names { Name }
 import ./resolution { Audience, Resolved, Slot }
 import ./state { State }
 
-// The memory limit of a request that calls `survey.find_available`, which takes up to 16 bytes for
-// each required reference. This is enough for as many as a request has time to follow.
-pub const request_memory = 2 << 30
-
 pub fn audience_of(state: State, market_name: Name, edition: Edition) -> Audience {
   claim succeeds == (state.markets.row(market_name) is not none)
   claim if succeeds {

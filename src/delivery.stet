@@ -8,10 +8,11 @@ import server/verbs { Verbs }
 import ./catalog { Reading }
 import ./content { Edition, RecordKey }
 import ./due
+import ./long_read
 import ./names { Name }
 import ./paging { PageSize, Paging, read_after }
 import ./resolution { Audience, Resolved, Slot }
-import ./state { database, long_read_cpu, State }
+import ./state { database, State }
 import ./survey
 import ./validity
 import ./values
@@ -21,7 +22,7 @@ const max_page_bytes = 4_000_000
 
 pub fn add_routes(edit router: http.Router<Text>) {
   // A record may require thousands of others.
-  router.with(http.Options { cpu: long_read_cpu, memory: catalog.request_memory }, group => {
+  router.with(long_read.content, group => {
     group.read("GET /content/:market/:type_name", list)
     group.read("GET /content/:market/:type_name/:id", show)
     group.read("GET /preview/:market/:type_name", list_preview)

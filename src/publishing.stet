@@ -4,7 +4,6 @@ import json { Json }
 import server/http { Request, Response, SignedIn }
 import server/verbs { Verbs }
 import ./access
-import ./catalog
 import ./content { RecordKey, place_of }
 import ./drafts
 import ./due
@@ -12,6 +11,7 @@ import ./losses { Losses }
 import ./names { Name }
 import ./publication
 import ./state { database, State }
+import ./survey
 import ./validity
 
 const max_named_records = 1_000
@@ -19,7 +19,7 @@ const max_named_records = 1_000
 pub fn add_routes(edit router: http.Router<Text>) {
   // Looking for losses may read every record.
   router.with(
-    http.Options { cpu: 25s, memory: catalog.request_memory },
+    http.Options { cpu: 25s, memory: survey.request_memory },
     group => group.write("POST /publish", publish),
   )
 }

@@ -1,4 +1,5 @@
 import server/scenarios
+import ./catalog
 import ./content { Content, Edition }
 import ./discarding
 import ./editing

@@ -5,22 +5,19 @@ import server/verbs { Verbs }
 import ./access
 import ./catalog
 import ./content { Edition, RecordKey }
+import ./long_read
 import ./names { Name }
-import ./paging { PageSize, read_after }
+import ./paging { PageSize, Paging, read_after }
 import ./resolution { Audience, Resolved, Slot }
 import ./schema { Field }
-import ./state { database, long_read_cpu, State }
+import ./state { database, State }
 import ./survey
 
 // A page of gaps ends early once it names this many fields and references.
 const max_page_names = 20_000
 
 pub fn add_routes(edit router: http.Router<Text>) {
-  // This reads every record, so it has to be allowed to finish on a busy server.
-  router.with(
-    http.Options { cpu: long_read_cpu, slow: :finish, memory: catalog.request_memory },
-    group => group.read("GET /markets/:market/readiness", show),
-  )
+  router.with(long_read.report, group => group.read("GET /markets/:market/readiness", show))
 }
 
 // A partial record is served, but with something borrowed, stale or left out.
@@ -51,61 +48,94 @@ data Gap is Json { record: Text, status: Status, issues: List<Issue> }
 
 // The counts are of every record, and `gaps` is one page of those that aren't complete.
 data Report is Json {
-  is_ready: Bool = true,
-  total: Counts = Counts {},
-  types: Map<Text, Counts> = Map(),
-  gaps: List<Gap> = [],
-  next: Text? = none,
+  is_ready: Bool,
+  total: Counts,
+  types: Map<Text, Counts>,
+  gaps: List<Gap>,
+  next: Text?,
 }
 
 data Wanted is http.Query {
-  after: Text? = none,
-  limit: PageSize = 100,
   only_withheld: Bool = false,
   drafts: Bool = false,  // Reports as if every draft were published.
 }
 
-fn show(caller: SignedIn<Text>, request: Request, market: Name, wanted: Wanted) -> Report {
+fn Wanted.lists(self, status: Status) -> Bool {
+  match status {
+    :complete => false
+    :partial => not @only_withheld
+    :withheld => true
+  }
+}
+
+fn show(
+  caller: SignedIn<Text>,
+  request: Request,
+  market: Name,
+  paging: Paging,
+  wanted: Wanted,
+) -> Report {
   database.read(request, state => {
     access.require_producer(state, caller.id)
     edition: Edition = if wanted.drafts { :drafts } else { :public }
-    report_on(state, catalog.audience_of(state, market, edition), wanted)
+    report_on(state, catalog.audience_of(state, market, edition), paging, wanted)
   })
 }
 
-fn report_on(state: State, audience: Audience, wanted: Wanted) -> Report {
-  after = read_after(wanted.after, content.parse_key)
-  var report = Report {}, page_names = 0
-  for type_name in state.types.all().keys() { report.types[type_name] = Counts {} }
-
+// The tally and the page are fed in one pass, since every record's issues would take too much
+// memory to keep, and too long to find twice.
+fn report_on(state: State, audience: Audience, paging: Paging, wanted: Wanted) -> Report {
+  var page = GapPage(paging), tally = Tally(state.types.all().keys())
   keys = state.records.all().keys().filter(key => wanted.drafts or state.has_published_copy(key))
   available = survey.find_available(state, audience, keys)
   for key in keys {
     issues = issues_in(state, audience, key, available)
-    status: Status = if not available.has(key) {
-      :withheld
-    } else if issues.is_empty() {
-      :complete
-    } else {
-      :partial
-    }
-
-    report.total.add(status)
-    report.types[key.0].add(status)
-
-    is_listed = status is :withheld or (status is :partial and not wanted.only_withheld)
-    if not is_listed or (after is some(last) and key <= last) { continue }
-
-    if report.gaps.size < wanted.limit and page_names < max_page_names {
-      page_names += issues.sum(issue => 1 + (issue.references?.size else 0))
-      report.gaps.push(Gap { record: content.key_text(key), status, issues })
-    } else if report.next is none {
-      report.next = report.gaps.last()?.record
-    }
+    status = status_of(available.has(key), issues)
+    tally.add(key, status)
+    if wanted.lists(status) { page.offer(key, status, issues) }
   }
 
-  report.is_ready = report.total.withheld == 0
-  report
+  Tally { total, types } = take tally
+  Report { is_ready: total.withheld == 0, total, types, gaps: page.gaps, next: page.next }
+}
+
+fn status_of(is_available: Bool, issues: [Issue]) -> Status {
+  if not is_available { :withheld } else if issues.is_empty() { :complete } else { :partial }
+}
+
+type Tally { total: Counts = Counts {}, types: Map<Text, Counts> }
+
+fn Tally.new(type_names: [Name]) -> Tally {
+  Tally { types: Map.of(type_names, name => (Text(name), Counts {})) }
+}
+
+fn Tally.add(edit self, key: RecordKey, status: Status) {
+  @total.add(status)
+  @types[key.0].add(status)
+}
+
+// One page of the gaps that it's offered, which have to come in order.
+type GapPage {
+  after: RecordKey?,
+  limit: PageSize,
+  gaps: List<Gap> = [],
+  name_count: Int = 0,
+  next: Text? = none,
+}
+
+fn GapPage.new(paging: Paging) -> GapPage {
+  GapPage { after: read_after(paging.after, content.parse_key), limit: paging.limit }
+}
+
+fn GapPage.offer(edit self, key: RecordKey, status: Status, take issues: List<Issue>) {
+  if @after is some(last) and key <= last { return }
+
+  if @gaps.size < @limit and @name_count < max_page_names {
+    @name_count += issues.sum(issue => 1 + (issue.references?.size else 0))
+    @gaps.push(Gap { record: content.key_text(key), status, issues })
+  } else if @next is none {
+    @next = @gaps.last()?.record
+  }
 }
 
 fn issues_in(

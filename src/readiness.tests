@@ -61,6 +61,7 @@ test "gaps come in pages, and each page has the whole market's counts" with scen
     expect last.text_at("gaps.0.record") == "quest/a" and not last.body.contains("next")
     expect last.int_at("total.withheld") == 3
     expect pat.get("/markets/us/readiness?after=b").status() == 400
+    expect pat.get("/markets/us/readiness?drafts=maybe&limit=0").text_at("field") == "limit"
   })
 }
 

@@ -7,10 +7,11 @@ import ./access
 import ./content { Content }
 import ./drafts
 import ./editing
+import ./long_read
 import ./names { Country, Name, Tag }
 import ./paging { Paging, page_of }
 import ./passage { Passage }
-import ./state { database, long_read_cpu }
+import ./state { database }
 import ./values
 
 const max_records = 100_000
@@ -23,12 +24,7 @@ pub fn add_routes(edit router: http.Router<Text>) {
   router.write("PATCH /records/:type_name/:id/countries/:country", update_country)
   router.write("PATCH /records/:type_name/:id/translations/:locale", translate)
   router.write("DELETE /records/:type_name/:id", delete)
-
-  // This may read every record's row, so it has to be allowed to finish on a busy server.
-  router.with(
-    http.Options { cpu: long_read_cpu, slow: :finish },
-    group => group.read("GET /drafts", list_pending),
-  )
+  router.with(long_read.staff_list, group => group.read("GET /drafts", list_pending))
 }
 
 data IdPage is Json { ids: List<Text>, next: Text? }

@@ -51,11 +51,6 @@ pub State is store.Tables
 
 pub const database = saved_state.Database<State>.new()
 
-// The CPU limit of a route whose `database.read` may cover every record. It's out of reach in a
-// request's 30 s, because a read that ends just as it reaches its limit gets 500, even with `slow`.
-// Other requests are served during such a read, whatever its limit.
-pub const long_read_cpu = 60s
-
 pub fn State.rights_of(self, member_id: Str) -> Rights { @staff.get(member_id) else Rights {} }
 
 // Returns none if there's no such record.

@@ -12,6 +12,10 @@ import ./due
 import ./resolution { Audience }
 import ./state { State }
 
+// The memory limit of a request that makes a survey, which takes up to 16 bytes for each required
+// reference. This is enough for as many as a request has time to follow.
+pub const request_memory = 2 << 30
+
 // Returns those that the market may have, among `wanted` and all that they require.
 pub fn find_available(state: State, audience: Audience, wanted: [RecordKey]) -> Set<RecordKey> {
   // Whatever a served record requires is served too.

@@ -4,17 +4,14 @@ import json { Json }
 import server/http { Request, SignedIn }
 import server/verbs { Verbs }
 import ./content { RecordKey }
+import ./long_read
 import ./names { Tag }
 import ./paging { Paging, page_of }
 import ./records { WordingView }
-import ./state { database, long_read_cpu, State }
+import ./state { database, State }
 
 pub fn add_routes(edit router: http.Router<Text>) {
-  // This may read every record, so it has to be allowed to finish on a busy server.
-  router.with(
-    http.Options { cpu: long_read_cpu, slow: :finish },
-    group => group.read("GET /locales/:locale/work", list),
-  )
+  router.with(long_read.staff_list, group => group.read("GET /locales/:locale/work", list))
 }
 
 // `translation` is the stale one, if there is one.
