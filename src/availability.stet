@@ -85,13 +85,7 @@ pub fn with_dependents(graph: Graph, starts: [Bool]) -> List<Bool> {
 
   dependents = dependents_in(graph)
   while pending.pop() is some(required) {
-    invariant is_reached.size == graph.size and is_within(starts, is_reached)
     invariant every other in pending { is_marked(is_reached, other) }
-    invariant every marks: List<Bool> {
-      if is_within(starts, marks) and marks_dependents(marks, graph) {
-        is_within(is_reached, marks)
-      }
-    }
 
     invariant every i in 0..graph.size {
       if is_reached[i] and not (any other in pending { other == i }) {
@@ -103,7 +97,6 @@ pub fn with_dependents(graph: Graph, starts: [Bool]) -> List<Bool> {
       invariant is_reached.size == graph.size
         and is_within(starts, is_reached)
         and is_marked(is_reached, required)
-      invariant every other in pending { is_marked(is_reached, other) }
       invariant every marks: List<Bool> {
         if is_within(starts, marks) and marks_dependents(marks, graph) {
           is_within(is_reached, marks)

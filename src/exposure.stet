@@ -95,7 +95,6 @@ fn numbers_of(keys: [RecordKey], records: Numbering) -> List<Number> {
   found
 }
 
-// This skips the other kinds of field, so it relies on content fitting its field.
 fn possible_requirements(state: State, key: RecordKey) -> List<RecordKey> {
   claim if validity.published_content_fits(state) {
     every other: RecordKey {
@@ -120,6 +119,7 @@ fn possible_requirements(state: State, key: RecordKey) -> List<RecordKey> {
     }
   }
 
+  // The other kinds of field can be skipped because, where content fits, they hold no references.
   proof requirements_are_declared(state, key)
   keys
 }

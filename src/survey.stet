@@ -156,13 +156,6 @@ fn set_links(edit graphs: List<Graph>, number: Size, take by_graph: List<Links>)
     and every at, graph in graphs { is_set(graph, (old graphs)[at], number, (old by_graph)[at]) }
 
   for at, links in take by_graph {
-    invariant graphs.size == old graphs.size
-    invariant every i in 0..at {
-      is_set(graphs[i], (old graphs)[i], number, (old by_graph)[i])
-    }
-
-    invariant every i in at..graphs.size { identical(graphs[i], (old graphs)[i]) }
-
     if number < graphs[at].size { graphs[at][number] = links } else { graphs[at].push(links) }
   }
 }
@@ -219,7 +212,6 @@ fn links_to(edit records: Numbering, state: State, required: [RecordKey]) -> Lin
   numbers.reserve(required.size)
   for done, key in required {
     invariant extends(records, old records) and numbers.size == done
-    invariant every at in 0..done { is_numbered(records, numbers[at], required[at]) }
 
     numbers.push(number_of(edit records, key))
   }

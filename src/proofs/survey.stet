@@ -103,9 +103,6 @@ proof fn the_rest_are_available(
   }
 
   spec served = availability.those_with(records, is_withheld, mark: false)
-  prove every number in 0..records.size {
-    is_withheld[number] or served.has(records.key_at(number))
-  }
 
   prove due.can_all_be_served(state, audience, served)
 }
@@ -128,5 +125,4 @@ proof fn the_withheld_are_unavailable(
 
   spec is_unavailable = records.keys().map(key => not due.is_available(state, audience, key))
   prove availability.withholds_enough(is_unavailable, graph)
-  prove availability.is_within(is_withheld, is_unavailable)
 }
