@@ -71,49 +71,66 @@ pub fn with_dependents(graph: Graph, starts: [Bool]) -> List<Bool> {
     if is_within(starts, marks) and marks_dependents(marks, graph) { is_within(result, marks) }
   }
 
-  var is_reached = copy starts, pending = List<Number>()
-  for number, is_start in starts {
-    invariant every other in pending { is_marked(starts, other) }
-    invariant every other: Number {
-      if other < number and starts[other] { pending.has(other) }
-    }
+  if not starts.has(true) { return starts }
+  walk(dependents_in(graph), starts)
+}
 
-    if is_start { pending.push(Number(number)) }
+// Marks the records that a marked one requires, however indirectly.
+pub fn with_requirements(graph: Graph, starts: [Bool]) -> List<Bool> {
+  require starts.size == graph.size
+  claim result.size == graph.size and is_within(starts, result)
+
+  walk(graph.map(links => links?.value else []), starts)
+}
+
+// Whether each step from a marked record leads to another.
+spec fn is_closed(marks: [Bool], steps: [List<Number>]) -> Bool {
+  marks.size == steps.size and every from, targets in steps {
+    not marks[from] or every to in targets { is_marked(marks, to) }
+  }
+}
+
+// Marks all that can be reached from `starts`. `steps` says where each record leads.
+fn walk(steps: [List<Number>], starts: [Bool]) -> List<Bool> {
+  require starts.size == steps.size
+  claim is_within(starts, result) and is_closed(result, steps)
+  claim every marks: List<Bool> {
+    if is_within(starts, marks) and is_closed(marks, steps) { is_within(result, marks) }
   }
 
-  if pending.is_empty() { return is_reached }
+  var is_reached = copy starts, pending = List<Size>()
+  for number, is_start in starts {
+    invariant every other: Size { pending.has(other) == (other < number and starts[other]) }
 
-  dependents = dependents_in(graph)
-  while pending.pop() is some(required) {
+    if is_start { pending.push(number) }
+  }
+
+  while pending.pop() is some(from) {
     invariant every other in pending { is_marked(is_reached, other) }
-
-    invariant every i in 0..graph.size {
-      if is_reached[i] and not (any other in pending { other == i }) {
-        every other in dependents[i] { is_marked(is_reached, other) }
+    invariant every i in 0..steps.size {
+      if is_reached[i] and not pending.has(i) {
+        every other in steps[i] { is_marked(is_reached, other) }
       }
     }
 
-    for at, dependent in dependents[required] {
-      invariant is_reached.size == graph.size
-        and is_within(starts, is_reached)
-        and is_marked(is_reached, required)
+    for at, to in steps[from] {
+      invariant is_reached.size == steps.size and is_within(starts, is_reached)
+      invariant is_marked(is_reached, from)
       invariant every marks: List<Bool> {
-        if is_within(starts, marks) and marks_dependents(marks, graph) {
-          is_within(is_reached, marks)
+        if is_within(starts, marks) and is_closed(marks, steps) { is_within(is_reached, marks) }
+      }
+
+      invariant every i in 0..steps.size {
+        if i != from and is_reached[i] and not pending.has(i) {
+          every other in steps[i] { is_marked(is_reached, other) }
         }
       }
 
-      invariant every i in 0..graph.size {
-        if i != required and is_reached[i] and not (any other in pending { other == i }) {
-          every other in dependents[i] { is_marked(is_reached, other) }
-        }
-      }
+      invariant every other in steps[from][..at] { is_marked(is_reached, other) }
 
-      invariant every other in dependents[required][..at] { is_marked(is_reached, other) }
-
-      if not is_reached[dependent] {
-        is_reached[dependent] = true
-        pending.push(dependent)
+      if not is_reached[to] {
+        is_reached[to] = true
+        pending.push(to)
       }
     }
   }

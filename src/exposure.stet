@@ -37,40 +37,60 @@ pub spec fn covers_dependents(
   }
 }
 
-// Returns the `named` records and all that may require one, however indirectly, by type and id.
-//
-// This numbers every record, and walks that graph once. The numbers aren't passed on, since a
-// survey walks a graph for each of up to 1,000 markets, and so has to number only the records that
-// matter.
-pub fn find_exposed(state: State, named: Set<RecordKey>) -> Set<RecordKey> {
-  claim if validity.published_content_fits(state) { covers_dependents(result, named, state) }
+// Whether `records` has each record that's exposed, and that will have a published copy.
+pub spec fn has_the_exposed(
+  records: Set<RecordKey>,
+  named: Set<RecordKey>,
+  before: State,
+  after: State,
+) -> Bool {
+  any exposed: Set<RecordKey> {
+    covers_dependents(exposed, named, before)
+      and every key in exposed { records.has(key) or not publication.has_copy(after, key) }
+  }
+}
 
-  records = Set.of(state.records.all().keys())
-  graph = possible_graph(state, records)
+// Returns the records that a publish of the `named` ones exposes, which are those and all that may
+// require one, along with all that these may require. A survey would find the latter by itself, but
+// here they come by type and id, and the store is read over twice as fast in that order.
+//
+// This numbers every record for its two walks. The numbers aren't passed on, since a survey walks a
+// graph for each of up to 1,000 markets, and so has to number only the records that matter.
+pub fn records_to_read(before: State, after: State, named: Set<RecordKey>) -> Set<RecordKey> {
+  claim if validity.published_content_fits(before) { has_the_exposed(result, named, before, after) }
+
+  records = Set.of(before.records.all().keys())
+  graph = possible_graph(before, records)
   is_named = List.filled_by(records.size, number => named.has(records.key_at(number)))
   is_exposed = availability.with_dependents(graph, is_named)
-  exposed = availability.those_with(records, is_exposed, mark: true)
 
-  // Without these steps, the proof needs the long search.
-  prove every key: RecordKey { state.records.row(key) is none or records.has(key) }
-  prove every key in records {
-    records.position(key) is some(number) and exposed.has(key) == is_exposed[number]
+  var will_be_required = List.filled(records.size, false)
+  for key in named {
+    for number in numbers_of(possible_requirements(after, key), records) {
+      will_be_required[number] = true
+    }
   }
 
-  exposed
+  // A record that's withdrawn can't be lost, so what it requires doesn't matter.
+  is_start = List.filled_by(records.size, number => {
+    will_be_required[number]
+      or (is_exposed[number] and after.has_published_copy(records.key_at(number)))
+  })
+
+  is_read = availability.with_requirements(graph, is_start)
+  to_read = availability.those_with(records, is_read, mark: true)
+  prove if validity.published_content_fits(before) {
+    has_the_exposed(to_read, named, before, after)
+  } by {
+    marks_are_enough(is_exposed, graph, records, to_read, named, before, after)
+  }
+
+  to_read
 }
 
 fn possible_graph(state: State, records: Numbering) -> Graph {
   claim result.size == records.size
-  claim if validity.published_content_fits(state) {
-    every from in 0..records.size {
-      every to in 0..records.size {
-        if may_require(state, records.key_at(from), records.key_at(to)) {
-          availability.has_link(result, from, to)
-        }
-      }
-    }
-  }
+  claim if validity.published_content_fits(state) { has_every_link(result, records, state) }
 
   no_links = Frozen.of(List<Number>())  // Most records require nothing, so they share this.
   List.filled_by(records.size, number => {

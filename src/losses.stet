@@ -56,7 +56,9 @@ pub fn find(before: State, after: State, named: Set<RecordKey>) -> Losses {
   if markets.is_empty() { return Losses {} }
 
   audiences = markets.map(market => catalog.audience_of(before, market, :public))
-  var survey = Survey(before, :public, audiences, records_at_risk(before, after, named))
+  to_read = exposure.records_to_read(before, after, named)
+  proof losses_are_read(to_read, named, before, after)
+  var survey = Survey(before, :public, audiences, to_read)
   keys = survey.records.keys()
   was_withheld = survey.withheld(proof_only(before))
 
@@ -153,25 +155,4 @@ fn is_at_risk(before: State, after: State, named: Set<RecordKey>, market: Name) 
 
   proof nothing_is_lost(before, after, audience)
   false
-}
-
-// Returns the records that a market might lose, by type and id, which is how losses are listed.
-fn records_at_risk(before: State, after: State, named: Set<RecordKey>) -> Set<RecordKey> {
-  proved require differ_only_in(named, before, after)
-  claim if validity.published_content_fits(before) {
-    every market: Name {
-      every key: RecordKey { result.has(key) or not is_loss(before, after, market, key) }
-    }
-  }
-
-  exposed = exposure.find_exposed(before, named)
-  prove if validity.published_content_fits(before) {
-    every market: Name {
-      every key: RecordKey { exposed.has(key) or not is_loss(before, after, market, key) }
-    }
-  } by {
-    only_exposed_are_lost(exposed, named, before, after)
-  }
-
-  exposed.filter(key => after.has_published_copy(key))
 }

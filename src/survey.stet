@@ -44,6 +44,7 @@ pub type Survey {
   pub readonly records: Numbering,  // the wanted ones, and then the others as they're met
   graphs: List<Graph>,              // one for each audience, of the records that have been read
   read_count: Size = 0,
+  no_links: Links,  // shared by the many records that require nothing
 }
 
 // Whether it says just what each of its records needs in this state.
@@ -68,7 +69,7 @@ pub fn Survey.new(
   claim result.edition == edition and result.audiences == old audiences
 
   graphs = List.filled(audiences.size, Graph())
-  var survey = Survey { edition, audiences, records: wanted, graphs }
+  var survey = Survey { edition, audiences, records: wanted, graphs, no_links: Frozen.of([]) }
   survey.read_the_rest(state)
   survey
 }
@@ -86,7 +87,8 @@ pub fn Survey.update(edit self, before: ProofOnly<State>, after: State, changed:
 
     key = @records.key_at(number)
     if changed.has(key) {
-      set_links(edit @graphs, number, read_links(edit @records, after, @edition, @audiences, key))
+      by_audience = @read_links(after, key)
+      set_links(edit @graphs, number, by_audience)
     }
   }
 
@@ -143,7 +145,7 @@ fn Survey.read_the_rest(edit self, state: State) {
     invariant @is_true_of(state) and extends(@records, old @records)
 
     key = @records.key_at(@read_count)
-    by_audience = read_links(edit @records, state, @edition, @audiences, key)
+    by_audience = @read_links(state, key)
     set_links(edit @graphs, @read_count, by_audience)
     @read_count += 1
   }
@@ -161,28 +163,25 @@ fn set_links(edit graphs: List<Graph>, number: Size, take by_graph: List<Links>)
 }
 
 // Returns a record's links for each audience, and numbers the records that they lead to.
-fn read_links(
-  edit records: Numbering,
-  state: State,
-  edition: Edition,
-  audiences: [Audience],
-  key: RecordKey,
-) -> List<Links> {
-  proved require every audience in audiences { audience.edition == edition }
-  claim extends(records, old records) and result.size == audiences.size
-  claim every at, audience in audiences { are_links_of(result[at], records, state, audience, key) }
+fn Survey.read_links(edit self, state: State, key: RecordKey) -> List<Links> {
+  proved require @is_whole()
+  claim extends(@records, old @records) and result.size == @audiences.size
+  claim every at, audience in @audiences {
+    are_links_of(result[at], @records, state, audience, key)
+  }
 
-  slots = catalog.read_slots(state, edition, key) else return List.filled(audiences.size, none)
+  slots = catalog.read_slots(state, @edition, key) else return List.filled(@audiences.size, none)
 
   // Most records require the same others everywhere, so their markets share one list.
-  var by_audience = List<Links>(), required: List<RecordKey>? = none, links: Links = none
-  for done, audience in audiences {
-    invariant by_audience.size == done and extends(records, old records)
-    invariant if required is some(keys) { leads_to(links, keys, records, state) }
+  var by_audience = List<Links>(), required = List<RecordKey>(), links = @no_links
+  for done in 0..@audiences.size {
+    invariant by_audience.size == done and extends(@records, old @records)
+    invariant leads_to(links, required, @records, state)
     invariant every at, earlier in by_audience {
-      are_links_of(earlier, records, state, audiences[at], key)
+      are_links_of(earlier, @records, state, @audiences[at], key)
     }
 
+    audience = @audiences[done]
     needs = catalog.needs_in(slots, resolution.resolve(slots, audience))
     prove catalog.are_needs_of(needs, state, audience, key)
     if not needs.is_complete {
@@ -191,7 +190,7 @@ fn read_links(
     }
 
     if required != needs.requires {
-      links = links_to(edit records, state, needs.requires)
+      links = links_to(edit @records, state, needs.requires)
       required = needs.requires
     }
 

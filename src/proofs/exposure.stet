@@ -23,3 +23,44 @@ proof fn requirements_are_declared(state: State, key: RecordKey) {
     }
   }
 }
+
+spec fn has_every_link(graph: Graph, records: Numbering, state: State) -> Bool {
+  every from in 0..records.size {
+    every to in 0..records.size {
+      if may_require(state, records.key_at(from), records.key_at(to)) {
+        availability.has_link(graph, from, to)
+      }
+    }
+  }
+}
+
+proof fn marks_are_enough(
+  is_exposed: [Bool],
+  graph: Graph,
+  records: Numbering,
+  to_read: Set<RecordKey>,
+  named: Set<RecordKey>,
+  before: State,
+  after: State,
+) {
+  require every key: RecordKey { before.records.row(key) is none or records.has(key) }
+  require graph.size == records.size, has_every_link(graph, records, before)
+  require availability.marks_dependents(is_exposed, graph)
+  require every number in 0..records.size {
+    key = records.key_at(number)
+    if is_exposed[number] {
+      to_read.has(key) or not publication.has_copy(after, key)
+    } else {
+      not named.has(key)
+    }
+  }
+
+  claim has_the_exposed(to_read, named, before, after)
+
+  spec exposed = availability.those_with(records, is_exposed, mark: true)
+  prove every key in records {
+    records.position(key) is some(number) and exposed.has(key) == is_exposed[number]
+  }
+
+  prove covers_dependents(exposed, named, before)
+}

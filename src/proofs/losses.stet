@@ -27,6 +27,31 @@ proof fn others_are_unchanged(named: Set<RecordKey>, before: State, after: State
   claim survey.reads_the_same(before, after, :public, named)
 }
 
+proof fn losses_are_read(
+  to_read: Set<RecordKey>,
+  named: Set<RecordKey>,
+  before: State,
+  after: State,
+) {
+  require differ_only_in(named, before, after)
+  claim if exposure.has_the_exposed(to_read, named, before, after) {
+    every market: Name {
+      every key: RecordKey { to_read.has(key) or not is_loss(before, after, market, key) }
+    }
+  }
+
+  prove every exposed: Set<RecordKey> {
+    if covers_dependents(exposed, named, before)
+        and every key in exposed { to_read.has(key) or not publication.has_copy(after, key) } {
+      every market: Name {
+        every key: RecordKey { to_read.has(key) or not is_loss(before, after, market, key) }
+      }
+    }
+  } by {
+    only_exposed_are_lost(exposed, named, before, after)
+  }
+}
+
 proof fn only_exposed_are_lost(
   exposed: Set<RecordKey>,
   named: Set<RecordKey>,

@@ -9,6 +9,7 @@ spec fn Survey.is_true_of(self, state: State) -> Bool {
 spec fn Survey.is_whole(self) -> Bool {
   @graphs.size == @audiences.size
     and @read_count <= @records.size
+    and @no_links?.size == 0
     and (every audience in @audiences { audience.edition == @edition })
     and every graph in @graphs { graph.size == @read_count }
 }
