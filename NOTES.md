@@ -32,22 +32,18 @@ copy, so editing a draft makes no published translation stale.
 
 Markets
 
-- A market is one locale in one country, so Canada in English and Canada in French are two markets.
 - A record whose type has no drafts is public in a market as soon as it has all that it requires
   there.
-- Nothing is cached, and a request has 30 s. Anyone can make the server read a whole type, by listing
-  it in a market where it's mostly withheld, so a large studio limits the public's rate at its proxy.
 
 Drafts
 
 - Work lists go by drafts. To the report and to references, as to players, only published copies
   exist.
-- A record is pending if it's unpublished or its published copy has another version. So undoing an
-  edit by hand leaves it pending.
+- Undoing an edit by hand leaves the record pending.
 - Versions only go up, and may skip numbers. A record shows one only while its type has drafts.
 - A new type has no drafts unless it asks for them. Turning `has_drafts` off gets 409 `has_pending`
   while any record is pending, unless the definition gets `has_content` first.
-- Publishing copies the whole draft, even if it's incomplete. Withdrawing keeps the draft.
+- Publishing copies the whole draft, even if it's incomplete.
 - Each of a publish's refusals is tried on all of its records before the next one is. A name that
   isn't of the form `type/id` gets 400.
 - Falling back to another language isn't a loss, and nor is dropping an optional reference. Only a
@@ -62,8 +58,8 @@ Fallback
 
 - "One language" means one locale. A group never mixes fr-CA with fr, and a field that's barred from
   fallback doesn't take fr for fr-CA.
-- A chain is the locale and then exactly its `fallbacks`. Their own fallbacks aren't followed, and
-  the source locale is in a chain only if it's listed.
+- A chain doesn't follow its fallbacks' own fallbacks, and has the source locale only if that's
+  listed.
 - A field without source text is never served, and doesn't hold its group back.
 - An optional field's references to withheld records are dropped from what the client gets.
 - A reference may name a record that doesn't exist, which counts as withheld. Records may require
@@ -89,7 +85,7 @@ Definitions and people
 - A producer chooses a new person's password, and can't reset it later. They can remove the person
   and add them again, which loses no content.
 - Adding a person again with the same `Idempotency-Key` gets 409 `already_done`, and not the first
-  reply. A request that's refused doesn't use up its key.
+  reply. A discard that's refused doesn't use up its key.
 - Only another producer can demote or remove a producer.
 
 Names and sizes

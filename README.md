@@ -1,33 +1,53 @@
 # Game content across locales
 
-An HTTP service for one studio's game content. Producers define content types, locales and markets,
-writers edit source text, and translators translate it. Game clients get each record resolved for
-their market, and producers get a report of what each market still lacks. A type can keep its edits
-as drafts until a producer publishes them or they're discarded. NOTES.md has the rules, and what was
-decided where SPEC.md is silent.
+This is an HTTP service that keeps one game studio's content, such as its items, quests and offers,
+and serves it to players in many languages and countries. Producers define the types of content,
+writers write the source text, and translators translate it. A game then asks for a record, and gets
+the best text and prices that its players may be shown. A producer can ask what's still missing
+before a launch. SPEC.md is the owner's brief, and NOTES.md has the rules in detail.
+
+It helps to know these terms first.
+
+- A **locale** is a language, perhaps with a region, such as `fr` or `fr-CA`.
+- A **market** is one locale in one country, such as French in France. A game asks for content by the
+  name of its market.
+- A locale's **chain** is the locale itself, and then those that it falls back to, in order. With the
+  chain fr-CA, fr, en, a text that has no Canadian French is borrowed from French, or else English.
+  A field can be **barred** from falling back, and the fields of a **group** come from one locale.
+- A translation is **stale** once the text that it was made from has changed, or is stale itself.
+  The chain passes over a stale translation, unless its field allows one.
+- A record **requires** its required fields, and every record that those refer to. It's **withheld**
+  from a market, whose players then can't see it, while anything that it requires is missing there.
 
 ## Running it
 
+You need the Stet toolchain, with `stet` on your path. Run these from the project's top folder. The
+first build takes a few minutes.
+
     stet build
     PRODUCER_NAME=pat PRODUCER_PASSWORD='a long password' tmp/main
+
+The server prints `ready 8080`, and then keeps its terminal until you stop it with Ctrl-C.
 
 It listens on `HOST` and `PORT` (127.0.0.1:8080), and saves to the folder `DATA` (data/). The two
 `PRODUCER_` settings add the first producer, who adds everyone else. If every producer is locked
 out, start it with a new name.
 
-Anywhere but on this machine, put it behind a proxy with TLS that adds `X-Forwarded-For`. Set `HOSTS`
+To serve other machines, put it behind a proxy with TLS that adds `X-Forwarded-For`. Set `HOSTS`
 to its names, and `STET_BEHIND_PROXY=https`. Without that, all callers count as one, so a stranger's
 wrong passwords keep the staff from logging in.
 
-Data from before drafts opens as it is. Take a backup first, since a build from before drafts won't
-start on data that this one has edited.
-
 ## A first record
 
-Pat takes every role here, to keep it short.
+This example defines an item, translates it, and reads it as a game in France would. Leave the server
+running, and paste it into bash in a second terminal. It needs curl 7.82 or later, and jq, and a
+server that was started as above with no data yet. Pat takes every role, to keep it short. The two
+examples after it go on in the same shell.
 
 ```sh
-api() { curl -s "127.0.0.1:8080$2" -X "$1" ${TOKEN:+--oauth2-bearer "$TOKEN"} ${3:+--json "$3"}; }
+api() {
+  curl -sS -w '\n' "127.0.0.1:8080$2" -X "$1" ${TOKEN:+--oauth2-bearer "$TOKEN"} ${3:+--json "$3"}
+}
 TOKEN=$(api POST /login '{"name": "pat", "password": "a long password"}' | jq -r .token)
 
 api PUT /locales/en '{"fallbacks": []}'
@@ -59,7 +79,7 @@ api GET /markets/france/readiness     # says so
 
 Give a type `"has_drafts": true`, and its records are published as they stand. From then on, staff
 edit a draft of each, and players go on getting the published copy. A later definition that leaves
-out `has_drafts` keeps the setting.
+out `has_drafts` keeps the setting. A record is **pending** while its draft isn't published.
 
 ```sh
 api PUT /types/item "$(api GET /types/item | jq '.has_drafts = true')"
@@ -70,9 +90,10 @@ api GET /drafts                       # item/sword, with its version
 api POST /publish "$(api GET /drafts | jq '{publish: [.records[] | {record, version}]}')"
 ```
 
-A publish is `{publish: [{record, version}], withdraw: [record], allow_losses}`, and each key is
-optional. It all happens, with 204, or none of it does. These are its refusals, in order. One that's
-about a single record names it in `field`.
+A publish can also withdraw records, which takes away their published copies. Its body is
+`{publish: [{record, version}], withdraw: [record], allow_losses}`, and each key is optional. It all
+happens, with 204, or none of it does. These are its refusals, in order. One that's about a single
+record names it in `field`.
 
 | Refusal | Why |
 |-|-|
@@ -81,22 +102,6 @@ about a single record names it in `field`.
 | 409 `no_drafts` | The record's type has no drafts |
 | 409 `draft_changed` | That isn't the draft's current version |
 | 409 `would_withhold` | A market would lose a record that isn't being withdrawn, and `allow_losses` isn't true. It gives `loss_count`, and the first 100 `losses` as `{market, record}` |
-
-Other writes wait while a publish looks for losses. After 25 s it gets 422 `over_cpu` and changes
-nothing. `allow_losses` skips the search. These are the sizes that reach that limit:
-
-- Every publish checks the records that it names in each market, and gets through about 10 million
-  fields, counting each once for each market. So a harmless publish of 1,000 reworded records of 40
-  texts, in 1,000 markets, gets 422. Send it in parts, as 100 of those take 4 s.
-- One that withdraws a record, leaves one short of a field or makes it require another also scans
-  every required reference, in any country, at some 5 million a second. It then checks the records
-  that it publishes, those that require a named one however indirectly, and all that these require.
-  Other records' texts cost nothing, so withdrawing one of 100,000 records of 100 texts takes well
-  under a second, if little requires it.
-- That check gets through about 150 million fields, again counting each once for each market, and a
-  required reference counts as about half a field. With 30 markets, that's some 50,000 records of 100
-  texts, or 10 million references. It takes 2 s if all of 100,000 records of three fields are
-  affected, or 9 s if each of those requires 25 others.
 
 ## Discarding a draft
 
@@ -161,7 +166,7 @@ list's `next` gets 400 `bad_request`, with `field` set to `after`. A write may c
 | `PUT`, `DELETE /locales/:locale` | producers | `{fallbacks}` |
 | `PUT`, `DELETE /markets/:market` | producers | `{locale, country}` |
 | `PUT`, `DELETE /types/:type` | producers | `{source_locale, fields, has_drafts}` |
-| `DELETE /types/:type/fields/:field` | producers | Also deletes the field's content from every record |
+| `DELETE /types/:type/fields/:field` | producers | Also deletes the field's content from both copies of every record |
 | `GET`, `POST /staff` | producers | `{name, password, rights}` |
 | `PUT`, `DELETE /staff/:id` | producers | The rights: `{is_producer, is_writer, translates}` |
 | `GET /markets/:market/readiness` | producers | The report. It also takes `only_withheld=true`, and `drafts=true` to report as if every draft were published |
@@ -174,9 +179,69 @@ stale or left out) or `withheld`, and `is_ready` means that none is withheld. It
 `cause` for each field that falls short: `empty`, `untranslated`, `stale`, `held_by_group`,
 `no_country_value` or `unavailable_reference`.
 
+## Backups
+
+A copy of the data that's cut short opens with what's left, and the changes after the cut are simply
+missing. So don't copy the folder while the server runs, and keep a backup in an archive that can be
+tested. These steps are for the folder data/.
+
+To take a backup, stop the server with Ctrl-C or SIGTERM, and wait for it to exit. Then run this,
+start the server again, and move the archive to another machine. Keep it private, since it has the
+drafts and the staff's password hashes.
+
+    (umask 077 && tar -czf backup.tar.gz data) && gzip -t backup.tar.gz && echo 'backed up'
+
+To restore it, stop the server, and run these. The first command sets the present data aside, and
+changes nothing if the archive is damaged or cut short. `DATA_THERE` keeps the server from starting
+with no data at all.
+
+    gzip -t backup.tar.gz && { [ ! -e data ] || mv data "data.$(date +%s)"; } &&
+      tar -xzf backup.tar.gz
+    DATA_THERE=1 tmp/main
+
+Everything is then as it was at the backup, including the staff, their passwords and their sessions.
+So remove again anyone who has left since. The server doesn't learn of a backup that's taken this
+way, and its log goes on saying that it knows of none.
+
+## Measured limits
+
+NOTES.md gives the sizes past which a request is refused. The limits here were measured instead, so
+they vary with the machine.
+
+Nothing is cached, and a request has 30 s. A long read waits its turn on a busy server, and gets 503
+or 504 if it can't be served in time. It doesn't get 429.
+
+- Each page of a report counts every record, so reading all of one with 100,000 gaps takes minutes.
+  Use `limit=1000` for that.
+- Anyone can make the server read a whole type, by listing it in a market where it's mostly withheld.
+  Some six such requests a second, on a type of 100,000 records, can make a report time out. Beside
+  64 long reads, a short one can wait 8 s. The server doesn't limit the public's rate, so that's the
+  proxy's job.
+- A copy of the data that's cut short opens with what's left, so take backups as shown above.
+
+Other writes wait while a publish looks for losses. After 25 s it gets 422 `over_cpu` and changes
+nothing. `allow_losses` skips the search. These are the sizes that reach that limit:
+
+- Every publish checks the records that it names in each market, and gets through about 10 million
+  fields, counting each once for each market. So a harmless publish of 1,000 reworded records of 40
+  texts, in 1,000 markets, gets 422. Send it in parts, as 100 of those take 4 s.
+- One that withdraws a record, leaves one short of a field or makes it require another also scans
+  every required reference, in any country, at some 5 million a second. It then checks the records
+  that it publishes, those that require a named one however indirectly, and all that these require.
+  Other records' texts cost nothing, so withdrawing one of 100,000 records of 100 texts takes well
+  under a second, if little requires it.
+- That check gets through about 150 million fields, again counting each once for each market, and a
+  required reference counts as about half a field. With 30 markets, that's some 50,000 records of 100
+  texts, or 10 million references. It takes 2 s if all of 100,000 records of three fields are
+  affected, or 9 s if each of those requires 25 others.
+
 ## What's proved and what's tested
 
-Proved of the records that game clients get, and of the staff's previews (src/due.stet has the rules):
+What's proved holds for every input, and `stet prove` checks it. What's tested has been tried on
+examples and on random inputs, by `stet test --scripts`.
+
+The following is proved of the records that game clients get, and of the staff's previews.
+src/due.stet states these rules.
 
 - A group's fields all come from one locale, and a barred field is never borrowed. No value comes
   from outside the market's chain or from another country. Stale text is served only for a field
@@ -190,9 +255,10 @@ Proved of the records that game clients get, and of the staff's previews (src/du
 
 These proofs cover the way from the saved data to the finished record, before it's written as JSON
 (src/resolution.stet, src/survey.stet, src/delivery.stet). They assume that the data is valid, as
-below. A request that runs short of time or memory gets an error, such as 429 or 504.
+below. A request that runs short of time or memory gets an error instead, such as 504 or 507.
 
-Proved of what every route saves, including routes that are added later (src/store_rules.stet):
+The following is proved of what every route saves, including routes that are added later
+(src/store_rules.stet).
 
 - The data stays valid. Content belongs to a record and a field that exist, and fits the field's
   kind, what it varies by and its source locale. Every record's type exists, and so does every locale
@@ -215,16 +281,18 @@ Proved of what every route saves, including routes that are added later (src/sto
 
 Where a type has drafts, the rules above on staleness and on who changes text are about the draft.
 
-Proved of a publish (src/publishing.stet, src/losses.stet, src/exposure.stet):
+The following is proved of a publish (src/publishing.stet, src/losses.stet, src/exposure.stet).
 
 - It succeeds only if each version that it names is current. Those drafts are then the published
   copies, the withdrawn records have none, and no draft or other record has changed. One that's
   refused changes nothing.
 - Without `allow_losses`, each market still gets every record that it got, except those withdrawn.
 - Each loss that the search lists is a real one, and if it counts 100 or fewer, it lists them all.
-  That none is missed, here and above, assumes only that published content fits its field.
 
-Proved of a discard (src/discarding.stet):
+That no loss is missed, in the last two, assumes only that published content fits its field. So they
+also cover an earlier build's data that has the flaws described below.
+
+The following is proved of a discard, if the data is valid (src/discarding.stet).
 
 - It's accepted exactly when a writer or a producer names the current version of a draft that has a
   published copy, and may edit each text whose words would change.
@@ -232,11 +300,11 @@ Proved of a discard (src/discarding.stet):
   other draft has changed.
 - If the record was pending, it gets a version that no record has had. If it wasn't, or the discard
   is refused, nothing changes.
-- In valid data, the list of locales in its way has just those whose words it would change and the
-  caller may not edit, each once and in order. That the refusal sends that list is only tested.
+- The list of locales in its way has just those whose words it would change and the caller may not
+  edit, each once and in order. That the refusal sends that list is only tested.
 
-Proved of a translation: it's accepted only if its original is at the revision that the translator
-read, and isn't stale (src/editing.stet, src/passage.stet).
+It's proved that a translation is accepted only if its original is at the revision that the
+translator read, and isn't stale (src/editing.stet, src/passage.stet).
 
 An edit saves the text that was sent, and a translation remembers the original that it names. It's
 proved that the new text is put together that way, and that a text with a NUL is never accepted as a
@@ -247,37 +315,39 @@ The rules on who may do what are also checked on every change, and the others ar
 
 Nothing checks data that an earlier build saved, which can have two flaws. A translation's `from`
 may name a locale that was deleted, and adding that locale again mends it. A text may be all
-invisible or hold a NUL, and is served until someone replaces it.
+invisible or hold a NUL. It's served until someone replaces it, and can be published or brought back
+by a discard.
 
-Only tested:
+The following is only tested.
 
-- That a valid change is accepted, and saved as it was sent, in the record, locale and country that it
+- A valid change is accepted, and saved as it was sent, in the record, locale and country that it
   names. That goes for texts, prices and other values, and also for types, fallback chains, markets
   and people's rights. The proofs above go by whatever was saved.
-- That deleting a record or a field leaves all other content alone, in both copies.
-- That only staff can read drafts, that `/content` reads the published copies and `/preview` the
-  drafts, and that a request reads the market that it names.
-- The readiness report, the work list, the list of drafts, the JSON that's sent, that pages skip no
-  record, and that a bad `after` is refused (src/paging.tests).
-- That a valid publish is accepted, the count and order of its losses, and which refusal a publish or
-  a discard gets.
-- That saving the same thing again keeps a version, and that a definition without `has_drafts` keeps
-  the setting.
-- That blank text is refused (src/values.tests).
-- That each kind of change to content, definitions or staff, and a publish or a discard, is saved
-  whole, and once acknowledged survives crashes, power losses and disk faults (src/faults.tests,
-  src/main.tests).
-- Requests that race each other (src/races.tests, src/main.tests), and signing in.
-- That the public can't tell a withheld or unpublished record from one that doesn't exist, nor that
-  a draft was edited or discarded, even by an `ETag`. That's apart from how long a reply takes, and
+- Deleting a record or a field leaves all other content alone, in both copies.
+- Only staff can read drafts. `/content` reads the published copies and `/preview` the drafts, and a
+  request reads the market that it names.
+- The readiness report, the work list, the list of drafts and the JSON that's sent are right. Pages
+  skip no record, and a bad `after` is refused (src/paging.tests).
+- A valid publish is accepted, and its losses are counted exactly and listed in order. A publish or a
+  discard that's refused gets the right refusal.
+- Saving the same thing again keeps a version, as does deleting a field, and a definition without
+  `has_drafts` keeps the setting.
+- Blank text is refused (src/values.tests).
+- Each kind of change to content, definitions or staff, and a publish or a discard, is saved whole,
+  and once acknowledged survives crashes, power losses and disk faults (src/faults.tests,
+  src/main.tests). A copy of a stopped server's data opens with all of it (test/restore.stet).
+- Requests that race each other keep the rules (src/races.tests, src/main.tests), and signing in
+  works.
+- The public can't tell a withheld or unpublished record from one that doesn't exist, nor that a
+  draft was edited or discarded, even by an `ETag`. That's apart from how long a reply takes, and
   whether a busy server turns the request away (src/delivery.tests).
-- That a long read doesn't fail for time on an idle server, or hold up short reads and edits
-  (test/long_reads.stet, slow/idle_reads.stet).
-- That the search for losses spends no time on unrelated texts (src/losses.tests,
+- A long read doesn't fail for time on an idle server, and eight at once don't hold up short reads
+  and edits (test/long_reads.stet, slow/idle_reads.stet).
+- The search for losses spends no time on unrelated texts (src/losses.tests,
   slow/large_withdrawal.stet).
-- The limits on locales, records, a record's size and a publish, on the built server with 30 markets
-  and millions of references, and a discard of a 10 MB record (test/largest.stet). Also the memory
-  that following those references takes for a read (src/survey.tests).
+- The limits on locales, records, a record's size and a publish hold on the built server, with 30
+  markets and millions of references, and a 10 MB record can be discarded (test/largest.stet).
+  Following references takes a read only a few bytes for each (src/survey.tests).
 
 The server is also compared with a plain model, over random edits, definitions, deletions, publishes
 and discards (src/model.tests). The scripts in slow/ take minutes each, so the gate leaves them out.
