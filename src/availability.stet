@@ -107,6 +107,13 @@ fn walk(steps: [List<Number>], starts: [Bool]) -> List<Bool> {
 
   while pending.pop() is some(from) {
     invariant every other in pending { is_marked(is_reached, other) }
+
+    // Nothing is reached without cause.
+    invariant every marks: List<Bool> {
+      if is_within(starts, marks) and is_closed(marks, steps) { is_within(is_reached, marks) }
+    }
+
+    // Only a pending record may lead to one that isn't reached yet.
     invariant every i in 0..steps.size {
       if is_reached[i] and not pending.has(i) {
         every other in steps[i] { is_marked(is_reached, other) }
@@ -115,10 +122,6 @@ fn walk(steps: [List<Number>], starts: [Bool]) -> List<Bool> {
 
     for at, to in steps[from] {
       invariant is_reached.size == steps.size and is_within(starts, is_reached)
-      invariant is_marked(is_reached, from)
-      invariant every marks: List<Bool> {
-        if is_within(starts, marks) and is_closed(marks, steps) { is_within(is_reached, marks) }
-      }
 
       invariant every i in 0..steps.size {
         if i != from and is_reached[i] and not pending.has(i) {

@@ -209,11 +209,7 @@ fn links_to(edit records: Numbering, state: State, required: [RecordKey]) -> Lin
 
   var numbers = List<Number>()
   numbers.reserve(required.size)
-  for done, key in required {
-    invariant extends(records, old records) and numbers.size == done
-
-    numbers.push(number_of(edit records, key))
-  }
+  for key in required { numbers.push(number_of(edit records, key)) }
 
   Frozen.of(numbers)
 }

@@ -58,9 +58,6 @@ proof fn marks_are_enough(
   claim has_the_exposed(to_read, named, before, after)
 
   spec exposed = availability.those_with(records, is_exposed, mark: true)
-  prove every key in records {
-    records.position(key) is some(number) and exposed.has(key) == is_exposed[number]
-  }
 
   prove covers_dependents(exposed, named, before)
 }
